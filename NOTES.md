@@ -1,0 +1,19 @@
+# Notes
+
+## Open questions about the spec
+- **What makes a record incomplete?** Here it's a doubt about anything that the answer uses: the
+  year, a column of heirs, or the transcriber's `complete` mark. So a family with `?` daughters is
+  still counted when only sons pass the name on.
+- **How do periods map to generations?** Here a period is one generation long, 30 years unless the
+  user says otherwise. Generations past the end of the records repeat the last period.
+- **How should an exact chance be printed?** A fraction grows several times longer with each
+  generation, and soon fills pages. Here every chance is a percentage rounded from its exact value,
+  and the fractions follow, up to a length that the user chooses.
+
+## Rules that must always hold
+1. A family whose record is incomplete is set aside and listed. It's never counted as childless.
+2. Every other family is counted once, in its own period, with the heirs that I chose.
+3. The chances are exact. A fraction is the true chance, a percentage is the true chance rounded
+   once, and 0% and 100% mean impossible and certain.
+4. The chance of having died out never falls from one generation to the next.
+5. The founder count meets the survival chance that I asked for, and no smaller count does.
