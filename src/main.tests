@@ -1,0 +1,107 @@
+// These tests run the real main on a simulated machine.
+import server/scenarios { CommandResult, run_command }
+
+const parish = """
+  family,year,sons,daughters
+  Ash,1700,0,2
+  Birch,1710,1,0
+  Cole,1720,2,1
+  Dunn,1729,2,3
+  Elm,1725,,1
+  Fenn,1730,0,1
+  Gale,1759,2,?
+  """
+
+fn with_parish(scene: fn()) {
+  files: [(Str, [u8])] = [
+    ("parish.csv", parish),
+    ("latin1.csv", concat(["family,year,sons\nM", [0xfc], "ller,1700,?\nAsh,1700,1\n"])),
+  ]
+  scenarios.run(main, autostart: false, files: files, scene)
+}
+
+test "the whole report" with scenarios {
+  expected = """
+    The name passes to: sons
+    7 families: 6 counted, 1 set aside
+
+    Set aside as incomplete
+    Line  Family  Why
+       6  Elm     sons is blank
+
+    Families by number of heirs
+    Period     Families  0  1  2
+    1700-1729         4  1  1  2
+    1730-1759         2  1  0  1
+
+    """
+  with_parish(() => {
+    expect run_command("parish.csv") == CommandResult { stdout: expected }
+    expect run_command("-", input: parish) == CommandResult { stdout: expected }
+  })
+}
+
+test "the user chooses the heirs and the periods" with scenarios {
+  with_parish(() => {
+    output = run_command("parish.csv --heirs Sons,daughters --start 1705 --period-years 20").stdout
+    expect output.starts_with("""
+      The name passes to: sons + daughters
+      7 families: 4 counted, 2 set aside, 1 left out as earlier than 1705
+
+      Set aside as incomplete
+      Line  Family  Why
+         6  Elm     sons is blank
+         8  Gale    daughters is "?", not a count
+
+      Families by number of heirs
+      Period     Families  1  3  5
+      1705-1724         2  1  1  0
+      1725-1744         2  1  0  1
+
+      """)
+  })
+}
+
+test "incomplete families are listed even when there are no others" with scenarios {
+  with_parish(() => {
+    outcome = run_command("-", input: "family,year,sons\nAsh,1700,?\n")
+    expect outcome.exit_code == 1
+    expect outcome.stdout.ends_with("   2  Ash     sons is \"?\", not a count\n")
+    expect outcome.stderr == "surname-odds: there are no families to count\n"
+  })
+}
+
+test "a name can't stop the report or control the terminal" with scenarios {
+  with_parish(() => {
+    expect run_command("latin1.csv").stdout.contains("M\u{fffd}ller")
+    expect run_command("-", input: "family,year,sons\nA\u{1b}[2J,1700,?\n").stdout
+      .contains("A\u{fffd}[2J")
+  })
+}
+
+test "records that can't be used exit with 1" with scenarios {
+  with_parish(() => {
+    expect run_command("parish.csv --heirs boys") == CommandResult {
+      exit_code: 1,
+      stderr: "surname-odds: the first row has no column called boys\n",
+    }
+
+    unclosed = run_command("-", input: "family,year,sons\n\"Ash,1700,1\n")
+    expect unclosed.exit_code == 1 and unclosed.stderr.contains("line 2")
+  })
+}
+
+test "a wrong command line exits with 2" with scenarios {
+  arguments = each(
+    "",
+    "missing.csv",
+    "parish.csv --heirs sons,Sons",
+    "parish.csv --heirs sons,",
+    "parish.csv --period-years 0",
+    "parish.csv --start 17000",
+  )
+  with_parish(() => {
+    outcome = run_command(arguments)
+    expect outcome.exit_code == 2 and outcome.stdout == ""
+  })
+}

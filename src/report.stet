@@ -1,0 +1,77 @@
+// Lays out the sections of the report. Each ends with a newline.
+
+import printf
+import unicode
+import ./periods { Period }
+import ./records { Reason, Records, Year }
+
+pub fn summary(found: Records, heir_columns: [Text], start: Year) -> Text {
+  too_early = found.families.count(family => family.year < start)
+  total = found.families.size + found.set_aside.size
+  var counts = "{(found.families.size - too_early).with_commas()} counted, "
+    + "{found.set_aside.size.with_commas()} set aside"
+  if too_early > 0 {
+    counts.add(", {too_early.with_commas()} left out as earlier than {start}")
+  }
+
+  "The name passes to: {printf.replace_control_chars(heir_columns.join(" + "))}\n"
+    + "{total.with_noun("family", "families")}: {counts}\n"
+}
+
+pub fn set_aside(families: [records.SetAside]) -> Text {
+  rows: List<List<Text>> =
+    families.map(family => ["{family.line}", family.name, explain(family.reason)])
+  section("Set aside as incomplete", ["Line", "Family", "Why"], rows, [:right, :left, :left])
+}
+
+fn explain(reason: Reason) -> Text {
+  match reason {
+    :wrong_cell_count(found, expected) =>
+      "the row has {found.with_noun("cell", "cells")}, and the header has {expected}"
+    :not_marked_complete(cell) => unclear("complete", cell, "yes")
+    :unknown_year(cell) => unclear("year", cell, "a year")
+    :unknown_heirs(column, cell) => unclear(column, cell, "a count")
+  }
+}
+
+fn unclear(column: Str, cell: Str, wanted: Str) -> Text {
+  if cell.is_empty() { "{column} is blank" } else { "{column} is \"{cell}\", not {wanted}" }
+}
+
+// Has a column for each number of heirs that some family has.
+pub fn frequencies(all_periods: [Period]) -> Text {
+  tallies = all_periods.filter_map(period => period.tally)
+  sizes = Set.of(tallies.flat_map(tally => tally.rows.map(row => row.heirs))).keys().sorted()
+
+  var headings: List<Text> = ["Period", "Families"]
+  var alignments: List<unicode.Align> = [:left, :right]
+  for heirs in sizes {
+    headings.push("{heirs}")
+    alignments.push(:right)
+  }
+
+  rows = all_periods.map(period => frequency_row(period, sizes))
+  section("Families by number of heirs", headings, rows, alignments)
+}
+
+fn frequency_row(period: Period, sizes: [Size]) -> List<Text> {
+  var cells: List<Text> = [period.years()]
+  tally = period.tally else return cells + ["none"]
+  cells.push("{tally.families}")
+  for heirs in sizes {
+    cells.push("{tally.rows.first_where(row => row.heirs == heirs)?.families else 0}")
+  }
+
+  cells
+}
+
+fn section(
+  title: Str,
+  take headings: List<Text>,
+  rows: [List<Text>],
+  alignments: [unicode.Align],
+) -> Text {
+  var lines: List<List<Text>> = [headings]
+  lines.extend(rows)
+  "\n{title}\n{unicode.format_table(lines, alignments)}"
+}
