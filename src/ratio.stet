@@ -1,0 +1,50 @@
+// Exact fractions of any size, for claims. They're never reduced, so compare their values with
+// `equals` and not with `==`.
+
+pub spec data Ratio { top: Int, bottom: Int } where top >= 0 and bottom >= 1
+
+pub spec fn whole(n: Int) -> Ratio {
+  require n >= 0
+  Ratio { top: n, bottom: 1 }
+}
+
+pub spec fn Ratio.plus(self, other: Ratio) -> Ratio {
+  Ratio { top: @top * other.bottom + other.top * @bottom, bottom: @bottom * other.bottom }
+}
+
+pub spec fn Ratio.times(self, other: Ratio) -> Ratio {
+  Ratio { top: @top * other.top, bottom: @bottom * other.bottom }
+}
+
+pub spec fn Ratio.power(self, n: Int) -> Ratio {
+  if n <= 0 { whole(1) } else { @times(@power(n - 1)) }
+}
+
+pub spec fn Ratio.equals(self, other: Ratio) -> Bool { @top * other.bottom == other.top * @bottom }
+
+pub spec fn Ratio.at_most(self, other: Ratio) -> Bool { @top * other.bottom <= other.top * @bottom }
+
+pub proof fn plus_keeps_order(a: Ratio, b: Ratio, more_a: Ratio, more_b: Ratio) {
+  require a.at_most(more_a), b.at_most(more_b)
+  claim a.plus(b).at_most(more_a.plus(more_b))
+
+  mul_monotonic(a.top * more_a.bottom, more_a.top * a.bottom, b.bottom * more_b.bottom)
+  mul_monotonic(b.top * more_b.bottom, more_b.top * b.bottom, a.bottom * more_a.bottom)
+}
+
+pub proof fn times_keeps_order(a: Ratio, b: Ratio, more_a: Ratio, more_b: Ratio) {
+  require a.at_most(more_a), b.at_most(more_b)
+  claim a.times(b).at_most(more_a.times(more_b))
+
+  product_grows(a.top * more_a.bottom, b.top * more_b.bottom, more_a.top * a.bottom, more_b.top * b.bottom)
+}
+
+pub proof fn power_keeps_order(a: Ratio, more_a: Ratio, n: Int) {
+  require a.at_most(more_a)
+  claim a.power(n).at_most(more_a.power(n))
+
+  if n > 0 {
+    power_keeps_order(a, more_a, n - 1)
+    times_keeps_order(a, a.power(n - 1), more_a, more_a.power(n - 1))
+  }
+}
