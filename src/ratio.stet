@@ -5,6 +5,7 @@ pub spec data Ratio { top: Int, bottom: Int } where top >= 0 and bottom >= 1
 
 pub spec fn whole(n: Int) -> Ratio {
   require n >= 0
+
   Ratio { top: n, bottom: 1 }
 }
 
@@ -36,7 +37,12 @@ pub proof fn times_keeps_order(a: Ratio, b: Ratio, more_a: Ratio, more_b: Ratio)
   require a.at_most(more_a), b.at_most(more_b)
   claim a.times(b).at_most(more_a.times(more_b))
 
-  product_grows(a.top * more_a.bottom, b.top * more_b.bottom, more_a.top * a.bottom, more_b.top * b.bottom)
+  product_grows(
+    a.top * more_a.bottom,
+    b.top * more_b.bottom,
+    more_a.top * a.bottom,
+    more_b.top * b.bottom,
+  )
 }
 
 pub proof fn power_keeps_order(a: Ratio, more_a: Ratio, n: Int) {
@@ -47,4 +53,11 @@ pub proof fn power_keeps_order(a: Ratio, more_a: Ratio, n: Int) {
     power_keeps_order(a, more_a, n - 1)
     times_keeps_order(a, a.power(n - 1), more_a, more_a.power(n - 1))
   }
+}
+
+pub proof fn exponents_add(a: Ratio, m: Int, n: Int) {
+  require m >= 0, n >= 0
+  claim a.power(m + n) == a.power(m).times(a.power(n))
+
+  if m > 0 { exponents_add(a, m - 1, n) }
 }

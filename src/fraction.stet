@@ -1,0 +1,124 @@
+// Works out the chance of dying out as a fraction in lowest terms.
+
+import big { Nat }
+import ./model
+import ./ratio { Ratio, whole }
+import ./tally { Tally }
+
+// `exact` is the same number as the model writes it, without reducing.
+pub type Fraction { pub readonly top: Nat, pub readonly bottom: Nat, exact: ProofOnly<Ratio> }
+  claim @bottom.value() >= 1 and @ratio().equals(@exact)
+
+pub spec fn Fraction.ratio(self) -> Ratio {
+  Ratio { top: @top.value(), bottom: max(@bottom.value(), 1) }
+}
+
+pub fn Fraction.text(self) -> Text {
+  if @bottom == Nat.from_u64(1) { "{@top}" } else { "{@top}/{@bottom}" }
+}
+
+// Returns none if a denominator on the way would have more than `max_digits` digits. Each
+// generation multiplies the length by about the size of its largest family, so there has to be a
+// limit.
+pub fn extinction(tallies: [Tally], max_digits: Size) -> Fraction? {
+  claim if result is some(chance) { chance.ratio().equals(model.extinction(tallies)) }
+
+  var chance = Fraction.of(0, 1)
+  for at, tally in reverse tallies {
+    invariant chance.exact == model.extinction(tallies[at..])
+
+    if tally.rows.any(row => is_power_too_long(chance.bottom, row.heirs, max_digits)) {
+      return none
+    }
+
+    chance = all_lines_end(tally, chance)
+    if chance.bottom.decimal().size > max_digits { return none }
+  }
+
+  chance
+}
+
+// Spots a power that's far too long without working it out. A digit holds less than four bits.
+fn is_power_too_long(base: Nat, exponent: Size, max_digits: Size) -> Bool {
+  i128(base.bit_length() - 1) * exponent > 4 * max_digits
+}
+
+fn all_lines_end(tally: Tally, line_ends: Fraction) -> Fraction {
+  claim result.exact == model.all_lines_end(tally.rows, tally.families, line_ends.exact)
+
+  var total = Fraction.of(0, 1)
+  for at, row in tally.rows {
+    invariant total.exact == model.all_lines_end(tally.rows[..at], tally.families, line_ends.exact)
+
+    share = Fraction.of(row.families, tally.families)
+    total = total.plus(share.times(line_ends.power(row.heirs))).reduced()
+  }
+
+  total
+}
+
+fn Fraction.of(top: Size, bottom: Size) -> Fraction {
+  require bottom >= 1
+  claim result.exact == Ratio { top, bottom }
+
+  Fraction {
+    top: Nat.from_u64(u64(top)),
+    bottom: Nat.from_u64(u64(bottom)),
+    exact: proof_only(Ratio { top, bottom }),
+  }
+}
+
+fn Fraction.plus(self, other: Fraction) -> Fraction {
+  claim result.exact == @exact.plus(other.exact)
+
+  proof ratio.plus_keeps_order(@ratio(), other.ratio(), @exact, other.exact)
+  proof ratio.plus_keeps_order(@exact, other.exact, @ratio(), other.ratio())
+  Fraction {
+    top: @top.mul(other.bottom).add(other.top.mul(@bottom)),
+    bottom: @bottom.mul(other.bottom),
+    exact: proof_only(@exact.plus(other.exact)),
+  }
+}
+
+fn Fraction.times(self, other: Fraction) -> Fraction {
+  claim result.exact == @exact.times(other.exact)
+
+  proof ratio.times_keeps_order(@ratio(), other.ratio(), @exact, other.exact)
+  proof ratio.times_keeps_order(@exact, other.exact, @ratio(), other.ratio())
+  Fraction {
+    top: @top.mul(other.top),
+    bottom: @bottom.mul(other.bottom),
+    exact: proof_only(@exact.times(other.exact)),
+  }
+}
+
+fn Fraction.power(self, n: Size) -> Fraction {
+  claim result.exact == @exact.power(n)
+
+  if n == 0 { return Fraction.of(1, 1) }
+  half = @power(n / 2)
+  proof ratio.exponents_add(@exact, n / 2, n / 2)
+  if n % 2 == 0 { half.times(half) } else { @times(half.times(half)) }
+}
+
+fn Fraction.reduced(self) -> Fraction {
+  claim result.exact == @exact
+
+  common = @top.gcd(@bottom)
+  top = divide_exactly(@top, common)
+  bottom = divide_exactly(@bottom, common)
+  proof scaling_keeps_order(
+    top.value() * @exact.bottom,
+    @exact.top * bottom.value(),
+    common.value(),
+  )
+  Fraction { top, bottom, exact: @exact }
+}
+
+fn divide_exactly(n: Nat, factor: Nat) -> Nat {
+  claim factor.value() >= 1 and result.value() * factor.value() == n.value()
+
+  division = n.div_rem(factor) else panic("a common factor is never 0")
+  if not division.remainder.is_zero() { panic("a common factor leaves no remainder") }
+  division.quotient
+}
