@@ -5,6 +5,7 @@
 import cli
 import csv
 import io
+import ./forecast
 import ./periods
 import ./records
 import ./report
@@ -17,11 +18,18 @@ data Options {
   heirs: HeirColumns = "sons",  // the children who pass the name on, as in sons,daughters
   start: records.Year?,  // when the first period begins, if not with the earliest family
   period_years: periods.Length = 30,  // the length of a period, which stands for a generation
+  generations: Positive = 5,  // how many generations to follow
+  digits: Positive = 100,  // the longest denominator to print in an exact fraction
 }
 
 Options is cli.Cli {
-  file as "FILE", heirs as "--heirs COLUMNS", start as "--start YEAR"
+  file as "FILE",
+  heirs as "--heirs COLUMNS",
+  start as "--start YEAR",
+  generations as "-g --generations"
 }
+
+type Positive = Size where it >= 1
 
 // A column that was named twice would count its children twice.
 type HeirColumns = Text
@@ -65,6 +73,16 @@ fn run(options: Options) {
   }
 
   print(report.frequencies(all_periods))
+
+  generations = periods.generations(all_periods, options.generations) catch gap {
+    fail Failure.unusable_records(
+      "no complete family is in {gap.years}. Try a longer --period-years, a later --start or fewer --generations"
+    )
+  }
+
+  question = forecast.Question { max_digits: options.digits }
+  outlooks = forecast.forecast(generations.map(generation => generation.tally), question)
+  print(report.fractions(outlooks, question.max_digits))
 }
 
 fn main() -> u8 {

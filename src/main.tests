@@ -34,6 +34,13 @@ test "the whole report" with scenarios {
     1700-1729         4  1  1  2
     1730-1759         2  1  0  1
 
+    Exact chance of having died out
+    Generation 1: 1/4
+    Generation 2: 1/2
+    Generation 3: 77/128
+    Generation 4: 21809/32768
+    Generation 5: 1525817057/2147483648
+
     """
   with_parish(() => {
     expect run_command("parish.csv") == CommandResult { stdout: expected }
@@ -59,6 +66,26 @@ test "the user chooses the heirs and the periods" with scenarios {
       1725-1744         2  1  0  1
 
       """)
+  })
+}
+
+test "the user chooses how many generations, and how long a fraction" with scenarios {
+  with_parish(() => {
+    expect run_command("parish.csv -g 1").stdout.ends_with("died out\nGeneration 1: 1/4\n")
+    expect run_command("parish.csv --digits 3").stdout.ends_with("""
+      Generation 3: 77/128
+      The rest need more than 3 digits below the line. Raise --digits to see them.
+
+      """)
+  })
+}
+
+test "a gap in the records stops the forecast" with scenarios {
+  with_parish(() => {
+    outcome = run_command("parish.csv --period-years 10")
+    expect outcome.exit_code == 1
+    expect outcome.stdout.ends_with("1740-1749      none\n1750-1759         1  0  0  1\n")
+    expect outcome.stderr.starts_with("surname-odds: no complete family is in 1740-1749.")
   })
 }
 
@@ -99,6 +126,7 @@ test "a wrong command line exits with 2" with scenarios {
     "parish.csv --heirs sons,",
     "parish.csv --period-years 0",
     "parish.csv --start 17000",
+    "parish.csv --generations 0",
   )
   with_parish(() => {
     outcome = run_command(arguments)

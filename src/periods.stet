@@ -28,3 +28,20 @@ pub fn group(families: [Family], start: Year, length: Length) -> List<Period> {
 pub fn Period.years(self) -> Text {
   if @first_year == @last_year { "{@first_year}" } else { "{@first_year}-{@last_year}" }
 }
+
+// A generation's families are like those of the period in `years`.
+pub data Generation { years: Text, tally: Tally, is_past_records: Bool }
+
+pub data EmptyPeriod { years: Text }
+
+// Gives each generation its own period, and the last period to those past the end of the records.
+// Fails at a period with no complete family, since nothing is known about that generation.
+pub fn generations(all_periods: [Period], count: Size) -> List<Generation> {
+  require not all_periods.is_empty()
+
+  List.filled_by(count, at => {
+    period = all_periods[min(at, all_periods.size - 1)]
+    tally = period.tally else fail EmptyPeriod { years: period.years() }
+    Generation { years: period.years(), tally, is_past_records: at >= all_periods.size }
+  })
+}

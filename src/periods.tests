@@ -30,3 +30,16 @@ test "each family is counted once, in its own period" (
     expect tally.rows.any(row => row.heirs == family.heirs and row.families == alike)
   }
 }
+
+test "generations past the records repeat the last period" {
+  all_periods = group(in_years([1700, 1730, 1731]), 1700, 30)
+  expect generations(all_periods, 1).map(next => next.years) == ["1700-1729"]
+  expect generations(all_periods, 3).map(next => (Int(next.tally.families), next.is_past_records))
+    == [(1, false), (2, false), (2, true)]
+}
+
+test "an empty period is neither skipped nor taken as childless" {
+  all_periods = group(in_years([1700, 1760]), 1700, 30)
+  expect generations(all_periods, 1).size == 1
+  expect generations(all_periods, 2) fails EmptyPeriod { years: "1730-1759" }
+}

@@ -2,6 +2,7 @@
 
 import printf
 import unicode
+import ./forecast { Outlook }
 import ./periods { Period }
 import ./records { Reason, Records, Year }
 
@@ -63,6 +64,21 @@ fn frequency_row(period: Period, sizes: [Size]) -> List<Text> {
   }
 
   cells
+}
+
+pub fn fractions(outlooks: [Outlook], max_digits: Size) -> Text {
+  var text = "\nExact chance of having died out\n"
+  for at, outlook in outlooks {
+    if outlook.fraction is some(chance) { text.add("Generation {at + 1}: {chance.text()}\n") }
+  }
+
+  if outlooks.any(outlook => outlook.fraction is none) {
+    text.add(
+      "The rest need more than {max_digits.with_noun("digit", "digits")} below the line. Raise --digits to see them.\n"
+    )
+  }
+
+  text
 }
 
 fn section(
