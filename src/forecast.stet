@@ -1,18 +1,70 @@
 // Works out how one founder's line stands after each generation.
 
+import ./bounds { Scale }
 import ./fraction { Fraction }
+import ./model
+import ./percent { Percent }
 import ./tally { Tally }
 
 pub data Question { max_digits: Size }
 
-// `fraction` is the chance of having died out, unless it's too long.
-pub data Outlook { fraction: Fraction? }
+// `fraction` is the chance of having died out once more, unless it's too long.
+pub data Outlook { died_out: Percent, fraction: Fraction? }
+
+// Says that an outlook is right for the line after a generation for each tally.
+pub spec fn Outlook.is_right(self, tallies: [Tally]) -> Bool {
+  chance = model.extinction(tallies)
+  @died_out.shows(chance)
+    and if @fraction is some(exact) { exact.ratio().equals(chance) } else { true }
+}
 
 // Returns an outlook for each generation, whose families are drawn from the tally at its position.
 pub fn forecast(tallies: [Tally], question: Question) -> List<Outlook> {
-  List.filled_by(tallies.size, at => outlook(tallies[..at + 1], question))
+  claim result.size == tallies.size
+  claim every at, outlook in result { outlook.is_right(tallies[..at + 1]) }
+
+  // The chance of having died out never falls, even after rounding.
+  claim every at in 1..result.size {
+    result[at - 1].died_out.rank() <= result[at].died_out.rank()
+  } by {
+    prove tallies[..at] + [tallies[at]] == tallies[..at + 1]
+    model.extinction_never_falls(tallies[..at], tallies[at])
+    percent.rounding_keeps_order(
+      result[at - 1].died_out,
+      model.extinction(tallies[..at]),
+      result[at].died_out,
+      model.extinction(tallies[..at + 1]),
+    )
+  }
+
+  var outlooks = List<Outlook>()
+  for done in 0..tallies.size {
+    invariant outlooks.size == done
+    invariant every at, outlook in outlooks { outlook.is_right(tallies[..at + 1]) }
+
+    outlooks.push(settle(tallies[..done + 1], question))
+  }
+
+  outlooks
 }
 
-fn outlook(tallies: [Tally], question: Question) -> Outlook {
-  Outlook { fraction: fraction.extinction(tallies, question.max_digits) }
+// Tries finer and finer scales, until the bounds leave only one answer.
+fn settle(tallies: [Tally], question: Question) -> Outlook {
+  claim result.is_right(tallies)
+
+  var scale = bounds.first_scale(tallies)
+  loop {
+    if attempt(tallies, question, copy scale) is some(outlook) { return outlook }
+    scale = bounds.finer(scale)
+  }
+}
+
+fn attempt(tallies: [Tally], question: Question, scale: Scale) -> Outlook? {
+  claim if result is some(outlook) { outlook.is_right(tallies) }
+
+  chance = bounds.extinction(tallies, scale)
+  Outlook {
+    died_out: try percent.round(chance),
+    fraction: fraction.extinction(tallies, question.max_digits),
+  }
 }

@@ -82,6 +82,7 @@ fn run(options: Options) {
 
   question = forecast.Question { max_digits: options.digits }
   outlooks = forecast.forecast(generations.map(generation => generation.tally), question)
+  print(report.chances(generations, outlooks))
   print(report.fractions(outlooks, question.max_digits))
 }
 

@@ -34,6 +34,15 @@ test "the whole report" with scenarios {
     1700-1729         4  1  1  2
     1730-1759         2  1  0  1
 
+    One founder's line, if families are independent
+    Generation  Period      Died out
+             1  1700-1729   25.0000%
+             2  1730-1759   50.0000%
+             3  1730-1759*  60.1563%
+             4  1730-1759*  66.5558%
+             5  1730-1759*  71.0514%
+    * The records have ended, so their last period is used again.
+
     Exact chance of having died out
     Generation 1: 1/4
     Generation 2: 1/2

@@ -3,7 +3,7 @@
 import printf
 import unicode
 import ./forecast { Outlook }
-import ./periods { Period }
+import ./periods { Generation, Period }
 import ./records { Reason, Records, Year }
 
 pub fn summary(found: Records, heir_columns: [Text], start: Year) -> Text {
@@ -64,6 +64,27 @@ fn frequency_row(period: Period, sizes: [Size]) -> List<Text> {
   }
 
   cells
+}
+
+pub fn chances(generations: [Generation], outlooks: [Outlook]) -> Text {
+  var rows = List<List<Text>>()
+  for at, outlook in outlooks {
+    generation = generations[at]
+    mark = if generation.is_past_records { "*" } else { "" }
+    rows.push(["{at + 1}", "{generation.years}{mark}", outlook.died_out.text()])
+  }
+
+  headings: List<Text> = ["Generation", "Period", "Died out"]
+  var text = section("One founder's line, if families are independent", headings, rows, [
+    :right,
+    :left,
+    :right,
+  ])
+  if generations.any(generation => generation.is_past_records) {
+    text.add("* The records have ended, so their last period is used again.\n")
+  }
+
+  text
 }
 
 pub fn fractions(outlooks: [Outlook], max_digits: Size) -> Text {

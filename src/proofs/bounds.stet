@@ -82,3 +82,23 @@ proof fn widening_encloses(
   scaling_keeps_order(down * exact.bottom, exact.top * scale, divisor)
   scaling_keeps_order(up * exact.bottom, exact.top * scale, divisor)
 }
+
+// What the bounds tell of how their number compares with top/bottom.
+pub proof fn compares_as_its_bounds(chance: Bounds, top: Int, bottom: Int) {
+  require bottom >= 1
+
+  spec low = chance.low.value() * bottom
+  spec high = chance.high.value() * bottom
+  spec mark = top * chance.scale.value()
+  spec excess = chance.exact.top * bottom - top * chance.exact.bottom
+  claim if low >= mark { excess >= 0 and (excess == 0) == (high == mark) }
+  claim if high <= mark { excess <= 0 and (excess == 0) == (low == mark) }
+
+  exact = chance.exact
+  scaling_keeps_order(low, mark, exact.bottom)
+  scaling_keeps_order(high, mark, exact.bottom)
+  scaling_keeps_order(chance.low.value(), chance.high.value(), bottom)
+  scaling_keeps_order(chance.low.value() * exact.bottom, exact.top * chance.scale.value(), bottom)
+  scaling_keeps_order(chance.high.value() * exact.bottom, exact.top * chance.scale.value(), bottom)
+  scaling_keeps_order(exact.top * bottom, top * exact.bottom, chance.scale.value())
+}

@@ -1,0 +1,33 @@
+import ./helpers { tally_of }
+
+const usual = Question { max_digits: 100 }
+
+fn died_out(tallies: [Tally]) -> List<Text> {
+  forecast(tallies, usual).map(outlook => outlook.died_out.text())
+}
+
+test "the chance rises with each generation" {
+  expect died_out(List.filled(3, tally_of([0, 1, 1, 2]))) == ["25.0000%", "39.0625%", "48.3459%"]
+}
+
+test "it doesn't fall when large families follow small ones" {
+  expect died_out([tally_of([0, 1, 1]), tally_of([9]), tally_of([0, 0]), tally_of([9])])
+    == ["33.3333%", "33.3333%", "100%", "100%"]
+}
+
+test "it's still worked out when the fraction is far too long" {
+  // In the long run this tends to the root of 2q = 1 + q^3, which is 0.61803398…
+  outlooks = forecast(List.filled(40, tally_of([0, 3])), usual)
+  expect outlooks[39].died_out.text() == "61.8034%"
+  expect outlooks[39].fraction is none
+}
+
+test "a chance that's only a hair above nothing isn't 0%" {
+  expect died_out([tally_of([1 << 56]), tally_of([0, 1])]) == ["0%", "<0.0001%"]
+}
+
+test "a half is rounded up even when the steps to it aren't decimals" {
+  // The line survives with a chance of 3/128 times 1/3, and so dies out with one of 99.21875%.
+  mostly_childless = tally_of(List.filled(3, Size(1)) + List.filled(125, Size(0)))
+  expect died_out([mostly_childless, tally_of([0, 0, 1])])[1] == "99.2188%"
+}

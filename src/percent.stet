@@ -1,0 +1,75 @@
+// A chance as the report shows it: a percentage with four decimal places.
+
+import big { Nat }
+import ./bounds { Bounds }
+import ./ratio { Ratio }
+
+pub const million = 1_000_000
+
+pub type Millionths = Int where 0 <= it <= million
+
+// A chance that only rounds to 0% or 100% is kept apart from one that's impossible or certain.
+pub type Percent = impossible | about(Millionths) | certain
+
+// Says that this is the chance, rounded to the nearest millionth, with a half going up.
+pub spec fn Percent.shows(self, chance: Ratio) -> Bool {
+  match self {
+    :impossible => chance.top == 0
+    :certain => chance.top == chance.bottom
+    :about(n) => 0 < chance.top < chance.bottom
+      and (2 * n - 1) * chance.bottom <= 2 * million * chance.top < (2 * n + 1) * chance.bottom
+  }
+}
+
+// Puts percentages in order, from impossible to certain.
+pub fn Percent.rank(self) -> Int {
+  match self {
+    :impossible => -1
+    :about(n) => n
+    :certain => million + 1
+  }
+}
+
+// Returns none if the bounds are too far apart to tell.
+pub fn round(chance: Bounds) -> Percent? {
+  claim if result is some(percent) { percent.shows(chance.exact) }
+
+  if chance.high.is_zero() { return :impossible }
+  if chance.is_exact() and chance.low.compare(chance.scale) == 0 { return :certain }
+  if chance.high.compare(chance.scale) > 0 { return none }
+
+  // The low bound gives a candidate, which stands if the high one doesn't reach past the next half.
+  halves = Nat.from_u64(2 * million)
+  division = chance.low.mul(halves).add(chance.scale).div_rem(chance.scale.add(chance.scale))
+    else panic("a scale isn't 0")
+  nearest = Millionths.of(division.quotient.to_u64() else panic("the chance is below 1"))
+    else panic("the chance is below 1")
+  next_half = chance.scale.mul(Nat.from_u64(u64(2 * nearest + 1)))
+  if chance.high.mul(halves).compare(next_half) > 0 { return none }
+
+  proof bounds.compares_as_its_bounds(chance, 1, 1)
+  proof bounds.compares_as_its_bounds(chance, 2 * nearest - 1, 2 * million)
+  proof bounds.compares_as_its_bounds(chance, 2 * nearest + 1, 2 * million)
+  :about(nearest)
+}
+
+pub fn Percent.text(self) -> Text {
+  match self {
+    :impossible => "0%"
+    :certain => "100%"
+    :about(0) => "<0.0001%"
+    :about(n) if n == million => ">99.9999%"
+    :about(n) => "{n / 10_000}.{(n % 10_000).zero_pad(4)}%"
+  }
+}
+
+pub proof fn rounding_keeps_order(a: Percent, low: Ratio, b: Percent, high: Ratio) {
+  require a.shows(low), b.shows(high), low.at_most(high)
+  claim a.rank() <= b.rank()
+
+  if a is :about(m) and b is :about(n) {
+    mul_monotonic((2 * m - 1) * low.bottom, 2 * million * low.top, high.bottom)
+    scaling_keeps_order(2 * million * high.top, (2 * n + 1) * high.bottom, low.bottom)
+    scaling_keeps_order(2 * m - 1, 2 * n + 1, low.bottom * high.bottom)
+  }
+}
