@@ -86,6 +86,12 @@ pub fn Bounds.is_exact(self) -> Bool {
   @low.compare(@high) == 0
 }
 
+pub fn Bounds.is_certain(self) -> Bool {
+  claim if result { @exact.top == @exact.bottom }
+
+  @is_exact() and @low.compare(@scale) == 0
+}
+
 pub fn Bounds.plus(self, other: Bounds) -> Bounds {
   require @scale == other.scale
   claim result.exact == @exact.plus(other.exact)

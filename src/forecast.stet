@@ -1,27 +1,29 @@
 // Works out how one founder's line stands after each generation.
 
 import ./bounds { Scale }
+import ./founders { Founders, Target }
 import ./fraction { Fraction }
 import ./model
 import ./percent { Percent }
 import ./tally { Tally }
 
-pub data Question { max_digits: Size }
+pub data Question { survival: Target, max_digits: Size }
 
 // `fraction` is the chance of having died out once more, unless it's too long.
-pub data Outlook { died_out: Percent, fraction: Fraction? }
+pub data Outlook { died_out: Percent, founders: Founders, fraction: Fraction? }
 
 // Says that an outlook is right for the line after a generation for each tally.
-pub spec fn Outlook.is_right(self, tallies: [Tally]) -> Bool {
+pub spec fn Outlook.is_right(self, tallies: [Tally], question: Question) -> Bool {
   chance = model.extinction(tallies)
   @died_out.shows(chance)
+    and @founders.are_fewest(chance, question.survival)
     and if @fraction is some(exact) { exact.ratio().equals(chance) } else { true }
 }
 
 // Returns an outlook for each generation, whose families are drawn from the tally at its position.
 pub fn forecast(tallies: [Tally], question: Question) -> List<Outlook> {
   claim result.size == tallies.size
-  claim every at, outlook in result { outlook.is_right(tallies[..at + 1]) }
+  claim every at, outlook in result { outlook.is_right(tallies[..at + 1], question) }
 
   // The chance of having died out never falls, even after rounding.
   claim every at in 1..result.size {
@@ -40,7 +42,7 @@ pub fn forecast(tallies: [Tally], question: Question) -> List<Outlook> {
   var outlooks = List<Outlook>()
   for done in 0..tallies.size {
     invariant outlooks.size == done
-    invariant every at, outlook in outlooks { outlook.is_right(tallies[..at + 1]) }
+    invariant every at, outlook in outlooks { outlook.is_right(tallies[..at + 1], question) }
 
     outlooks.push(settle(tallies[..done + 1], question))
   }
@@ -50,7 +52,7 @@ pub fn forecast(tallies: [Tally], question: Question) -> List<Outlook> {
 
 // Tries finer and finer scales, until the bounds leave only one answer.
 fn settle(tallies: [Tally], question: Question) -> Outlook {
-  claim result.is_right(tallies)
+  claim result.is_right(tallies, question)
 
   var scale = bounds.first_scale(tallies)
   loop {
@@ -60,11 +62,12 @@ fn settle(tallies: [Tally], question: Question) -> Outlook {
 }
 
 fn attempt(tallies: [Tally], question: Question, scale: Scale) -> Outlook? {
-  claim if result is some(outlook) { outlook.is_right(tallies) }
+  claim if result is some(outlook) { outlook.is_right(tallies, question) }
 
   chance = bounds.extinction(tallies, scale)
   Outlook {
     died_out: try percent.round(chance),
+    founders: try founders.fewest(chance, question.survival),
     fraction: fraction.extinction(tallies, question.max_digits),
   }
 }

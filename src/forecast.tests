@@ -1,6 +1,6 @@
 import ./helpers { tally_of }
 
-const usual = Question { max_digits: 100 }
+const usual = Question { survival: 950_000, max_digits: 100 }
 
 fn died_out(tallies: [Tally]) -> List<Text> {
   forecast(tallies, usual).map(outlook => outlook.died_out.text())
@@ -30,4 +30,27 @@ test "a half is rounded up even when the steps to it aren't decimals" {
   // The line survives with a chance of 3/128 times 1/3, and so dies out with one of 99.21875%.
   mostly_childless = tally_of(List.filled(3, Size(1)) + List.filled(125, Size(0)))
   expect died_out([mostly_childless, tally_of([0, 0, 1])])[1] == "99.2188%"
+}
+
+fn founders_needed(tallies: [Tally], survival: Target) -> Text {
+  outlook = settle(tallies, Question { ..usual, survival })
+  if outlook.founders is :count(n) { "{n}" } else { "hopeless" }
+}
+
+test "a tie with the target is enough, even when the steps to it aren't decimals" {
+  // A line survives with a chance of 3/4 times 2/3.
+  tallies = [tally_of([0, 1, 1, 1]), tally_of([0, 1, 1])]
+  expect founders_needed(tallies, 750_000) == "2"
+  expect founders_needed(tallies, 750_001) == "3"
+}
+
+test "missing the target by a hair isn't enough" {
+  expect founders_needed([tally_of([0, 1 << 56])], 500_000) == "1"
+  expect founders_needed([tally_of([0, 1 << 56]), tally_of([0, 1])], 500_000) == "2"
+}
+
+test "a count that needs a finer scale is exact" {
+  // A line survives with a chance of 10^-30, so the count is about 10^30 times ln 2.
+  tallies = List.filled(30, tally_of([1, 0, 0, 0, 0, 0, 0, 0, 0, 0]))
+  expect founders_needed(tallies, 500_000) == "693147180559945309417232121458"
 }

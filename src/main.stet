@@ -6,6 +6,7 @@ import cli
 import csv
 import io
 import ./forecast
+import ./percent
 import ./periods
 import ./records
 import ./report
@@ -19,6 +20,7 @@ data Options {
   start: records.Year?,  // when the first period begins, if not with the earliest family
   period_years: periods.Length = 30,  // the length of a period, which stands for a generation
   generations: Positive = 5,  // how many generations to follow
+  survival: Survival = 95,  // the chance of survival to find founders for, as a percentage
   digits: Positive = 100,  // the longest denominator to print in an exact fraction
 }
 
@@ -26,9 +28,11 @@ Options is cli.Cli {
   file as "FILE",
   heirs as "--heirs COLUMNS",
   start as "--start YEAR",
+  survival as "--survival PERCENT",
   generations as "-g --generations"
 }
 
+type Survival = percent.Written where 0 < it < 100, "must be above 0 and below 100"
 type Positive = Size where it >= 1
 
 // A column that was named twice would count its children twice.
@@ -80,9 +84,9 @@ fn run(options: Options) {
     )
   }
 
-  question = forecast.Question { max_digits: options.digits }
+  question = forecast.Question { survival: options.survival.units, max_digits: options.digits }
   outlooks = forecast.forecast(generations.map(generation => generation.tally), question)
-  print(report.chances(generations, outlooks))
+  print(report.chances(generations, outlooks, question))
   print(report.fractions(outlooks, question.max_digits))
 }
 

@@ -35,12 +35,12 @@ test "the whole report" with scenarios {
     1730-1759         2  1  0  1
 
     One founder's line, if families are independent
-    Generation  Period      Died out
-             1  1700-1729   25.0000%
-             2  1730-1759   50.0000%
-             3  1730-1759*  60.1563%
-             4  1730-1759*  66.5558%
-             5  1730-1759*  71.0514%
+    Generation  Period      Died out  Founders for 95% survival
+             1  1700-1729   25.0000%                          3
+             2  1730-1759   50.0000%                          5
+             3  1730-1759*  60.1563%                          6
+             4  1730-1759*  66.5558%                          8
+             5  1730-1759*  71.0514%                          9
     * The records have ended, so their last period is used again.
 
     Exact chance of having died out
@@ -86,6 +86,15 @@ test "the user chooses how many generations, and how long a fraction" with scena
       The rest need more than 3 digits below the line. Raise --digits to see them.
 
       """)
+  })
+}
+
+test "the user chooses the chance of survival" with scenarios {
+  with_parish(() => {
+    expect run_command("parish.csv -g 1 --survival 93.75").stdout
+      .contains("93.75% survival\n         1  1700-1729  25.0000%                             2\n")
+    expect run_command("-", input: "family,year,sons\nAsh,1700,0\n").stdout
+      .contains("100%        no number is enough\n")
   })
 }
 
@@ -136,6 +145,9 @@ test "a wrong command line exits with 2" with scenarios {
     "parish.csv --period-years 0",
     "parish.csv --start 17000",
     "parish.csv --generations 0",
+    "parish.csv --survival 0",
+    "parish.csv --survival 100",
+    "parish.csv --survival 95.00001",
   )
   with_parish(() => {
     outcome = run_command(arguments)

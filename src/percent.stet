@@ -8,6 +8,9 @@ pub const million = 1_000_000
 
 pub type Millionths = Int where 0 <= it <= million
 
+// A percentage as people write it, whose units are millionths.
+pub type Written = Decimal(4)
+
 // A chance that only rounds to 0% or 100% is kept apart from one that's impossible or certain.
 pub type Percent = impossible | about(Millionths) | certain
 
@@ -35,7 +38,7 @@ pub fn round(chance: Bounds) -> Percent? {
   claim if result is some(percent) { percent.shows(chance.exact) }
 
   if chance.high.is_zero() { return :impossible }
-  if chance.is_exact() and chance.low.compare(chance.scale) == 0 { return :certain }
+  if chance.is_certain() { return :certain }
   if chance.high.compare(chance.scale) > 0 { return none }
 
   // The low bound gives a candidate, which stands if the high one doesn't reach past the next half.
@@ -59,7 +62,7 @@ pub fn Percent.text(self) -> Text {
     :certain => "100%"
     :about(0) => "<0.0001%"
     :about(n) if n == million => ">99.9999%"
-    :about(n) => "{n / 10_000}.{(n % 10_000).zero_pad(4)}%"
+    :about(n) => "{Written.units(n)}%"
   }
 }
 

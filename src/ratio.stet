@@ -61,3 +61,13 @@ pub proof fn exponents_add(a: Ratio, m: Int, n: Int) {
 
   if m > 0 { exponents_add(a, m - 1, n) }
 }
+
+pub proof fn power_of_square(a: Ratio, n: Int) {
+  require n >= 0
+  claim a.times(a).power(n) == a.power(2 * n)
+
+  if n > 0 {
+    power_of_square(a, n - 1)
+    exponents_add(a, 2, 2 * n - 2)
+  }
+}

@@ -2,7 +2,9 @@
 
 import printf
 import unicode
-import ./forecast { Outlook }
+import ./forecast { Outlook, Question }
+import ./founders { Founders }
+import ./percent
 import ./periods { Generation, Period }
 import ./records { Reason, Records, Year }
 
@@ -66,25 +68,35 @@ fn frequency_row(period: Period, sizes: [Size]) -> List<Text> {
   cells
 }
 
-pub fn chances(generations: [Generation], outlooks: [Outlook]) -> Text {
+pub fn chances(generations: [Generation], outlooks: [Outlook], question: Question) -> Text {
   var rows = List<List<Text>>()
   for at, outlook in outlooks {
     generation = generations[at]
     mark = if generation.is_past_records { "*" } else { "" }
-    rows.push(["{at + 1}", "{generation.years}{mark}", outlook.died_out.text()])
+    rows.push([
+      "{at + 1}",
+      "{generation.years}{mark}",
+      outlook.died_out.text(),
+      founder_count(outlook.founders),
+    ])
   }
 
-  headings: List<Text> = ["Generation", "Period", "Died out"]
-  var text = section("One founder's line, if families are independent", headings, rows, [
-    :right,
-    :left,
-    :right,
-  ])
+  target = percent.Written.units(question.survival).text().without_trailing_zeros()
+  headings: List<Text> = ["Generation", "Period", "Died out", "Founders for {target}% survival"]
+  title = "One founder's line, if families are independent"
+  var text = section(title, headings, rows, [:right, :left, :right, :right])
   if generations.any(generation => generation.is_past_records) {
     text.add("* The records have ended, so their last period is used again.\n")
   }
 
   text
+}
+
+fn founder_count(needed: Founders) -> Text {
+  match needed {
+    :count(n) => n.decimal().with_commas()
+    :hopeless => "no number is enough"
+  }
 }
 
 pub fn fractions(outlooks: [Outlook], max_digits: Size) -> Text {
