@@ -1,5 +1,6 @@
 // Works out how one founder's line stands after each generation.
 
+import ./bearers
 import ./bounds { Scale }
 import ./founders { Founders, Target }
 import ./fraction { Fraction }
@@ -7,12 +8,13 @@ import ./model
 import ./percent { Percent }
 import ./tally { Tally }
 
-pub data Question { survival: Target, max_digits: Size }
+pub data Question { few: Size, survival: Target, max_digits: Size }
 
 // `fraction` is the chance of having died out once more, unless it's too long.
-pub data Outlook { died_out: Percent, founders: Founders, fraction: Fraction? }
+pub data Outlook { died_out: Percent, only_a_few: Percent, founders: Founders, fraction: Fraction? }
 
-// Says that an outlook is right for the line after a generation for each tally.
+// Says that an outlook is right for the line after a generation for each tally. It says
+// nothing of `only_a_few`.
 pub spec fn Outlook.is_right(self, tallies: [Tally], question: Question) -> Bool {
   chance = model.extinction(tallies)
   @died_out.shows(chance)
@@ -67,6 +69,7 @@ fn attempt(tallies: [Tally], question: Question, scale: Scale) -> Outlook? {
   chance = bounds.extinction(tallies, scale)
   Outlook {
     died_out: try percent.round(chance),
+    only_a_few: try percent.round(bearers.only_a_few(tallies, question.few, scale)),
     founders: try founders.fewest(chance, question.survival),
     fraction: fraction.extinction(tallies, question.max_digits),
   }

@@ -1,6 +1,6 @@
 import ./helpers { tally_of }
 
-const usual = Question { survival: 950_000, max_digits: 100 }
+const usual = Question { few: 3, survival: 950_000, max_digits: 100 }
 
 fn died_out(tallies: [Tally]) -> List<Text> {
   forecast(tallies, usual).map(outlook => outlook.died_out.text())

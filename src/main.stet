@@ -20,6 +20,7 @@ data Options {
   start: records.Year?,  // when the first period begins, if not with the earliest family
   period_years: periods.Length = 30,  // the length of a period, which stands for a generation
   generations: Positive = 5,  // how many generations to follow
+  few: Positive = 3,  // the most bearers that count as only a few
   survival: Survival = 95,  // the chance of survival to find founders for, as a percentage
   digits: Positive = 100,  // the longest denominator to print in an exact fraction
 }
@@ -84,7 +85,12 @@ fn run(options: Options) {
     )
   }
 
-  question = forecast.Question { survival: options.survival.units, max_digits: options.digits }
+  question = forecast.Question {
+    few: options.few,
+    survival: options.survival.units,
+    max_digits: options.digits,
+  }
+
   outlooks = forecast.forecast(generations.map(generation => generation.tally), question)
   print(report.chances(generations, outlooks, question))
   print(report.fractions(outlooks, question.max_digits))

@@ -35,12 +35,12 @@ test "the whole report" with scenarios {
     1730-1759         2  1  0  1
 
     One founder's line, if families are independent
-    Generation  Period      Died out  Founders for 95% survival
-             1  1700-1729   25.0000%                          3
-             2  1730-1759   50.0000%                          5
-             3  1730-1759*  60.1563%                          6
-             4  1730-1759*  66.5558%                          8
-             5  1730-1759*  71.0514%                          9
+    Generation  Period      Died out  1-3 bearers  Founders for 95% survival
+             1  1700-1729   25.0000%     75.0000%                          3
+             2  1730-1759   50.0000%     37.5000%                          5
+             3  1730-1759*  60.1563%     21.8750%                          6
+             4  1730-1759*  66.5558%     14.7705%                          8
+             5  1730-1759*  71.0514%     10.7744%                          9
     * The records have ended, so their last period is used again.
 
     Exact chance of having died out
@@ -91,10 +91,20 @@ test "the user chooses how many generations, and how long a fraction" with scena
 
 test "the user chooses the chance of survival" with scenarios {
   with_parish(() => {
-    expect run_command("parish.csv -g 1 --survival 93.75").stdout
-      .contains("93.75% survival\n         1  1700-1729  25.0000%                             2\n")
+    expect run_command("parish.csv -g 1 --survival 93.75").stdout.contains(
+      "93.75% survival\n         1  1700-1729  25.0000%     75.0000%                             2\n"
+    )
     expect run_command("-", input: "family,year,sons\nAsh,1700,0\n").stdout
-      .contains("100%        no number is enough\n")
+      .contains("100%           0%        no number is enough\n")
+  })
+}
+
+test "the user chooses how many bearers are a few" with scenarios {
+  with_parish(() => {
+    expect run_command("parish.csv -g 1 --few 1").stdout.contains("""
+      Generation  Period     Died out  1 bearer  Founders for 95% survival
+               1  1700-1729  25.0000%  25.0000%                          3
+      """)
   })
 }
 
@@ -145,6 +155,7 @@ test "a wrong command line exits with 2" with scenarios {
     "parish.csv --period-years 0",
     "parish.csv --start 17000",
     "parish.csv --generations 0",
+    "parish.csv --few 0",
     "parish.csv --survival 0",
     "parish.csv --survival 100",
     "parish.csv --survival 95.00001",

@@ -77,14 +77,22 @@ pub fn chances(generations: [Generation], outlooks: [Outlook], question: Questio
       "{at + 1}",
       "{generation.years}{mark}",
       outlook.died_out.text(),
+      outlook.only_a_few.text(),
       founder_count(outlook.founders),
     ])
   }
 
+  few = if question.few == 1 { "1 bearer" } else { "1-{question.few} bearers" }
   target = percent.Written.units(question.survival).text().without_trailing_zeros()
-  headings: List<Text> = ["Generation", "Period", "Died out", "Founders for {target}% survival"]
+  headings: List<Text> = [
+    "Generation",
+    "Period",
+    "Died out",
+    few,
+    "Founders for {target}% survival",
+  ]
   title = "One founder's line, if families are independent"
-  var text = section(title, headings, rows, [:right, :left, :right, :right])
+  var text = section(title, headings, rows, [:right, :left, :right, :right, :right])
   if generations.any(generation => generation.is_past_records) {
     text.add("* The records have ended, so their last period is used again.\n")
   }
