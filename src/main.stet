@@ -34,7 +34,7 @@ Options is cli.Cli {
 }
 
 type Survival = percent.Written where 0 < it < 100, "must be above 0 and below 100"
-type Positive = Size where it >= 1
+type Positive = Int where 1 <= it <= 1 << 56
 
 // A column that was named twice would count its children twice.
 type HeirColumns = Text
@@ -54,7 +54,7 @@ fn load(file: cli.FileOrDash, heir_columns: [Text]) -> records.Records {
   // An older spreadsheet's encoding can only spoil a name, since the counts are in ASCII.
   records.read(contents.utf8_lossy(), heir_columns) catch e {
     fail Failure.unusable_records(match e {
-      csv.ParseError(problem) => "{problem}"
+      csv.ParseError(problem) => "line {problem.line}: {problem.kind.message()}"
       records.HeaderError(:missing_column(name)) => "the first row has no column called {name}"
       records.HeaderError(:repeated_column(name)) => "the first row has two columns called {name}"
     })

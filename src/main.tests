@@ -41,7 +41,7 @@ test "the whole report" with scenarios {
              3  1730-1759*  60.1563%     21.8750%                          6
              4  1730-1759*  66.5558%     14.7705%                          8
              5  1730-1759*  71.0514%     10.7744%                          9
-    * The records have ended, so their last period is used again.
+    * No complete family is this late, so the last period is used again.
 
     Exact chance of having died out
     Generation 1: 1/4

@@ -94,7 +94,7 @@ pub fn chances(generations: [Generation], outlooks: [Outlook], question: Questio
   title = "One founder's line, if families are independent"
   var text = section(title, headings, rows, [:right, :left, :right, :right, :right])
   if generations.any(generation => generation.is_past_records) {
-    text.add("* The records have ended, so their last period is used again.\n")
+    text.add("* No complete family is this late, so the last period is used again.\n")
   }
 
   text
