@@ -19,19 +19,34 @@ pub data Records { families: List<Family> = [], set_aside: List<SetAside> = [] }
 
 pub type HeaderError = missing_column(Text) | repeated_column(Text)
 
+// A lone `"` opens a quoted cell, so the rows up to the next one would vanish into it.
+pub data DittoMark { line: Size }
+
 // Column names are in lower case, with no spaces around them.
 data Header { names: List<Text>, family: Size, year: Size, complete: Size?, heirs: List<Size> }
 
 // Reads CSV text. A family's heirs are the total of its cells in `heir_columns`.
 pub fn read(text: Str, heir_columns: [Text]) -> Records {
   (first_line, _) = text.trim_start().cut('\n')
-  var reader = csv.reader(text, csv.guess_separator(first_line))
+  separator = csv.guess_separator(first_line)
+  var reader = csv.reader(text, separator)
   if not next_filled_row(edit reader) { fail HeaderError.missing_column("family") }
   header = read_header(reader.row, heir_columns)
 
   var records = Records {}
-  while next_filled_row(edit reader) { records.add(header, reader.row, reader.line) }
+  while next_filled_row(edit reader) {
+    if reader.row.any(cell => holds_rows(cell, separator)) { fail DittoMark { line: reader.line } }
+    records.add(header, reader.row, reader.line)
+  }
+
   records
+}
+
+// Spots what lies between two ditto marks. Unlike a note of several lines, it starts where a cell
+// ends.
+fn holds_rows(cell: Str, separator: csv.Separator) -> Bool {
+  first = cell.trim_chars(" ").get(0) else return false
+  (first == separator or first is '\r' | '\n') and cell.has('\n') and cell.has(separator)
 }
 
 // Skips rows of empty cells, which spreadsheets often leave behind.

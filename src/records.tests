@@ -50,6 +50,15 @@ test "a spreadsheet's export is read as it is" {
   }
 }
 
+test "ditto marks don't hide a family" {
+  rows = each(
+    "Ash,1700,2,\"\nElm,1701,0,\"\n",
+    "\",1700,2,1\r\n\",1701,0,1\r\n",
+    "Ash,1700,2,\" \r\nElm,1701,0,\"",
+  )
+  expect read(header + rows, ["sons"]) fails DittoMark { line: 2 }
+}
+
 test "each column that's used has to be there, once" {
   expect read("", ["sons"]) fails HeaderError.missing_column("family")
   expect read("family,sons\n", ["sons"]) fails HeaderError.missing_column("year")
