@@ -127,7 +127,11 @@ fn says_yes(cell: Str) -> Bool {
 }
 
 // Accepts only digits, so that a blank, a dash, "?" and "2+" are all unknown.
-fn number_in(cell: Str) -> Size? { Size.of(try cell.trim().parse_digits(10)) }
+fn number_in(cell: Str) -> Size? {
+  claim if result is some(n) { parsed_int(cell.trim()) == n }
+
+  Size.of(try cell.trim().parse_digits(10))
+}
 
 fn year_in(cell: Str) -> Year? { Year.of(try number_in(cell)) }
 
