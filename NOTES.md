@@ -17,3 +17,17 @@
    once, and 0% and 100% mean impossible and certain.
 4. The chance of having died out never falls from one generation to the next.
 5. The founder count meets the survival chance that I asked for, and no smaller count does.
+
+## Other rules
+- If a generation's period has no complete family, but a later one has, the tallies are printed and
+  the forecast is refused. The gap is never skipped or taken as childless.
+- Families earlier than `--start` are left out, and the summary says how many.
+- A year is from 0 to 9999. Any other, or a dual date such as 1700/01, sets the family aside.
+- Two rows with the same name are two families.
+- Cells may be separated by commas, semicolons, tabs or bars. Headings ignore case, spaces around a
+  cell don't matter, and empty rows are skipped. Bytes that aren't UTF-8 show as a replacement mark.
+- A file is refused if it isn't valid CSV, or if a `"` used as a ditto mark would hide rows.
+- A half in the fifth decimal place rounds up. A chance that only rounds to 0% or 100% is shown as
+  `<0.0001%` or `>99.9999%`.
+- A fraction is left out if it, or one on the way to it, is longer than `--digits` allows.
+- Meeting the survival chance exactly is enough. The founders all start in the first period.
