@@ -31,7 +31,6 @@ pub fn forecast(tallies: [Tally], question: Question) -> List<Outlook> {
   claim every at in 1..result.size {
     result[at - 1].died_out.rank() <= result[at].died_out.rank()
   } by {
-    prove tallies[..at] + [tallies[at]] == tallies[..at + 1]
     model.extinction_never_falls(tallies[..at], tallies[at])
     percent.rounding_keeps_order(
       result[at - 1].died_out,
@@ -44,6 +43,8 @@ pub fn forecast(tallies: [Tally], question: Question) -> List<Outlook> {
   var outlooks = List<Outlook>()
   for done in 0..tallies.size {
     invariant outlooks.size == done
+
+    // Each outlook shows its own generation's true chance, which is why their order carries over.
     invariant every at, outlook in outlooks { outlook.is_right(tallies[..at + 1], question) }
 
     outlooks.push(settle(tallies[..done + 1], question))

@@ -92,13 +92,6 @@ proof fn more_are_enough(line_ends: Ratio, fewer: Int, more: Int, target: Target
 
   if fewer < more {
     more_are_enough(line_ends, fewer, more - 1, target)
-    before = line_ends.power(more - 1)
-    product_grows(
-      line_ends.top,
-      before.top * million,
-      line_ends.bottom,
-      (million - target) * before.bottom,
-    )
   } else if whole(1).at_most(line_ends) {
     ratio.power_keeps_order(whole(1), line_ends, more)
     prove whole(1).power(more) == whole(1)

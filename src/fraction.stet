@@ -71,8 +71,6 @@ fn Fraction.of(top: Size, bottom: Size) -> Fraction {
 fn Fraction.plus(self, other: Fraction) -> Fraction {
   claim result.exact == @exact.plus(other.exact)
 
-  proof ratio.plus_keeps_order(@ratio(), other.ratio(), @exact, other.exact)
-  proof ratio.plus_keeps_order(@exact, other.exact, @ratio(), other.ratio())
   Fraction {
     top: @top.mul(other.bottom).add(other.top.mul(@bottom)),
     bottom: @bottom.mul(other.bottom),
@@ -83,8 +81,6 @@ fn Fraction.plus(self, other: Fraction) -> Fraction {
 fn Fraction.times(self, other: Fraction) -> Fraction {
   claim result.exact == @exact.times(other.exact)
 
-  proof ratio.times_keeps_order(@ratio(), other.ratio(), @exact, other.exact)
-  proof ratio.times_keeps_order(@exact, other.exact, @ratio(), other.ratio())
   Fraction {
     top: @top.mul(other.top),
     bottom: @bottom.mul(other.bottom),
@@ -107,11 +103,6 @@ fn Fraction.reduced(self) -> Fraction {
   common = @top.gcd(@bottom)
   top = divide_exactly(@top, common)
   bottom = divide_exactly(@bottom, common)
-  proof scaling_keeps_order(
-    top.value() * @exact.bottom,
-    @exact.top * bottom.value(),
-    common.value(),
-  )
   Fraction { top, bottom, exact: @exact }
 }
 

@@ -29,7 +29,6 @@ pub proof fn extinction_never_falls(tallies: [Tally], next: Tally) {
 
   if tallies.first() is some(first) {
     extinction_never_falls(tallies[1..], next)
-    prove (tallies + [next])[1..] == tallies[1..] + [next]
     ending_keeps_order(
       first.rows,
       first.families,
@@ -48,7 +47,6 @@ proof fn ending_keeps_order(rows: [Frequency], families: Int, low: Ratio, high: 
     share = Ratio { top: row.families, bottom: families }
     ending_keeps_order(earlier, families, low, high)
     ratio.power_keeps_order(low, high, row.heirs)
-    ratio.times_keeps_order(share, low.power(row.heirs), share, high.power(row.heirs))
     ratio.plus_keeps_order(
       all_lines_end(earlier, families, low),
       share.times(low.power(row.heirs)),

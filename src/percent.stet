@@ -71,8 +71,6 @@ pub proof fn rounding_keeps_order(a: Percent, low: Ratio, b: Percent, high: Rati
   claim a.rank() <= b.rank()
 
   if a is :about(m) and b is :about(n) {
-    mul_monotonic((2 * m - 1) * low.bottom, 2 * million * low.top, high.bottom)
     scaling_keeps_order(2 * million * high.top, (2 * n + 1) * high.bottom, low.bottom)
-    scaling_keeps_order(2 * m - 1, 2 * n + 1, low.bottom * high.bottom)
   }
 }

@@ -28,21 +28,11 @@ pub spec fn Ratio.at_most(self, other: Ratio) -> Bool { @top * other.bottom <= o
 pub proof fn plus_keeps_order(a: Ratio, b: Ratio, more_a: Ratio, more_b: Ratio) {
   require a.at_most(more_a), b.at_most(more_b)
   claim a.plus(b).at_most(more_a.plus(more_b))
-
-  mul_monotonic(a.top * more_a.bottom, more_a.top * a.bottom, b.bottom * more_b.bottom)
-  mul_monotonic(b.top * more_b.bottom, more_b.top * b.bottom, a.bottom * more_a.bottom)
 }
 
 pub proof fn times_keeps_order(a: Ratio, b: Ratio, more_a: Ratio, more_b: Ratio) {
   require a.at_most(more_a), b.at_most(more_b)
   claim a.times(b).at_most(more_a.times(more_b))
-
-  product_grows(
-    a.top * more_a.bottom,
-    b.top * more_b.bottom,
-    more_a.top * a.bottom,
-    more_b.top * b.bottom,
-  )
 }
 
 pub proof fn power_keeps_order(a: Ratio, more_a: Ratio, n: Int) {
@@ -66,8 +56,5 @@ pub proof fn power_of_square(a: Ratio, n: Int) {
   require n >= 0
   claim a.times(a).power(n) == a.power(2 * n)
 
-  if n > 0 {
-    power_of_square(a, n - 1)
-    exponents_add(a, 2, 2 * n - 2)
-  }
+  if n > 0 { power_of_square(a, n - 1) }
 }

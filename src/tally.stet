@@ -18,7 +18,6 @@ pub fn Tally.of(sizes: [Size]) -> Tally? {
   if sizes.is_empty() { return none }
   var rows = List<Frequency>()
   for done, heirs in sizes {
-    invariant rows.sum(row => row.families) == done
     invariant every row in rows { row.families == sizes[..done].count_of(row.heirs) }
     invariant every seen in sizes[..done] { rows.any(row => row.heirs == seen) }
     invariant every i in 0..rows.size {

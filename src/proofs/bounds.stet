@@ -76,11 +76,6 @@ proof fn widening_encloses(
   require divisor >= 1, encloses(low, high, scale * divisor, exact)
   require down * divisor <= low < (down + 1) * divisor, (up - 1) * divisor < high <= up * divisor
   claim encloses(down, up, scale, exact)
-
-  scaling_keeps_order(down * divisor, low, exact.bottom)
-  scaling_keeps_order(high, up * divisor, exact.bottom)
-  scaling_keeps_order(down * exact.bottom, exact.top * scale, divisor)
-  scaling_keeps_order(up * exact.bottom, exact.top * scale, divisor)
 }
 
 // What the bounds tell of how their number compares with top/bottom.
@@ -93,12 +88,4 @@ pub proof fn compares_as_its_bounds(chance: Bounds, top: Int, bottom: Int) {
   spec excess = chance.exact.top * bottom - top * chance.exact.bottom
   claim if low >= mark { excess >= 0 and (excess == 0) == (high == mark) }
   claim if high <= mark { excess <= 0 and (excess == 0) == (low == mark) }
-
-  exact = chance.exact
-  scaling_keeps_order(low, mark, exact.bottom)
-  scaling_keeps_order(high, mark, exact.bottom)
-  scaling_keeps_order(chance.low.value(), chance.high.value(), bottom)
-  scaling_keeps_order(chance.low.value() * exact.bottom, exact.top * chance.scale.value(), bottom)
-  scaling_keeps_order(chance.high.value() * exact.bottom, exact.top * chance.scale.value(), bottom)
-  scaling_keeps_order(exact.top * bottom, top * exact.bottom, chance.scale.value())
 }
