@@ -80,7 +80,7 @@ plain number, or if its row has too many or too few cells.
 ## What's proved, and what's tested
 
 These are proved, for any run that gives an answer. The true chance is defined in `src/model.stet`.
-- Each row that's read is either counted or set aside. It's only counted if every cell of heirs
+- A row that's checked is either counted or set aside. It's only counted if every cell of heirs
   holds a number, and then with their total. So an unknown count is never taken as 0.
 - A tally has the right number of families of each size, out of those that it's given.
 - From those tallies, each fraction equals the true chance of having died out, and each "Died out"
@@ -90,12 +90,12 @@ These are proved, for any run that gives an answer. The true chance is defined i
   only appears when the line is certain to end.
 
 These are only tested:
-- Splitting the CSV into rows, finding the columns, reading the `complete` mark, and that a complete
-  family is never set aside.
+- Splitting the CSV into rows and checking each one, finding the columns, reading the year and the
+  `complete` mark, and that a complete family is never set aside.
 - Putting each family in its period, and each period in its generation.
 - The chance of only a few bearers. It's compared, as the fractions are, with a count of every
   possible history of small parishes.
-- That fractions are in lowest terms, that the work always finishes, and the report's wording and
+- That fractions are in lowest terms, that the work finishes, and the report's wording and
   layout.
 
 That reducing a fraction leaves no remainder is checked on every call.
