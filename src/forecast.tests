@@ -22,6 +22,14 @@ test "it's still worked out when the fraction is far too long" {
   expect outlooks[39].fraction is none
 }
 
+test "a short fraction is given after one that's too long" {
+  tallies = List.filled(10, tally_of([0, 1, 1, 2])) + [tally_of([0, 0])]
+  fractions = forecast(tallies, usual).map(outlook => outlook.fraction.map(chance => chance.text()))
+  expect fractions.map(text => text is not none)
+    == List.filled(7, true) + List.filled(3, false) + [true]
+  expect fractions[10] == "1"
+}
+
 test "a chance that's only a hair above nothing isn't 0%" {
   expect died_out([tally_of([1 << 56]), tally_of([0, 1])]) == ["0%", "<0.0001%"]
 }

@@ -34,3 +34,22 @@ test "the fraction is the share of histories with no bearers, in lowest terms" (
   expect chance.top.mul(counted.total) == counted.ways[0].mul(chance.bottom)
   expect chance.top.gcd(chance.bottom) == Nat.from_u64(1)
 }
+
+type Digits = Int where 1 <= it <= 8
+
+test "a fraction is given if no denominator on the way can be too long" (
+  parish: Parish,
+  max_digits: Digits,
+) {
+  // Each of those denominators divides the one that's never reduced.
+  var unreduced = Nat.from_u64(1)
+  for families in reverse parish {
+    most_heirs = families.max() else panic("there are families")
+    unreduced = unreduced.pow(max(most_heirs, 1)).mul(Nat.from_u64(u64(families.size)))
+  }
+
+  match extinction(tallies_of(parish), max_digits) {
+    some(chance) => expect chance.bottom.decimal().size <= max_digits
+    none => expect unreduced.decimal().size > max_digits
+  }
+}

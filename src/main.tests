@@ -89,6 +89,23 @@ test "the user chooses how many generations, and how long a fraction" with scena
   })
 }
 
+test "a fraction keeps its generation when an earlier one is left out" with scenarios {
+  // The second generation's is 13/27, and the third period is all childless.
+  rows = "family,year,sons\nA,1700,0\nB,1700,1\nC,1700,2\nD,1730,0\nE,1730,2\nF,1730,3\nG,1760,0\n"
+  with_parish(() => {
+    expect run_command("- -g 4 --digits 1", input: rows).stdout.ends_with("""
+      Exact chance of having died out
+      Generation 1: 1/3
+      Generation 3: 1
+      Generation 4: 1
+      The rest need more than 1 digit below the line. Raise --digits to see them.
+
+      """)
+    expect run_command("- -g 4 --digits 2", input: rows).stdout
+      .ends_with("Generation 1: 1/3\nGeneration 2: 13/27\nGeneration 3: 1\nGeneration 4: 1\n")
+  })
+}
+
 test "the user chooses the chance of survival" with scenarios {
   with_parish(() => {
     expect run_command("parish.csv -g 1 --survival 93.75").stdout.contains(
