@@ -31,11 +31,13 @@ pub fn read(text: Str, heir_columns: [Text]) -> Records {
   separator = csv.guess_separator(first_line)
   var reader = csv.reader(text, separator)
   if not next_filled_row(edit reader) { fail HeaderError.missing_column("family") }
+  width = reader.row.size
+  if hides_rows(reader.row, separator, width) { fail DittoMark { line: reader.line } }
   header = read_header(reader.row, heir_columns)
 
   var records = Records {}
   while next_filled_row(edit reader) {
-    if reader.row.any(cell => holds_rows(cell, separator)) { fail DittoMark { line: reader.line } }
+    if hides_rows(reader.row, separator, width) { fail DittoMark { line: reader.line } }
     records.add(header, reader.row, reader.line)
   }
 
@@ -43,10 +45,13 @@ pub fn read(text: Str, heir_columns: [Text]) -> Records {
 }
 
 // Spots what lies between two ditto marks. Unlike a note of several lines, it starts where a cell
-// ends.
-fn holds_rows(cell: Str, separator: csv.Separator) -> Bool {
-  first = cell.trim_chars(" ").get(0) else return false
-  (first == separator or first is '\r' | '\n') and cell.has('\n') and cell.has(separator)
+// ends. It holds the cells between the marks, or if there are none, joins two rows into a wide one.
+fn hides_rows(row: [Text], separator: csv.Separator, width: Size) -> Bool {
+  row.any(cell => {
+    (first_line, some(_)) = cell.cut('\n') else return false
+    (after_mark, _) = first_line.cut(separator)
+    after_mark.is_blank() and (cell.has(separator) or row.size > width)
+  })
 }
 
 // Skips rows of empty cells, which spreadsheets often leave behind.

@@ -55,8 +55,25 @@ test "ditto marks don't hide a family" {
     "Ash,1700,2,\"\nElm,1701,0,\"\n",
     "\",1700,2,1\r\n\",1701,0,1\r\n",
     "Ash,1700,2,\" \r\nElm,1701,0,\"",
+    "Ash,1700,2,\"\t\nElm,1701,0,\"\n",
+    "Ash,1700,2,\"\u{a0}\nElm,1701,0,\"\n",
+    "Ash,1700,2,\"\n\",1701,0,1\n",
   )
   expect read(header + rows, ["sons"]) fails DittoMark { line: 2 }
+}
+
+test "nor does one in the header, or between tabs" {
+  expect read("family,year,sons,\"\nAsh,1700,2,\"\nElm,1701,0,\n", ["sons"]) fails DittoMark {
+    line: 1,
+  }
+
+  expect read("family\tyear\tsons\nAsh\t\"\t2\nElm\t\"\t0\n", ["sons"]) fails DittoMark { line: 2 }
+}
+
+test "a note of several lines isn't taken for ditto marks" {
+  note = each("\n", "\nsee Elm", "twins,\nboth died")
+  expect read("family,year,sons,notes\nAsh,1700,2,\"{note}\"\n", ["sons"])
+    == Records { families: [Family { year: 1700, heirs: 2 }] }
 }
 
 test "each column that's used has to be there, once" {
