@@ -27,8 +27,7 @@ data Header { names: List<Text>, family: Size, year: Size, complete: Size?, heir
 
 // Reads CSV text. A family's heirs are the total of its cells in `heir_columns`.
 pub fn read(text: Str, heir_columns: [Text]) -> Records {
-  (first_line, _) = text.trim_start().cut('\n')
-  separator = csv.guess_separator(first_line)
+  separator = separator_of(text)
   var reader = csv.reader(text, separator)
   if not next_filled_row(edit reader) { fail HeaderError.missing_column("family") }
   width = reader.row.size
@@ -42,6 +41,18 @@ pub fn read(text: Str, heir_columns: [Text]) -> Records {
   }
 
   records
+}
+
+// Only the first row is asked, since the others may be full of commas.
+fn separator_of(text: Str) -> csv.Separator {
+  rows = text.trim_prefix("\u{feff}").trim_start()
+  var is_quoted = false
+  for at, byte in rows.bytes {
+    if byte == '"' { is_quoted = not is_quoted }
+    if byte == '\n' and not is_quoted { return csv.guess_separator(rows[..at]) }
+  }
+
+  csv.guess_separator(rows)
 }
 
 // Spots what lies between two ditto marks. Unlike a note of several lines, it starts where a cell

@@ -50,6 +50,13 @@ test "a spreadsheet's export is read as it is" {
   }
 }
 
+test "the separator is found after empty rows, and in a header of several lines" {
+  start = each("", "\n \n", "\u{feff}\r\n", ";;;\n")
+  note = each("notes", "\"notes, if\nany\"")
+  expect read("{start}{note};family;year;sons\n;Ash;1700;2\n", ["sons"])
+    == Records { families: [Family { year: 1700, heirs: 2 }] }
+}
+
 test "ditto marks don't hide a family" {
   rows = each(
     "Ash,1700,2,\"\nElm,1701,0,\"\n",
