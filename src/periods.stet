@@ -8,11 +8,47 @@ pub type Length = Int where 1 <= it <= 10_000
 // A period has no tally if it has no complete family.
 pub data Period { first_year: Int, last_year: Int, tally: Tally? }
 
+// The number of heirs in each family that belongs to a period. The first period is number 0.
+pub spec fn sizes_in(period: Int, families: [Family], start: Year, length: Length) -> List<Size> {
+  families
+    .filter(family => family.year >= start and (family.year - start) / length == period)
+    .map(family => family.heirs)
+}
+
+// Says that this has the years of the period with this number, and counts just its families.
+pub spec fn Period.is_right(
+  self,
+  number: Int,
+  families: [Family],
+  start: Year,
+  length: Length,
+) -> Bool {
+  sizes = sizes_in(number, families, start, length)
+  @first_year == start + number * length
+    and @last_year == start + (number + 1) * length - 1
+    and if @tally is some(tally) { tally.counts(sizes) } else { sizes.is_empty() }
+}
+
 // Returns consecutive periods, from `start` until the last family. Earlier families aren't in any.
 pub fn group(families: [Family], start: Year, length: Length) -> List<Period> {
+  claim every at, period in result { period.is_right(at, families, start, length) }
+
+  // They go on until the last family, and no further.
+  claim every family in families { family.year < start + result.size * length }
+  claim if result.last() is some(last) { last.tally is not none }
+
+  // No family is lost, or counted twice.
+  claim result.sum(period => period.tally?.families else 0)
+    == families.count(family => family.year >= start)
+
   latest = families.map(family => family.year).max() else return []
   var periods = List<Period>()
   for first_year in Int(start)..=latest by length {
+    invariant first_year == start + periods.size * length
+    invariant every at, period in periods { period.is_right(at, families, start, length) }
+    invariant periods.sum(period => period.tally?.families else 0)
+      == families.count(family => start <= family.year < first_year)
+
     last_year = first_year + length - 1
     within_period = families.filter(family => first_year <= family.year <= last_year)
     periods.push(Period {
@@ -38,6 +74,21 @@ pub data EmptyPeriod { years: Text }
 // Fails at a period with no complete family, since nothing is known about that generation.
 pub fn generations(all_periods: [Period], count: Size) -> List<Generation> {
   require not all_periods.is_empty()
+  claim fails == all_periods.first_items(count).any(period => period.tally is none)
+  claim if succeeds { result.size == count }
+  claim if succeeds {
+    every at, generation in result {
+      period = if at < all_periods.size {
+        all_periods[at]
+      } else {
+        all_periods[all_periods.size - 1]
+      }
+
+      period.tally == generation.tally
+        and generation.years == period.years()
+        and generation.is_past_records == (at >= all_periods.size)
+    }
+  }
 
   List.filled_by(count, at => {
     period = all_periods[min(at, all_periods.size - 1)]

@@ -6,14 +6,17 @@ pub data Frequency { heirs: Size, families: Size }
 pub type Tally { pub readonly rows: List<Frequency>, pub readonly families: Size }
   claim @families >= 1 and @families == @rows.sum(row => row.families)
 
+// Says that this is the tally of just these families, given by their numbers of heirs.
+pub spec fn Tally.counts(self, sizes: [Size]) -> Bool {
+  @families == sizes.size
+    and (every row in @rows { row.families == sizes.count_of(row.heirs) })
+    and every heirs in sizes { @rows.any(row => row.heirs == heirs) }
+}
+
 // Takes each family's number of heirs. Returns none if there are no families.
 pub fn Tally.of(sizes: [Size]) -> Tally? {
   claim (result is none) == sizes.is_empty()
-  claim if result is some(tally) { tally.families == sizes.size }
-  claim if result is some(tally) {
-    every row in tally.rows { row.families == sizes.count_of(row.heirs) }
-      and every heirs in sizes { tally.rows.any(row => row.heirs == heirs) }
-  }
+  claim if result is some(tally) { tally.counts(sizes) }
 
   if sizes.is_empty() { return none }
   var rows = List<Frequency>()
