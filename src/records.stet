@@ -1,6 +1,7 @@
 // Reads transcribed records, one family to a row, and sets aside those that are incomplete.
 
 import csv
+import ./transcript
 
 pub type Year = Int where 0 <= it <= 9999
 
@@ -23,10 +24,61 @@ pub type HeaderError = missing_column(Text) | repeated_column(Text)
 pub data DittoMark { line: Size }
 
 // Column names are in lower case, with no spaces around them.
-data Header { names: List<Text>, family: Size, year: Size, complete: Size?, heirs: List<Size> }
+type Header {
+  names: List<Text>,
+  family: Size,
+  year: Size,
+  complete: Size?,
+  heirs: List<Size>,
+  headings: ProofOnly<List<List<u8>>>,
+  heir_columns: ProofOnly<List<Text>>,
+}
+  // Each position is that of the column with its name.
+  claim @names.size == @headings.size and @heirs.size == @heir_columns.size
+  claim transcript.column(@headings, "family") == @family
+  claim transcript.column(@headings, "year") == @year
+  claim transcript.column(@headings, "complete") == @complete
+  claim every at, name in @heir_columns { transcript.column(@headings, name) == @heirs[at] }
+
+// Says that the complete rows are counted, with their own years and heirs, and that the others are
+// listed by name. Each is there once, in the order of the file.
+pub spec fn Records.account_for(
+  self,
+  header: [List<u8>],
+  rows: [List<List<u8>>],
+  heir_columns: [Text],
+) -> Bool {
+  complete = rows.filter(row => transcript.is_complete(header, row, heir_columns))
+  incomplete = rows.filter(row => not transcript.is_complete(header, row, heir_columns))
+  @families.size == complete.size
+    and @set_aside.size == incomplete.size
+    and (every at, family in @families { family.is_read_from(complete[at], header, heir_columns) })
+    and every at, family in @set_aside {
+      family.name == transcript.cell(header, incomplete[at], "family")
+    }
+}
+
+pub spec fn Family.is_read_from(
+  self,
+  row: [List<u8>],
+  header: [List<u8>],
+  heir_columns: [Text],
+) -> Bool {
+  @year == transcript.year(header, row) and @heirs == transcript.heirs(header, row, heir_columns)
+}
 
 // Reads CSV text. A family's heirs are the total of its cells in `heir_columns`.
 pub fn read(text: Str, heir_columns: [Text]) -> Records {
+  spec rows = transcript.rows_of(text, separator_of(text))
+  claim if succeeds {
+    rows.size >= 1 and result.account_for(rows[0], rows[1..], heir_columns)
+  }
+
+  // No row is lost, or taken twice.
+  claim if succeeds {
+    result.families.size + result.set_aside.size == rows.size - 1
+  }
+
   separator = separator_of(text)
   var reader = csv.reader(text, separator)
   if not next_filled_row(edit reader) { fail HeaderError.missing_column("family") }
@@ -35,9 +87,15 @@ pub fn read(text: Str, heir_columns: [Text]) -> Records {
   header = read_header(reader.row, heir_columns)
 
   var records = Records {}
+  spec var done = 1
   while next_filled_row(edit reader) {
+    invariant reader.separator_byte() == separator and not reader.is_exact()
+    invariant 1 <= done <= rows.size and unread(reader) == rows[done..]
+    invariant records.account_for(rows[0], rows[1..done], heir_columns)
+
     if hides_rows(reader.row, separator, width) { fail DittoMark { line: reader.line } }
     records.add(header, reader.row, reader.line)
+    spec done += 1
   }
 
   records
@@ -65,9 +123,24 @@ fn hides_rows(row: [Text], separator: csv.Separator, width: Size) -> Bool {
   })
 }
 
+spec fn unread(reader: csv.Reader) -> List<List<List<u8>>> {
+  csv.table_of(reader.remaining(), reader.separator_byte()).filter(row => transcript.is_filled(row))
+}
+
+spec fn bytes_of(row: [Text]) -> List<List<u8>> { row.map(cell => cell.bytes) }
+
 // Skips rows of empty cells, which spreadsheets often leave behind.
 fn next_filled_row(edit reader: csv.Reader) -> Bool {
+  proved require not reader.is_exact()
+  claim reader.separator_byte() == (old reader).separator_byte() and not reader.is_exact()
+  claim if succeeds {
+    unread(old reader) == if result { [bytes_of(reader.row)] + unread(reader) } else { [] }
+  }
+
   while reader.next() {
+    invariant reader.separator_byte() == (old reader).separator_byte() and not reader.is_exact()
+    invariant unread(reader) == unread(old reader)
+
     if reader.row.any(cell => not cell.is_blank()) { return true }
   }
 
@@ -75,6 +148,10 @@ fn next_filled_row(edit reader: csv.Reader) -> Bool {
 }
 
 fn read_header(row: [Text], heir_columns: [Text]) -> Header {
+  claim if succeeds {
+    result.headings == bytes_of(row) and result.heir_columns == heir_columns
+  }
+
   names = row.map(name => name.trim().lower_ascii())
   Header {
     family: find_column(names, "family"),
@@ -82,10 +159,14 @@ fn read_header(row: [Text], heir_columns: [Text]) -> Header {
     complete: if names.has("complete") { find_column(names, "complete") } else { none },
     heirs: heir_columns.map(name => find_column(names, name)),
     names,
+    headings: proof_only(bytes_of(row)),
+    heir_columns: proof_only(heir_columns),
   }
 }
 
 fn find_column(names: [Text], name: Str) -> Size {
+  claim if succeeds { names.find_where(other => other == name) == result }
+
   if names.count(other => other == name) > 1 { fail HeaderError.repeated_column(name) }
   names.find_where(other => other == name) else fail HeaderError.missing_column(name)
 }
@@ -96,9 +177,13 @@ fn Records.add(edit self, header: Header, row: [Text], line: Size) {
   claim (old @families).is_prefix_of(@families) and (old @set_aside).is_prefix_of(@set_aside)
   claim if @set_aside.size > old @set_aside.size { @set_aside[old @set_aside.size].line == line }
 
-  // A family is only counted with the heirs that its row spells out.
-  claim if @families.size > old @families.size {
-    spells_out(header, row, @families[old @families.size].heirs)
+  spec cells = bytes_of(row)
+  claim if transcript.is_complete(header.headings, cells, header.heir_columns) {
+    @families.size > old @families.size
+      and @families[old @families.size].is_read_from(cells, header.headings, header.heir_columns)
+  } else {
+    @set_aside.size > old @set_aside.size
+      and @set_aside[old @set_aside.size].name == transcript.cell(header.headings, cells, "family")
   }
 
   family = read_family(header, row) catch reason {
@@ -110,17 +195,12 @@ fn Records.add(edit self, header: Header, row: [Text], line: Size) {
   @families.push(family)
 }
 
-// Says that the row is whole, that it isn't marked as incomplete, and that every cell of heirs
-// holds a number, with this total.
-spec fn spells_out(header: Header, row: [Text], heirs: Int) -> Bool {
-  row.size == header.names.size
-    and (if header.complete is some(at) { at < row.size and says_yes(row[at]) } else { true })
-    and (every at in header.heirs { at < row.size and number_in(row[at]) is not none })
-    and heirs == header.heirs.sum(at => if at < row.size { number_in(row[at]) else 0 } else { 0 })
-}
-
 fn read_family(header: Header, row: [Text]) -> Family {
-  claim if succeeds { spells_out(header, row, result.heirs) }
+  spec cells = bytes_of(row)
+  claim succeeds == transcript.is_complete(header.headings, cells, header.heir_columns)
+  claim if succeeds {
+    result.is_read_from(cells, header.headings, header.heir_columns)
+  }
 
   // With a cell too many or too few, the others may be under the wrong headings.
   if row.size != header.names.size { fail Reason.wrong_cell_count(row.size, header.names.size) }
@@ -130,7 +210,12 @@ fn read_family(header: Header, row: [Text]) -> Family {
 
   year = year_in(row[header.year]) else fail Reason.unknown_year(row[header.year].trim())
   var heirs: Size = 0
-  for at in header.heirs {
+  for done, at in header.heirs {
+    invariant heirs == transcript.heirs(header.headings, cells, header.heir_columns[..done])
+    invariant every name in header.heir_columns[..done] {
+      transcript.is_number(transcript.cell(header.headings, cells, name))
+    }
+
     heirs =
       plus_cell(heirs, row[at]) else fail Reason.unknown_heirs(header.names[at], row[at].trim())
   }
@@ -145,6 +230,9 @@ fn says_yes(cell: Str) -> Bool {
 // Accepts only digits, so that a blank, a dash, "?" and "2+" are all unknown.
 fn number_in(cell: Str) -> Size? {
   claim if result is some(n) { parsed_int(cell.trim()) == n }
+  claim (result is not none)
+    == (transcript.is_number(cell.trim()) and value_of_digits(cell.trim(), 10) <= 1 << 56)
+  claim if result is some(n) { n == value_of_digits(cell.trim(), 10) }
 
   Size.of(try cell.trim().parse_digits(10))
 }

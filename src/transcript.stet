@@ -1,0 +1,55 @@
+// Defines what a file of records says, for the claims in other modules. None of this is run.
+//
+// A row is a list of cells, and a cell is found by its heading. This shares no code with the reader
+// that it checks.
+
+import csv
+
+// The header, and then a row for each family.
+pub spec fn rows_of(text: [u8], separator: u8) -> List<List<List<u8>>> {
+  csv.table_of(csv.without_bom(text, true), separator).filter(row => is_filled(row))
+}
+
+pub spec fn is_filled(row: [List<u8>]) -> Bool {
+  any cell in row {
+    any char in utf8_chars(cell) { not is_blank_char(char) }
+  }
+}
+
+pub spec fn column(header: [List<u8>], name: [u8]) -> Int? {
+  header.find_where(heading => heading.trim().lower_ascii() == name)
+}
+
+// Is empty if there's no such cell.
+pub spec fn cell(header: [List<u8>], row: [List<u8>], name: [u8]) -> [u8] {
+  at = column(header, name) else return []
+  if at < row.size { row[at].trim() } else { [] }
+}
+
+pub spec fn is_number(digits: [u8]) -> Bool {
+  digits.size > 0 and every byte in digits { '0' <= byte <= '9' }
+}
+
+pub spec fn year(header: [List<u8>], row: [List<u8>]) -> Int {
+  value_of_digits(cell(header, row, "year"), 10)
+}
+
+pub spec fn heirs(header: [List<u8>], row: [List<u8>], heir_columns: [Text]) -> Int {
+  heir_columns.sum(name => value_of_digits(cell(header, row, name), 10))
+}
+
+pub spec fn is_marked_complete(header: [List<u8>], row: [List<u8>]) -> Bool {
+  mark = cell(header, row, "complete")
+  column(header, "complete") is none
+    or mark.equals_no_case_ascii("yes")
+    or mark.equals_no_case_ascii("y")
+}
+
+pub spec fn is_complete(header: [List<u8>], row: [List<u8>], heir_columns: [Text]) -> Bool {
+  row.size == header.size
+    and is_marked_complete(header, row)
+    and is_number(cell(header, row, "year"))
+    and year(header, row) <= 9999
+    and (every name in heir_columns { is_number(cell(header, row, name)) })
+    and heirs(header, row, heir_columns) <= 1 << 56
+}
