@@ -90,6 +90,8 @@ pub fn read(text: Str, heir_columns: [Text]) -> Records {
   spec var done = 1
   while next_filled_row(edit reader) {
     invariant reader.separator_byte() == separator and not reader.is_exact()
+    invariant not reader.has_failed() and reader.names.is_empty()
+    invariant is_valid(reader) == is_valid(csv.reader(text, separator))
     invariant 1 <= done <= rows.size and unread(reader) == rows[done..]
     invariant records.account_for(rows[0], rows[1..done], heir_columns)
 
@@ -116,6 +118,10 @@ fn separator_of(text: Str) -> csv.Separator {
 // Spots what lies between two ditto marks. Unlike a note of several lines, it starts where a cell
 // ends. It holds the cells between the marks, or if there are none, joins two rows into a wide one.
 fn hides_rows(row: [Text], separator: csv.Separator, width: Size) -> Bool {
+  claim if result {
+    any cell in bytes_of(row) { cell.has('\n') }
+  }
+
   row.any(cell => {
     (first_line, some(_)) = cell.cut('\n') else return false
     (after_mark, _) = first_line.cut(separator)
@@ -127,11 +133,17 @@ spec fn unread(reader: csv.Reader) -> List<List<List<u8>>> {
   csv.table_of(reader.remaining(), reader.separator_byte()).filter(row => transcript.is_filled(row))
 }
 
+spec fn is_valid(reader: csv.Reader) -> Bool {
+  csv.is_table(reader.remaining(), reader.separator_byte(), max(reader.max_cells, 1))
+}
+
 spec fn bytes_of(row: [Text]) -> List<List<u8>> { row.map(cell => cell.bytes) }
 
 // Skips rows of empty cells, which spreadsheets often leave behind.
 fn next_filled_row(edit reader: csv.Reader) -> Bool {
-  proved require not reader.is_exact()
+  proved require not reader.is_exact() and not reader.has_failed() and reader.names.is_empty()
+  claim if succeeds { not reader.has_failed() and reader.names.is_empty() }
+  claim is_valid(old reader) == (succeeds and is_valid(reader))
   claim reader.separator_byte() == (old reader).separator_byte() and not reader.is_exact()
   claim if succeeds {
     unread(old reader) == if result { [bytes_of(reader.row)] + unread(reader) } else { [] }
@@ -139,7 +151,8 @@ fn next_filled_row(edit reader: csv.Reader) -> Bool {
 
   while reader.next() {
     invariant reader.separator_byte() == (old reader).separator_byte() and not reader.is_exact()
-    invariant unread(reader) == unread(old reader)
+    invariant not reader.has_failed() and reader.names.is_empty()
+    invariant unread(reader) == unread(old reader) and is_valid(reader) == is_valid(old reader)
 
     if reader.row.any(cell => not cell.is_blank()) { return true }
   }
@@ -165,6 +178,7 @@ fn read_header(row: [Text], heir_columns: [Text]) -> Header {
 }
 
 fn find_column(names: [Text], name: Str) -> Size {
+  claim succeeds == (names.count(other => other == name) == 1)
   claim if succeeds { names.find_where(other => other == name) == result }
 
   if names.count(other => other == name) > 1 { fail HeaderError.repeated_column(name) }

@@ -20,6 +20,18 @@ pub spec fn column(header: [List<u8>], name: [u8]) -> Int? {
   header.find_where(heading => heading.trim().lower_ascii() == name)
 }
 
+pub spec fn times_named(header: [List<u8>], name: [u8]) -> Int {
+  header.count(heading => heading.trim().lower_ascii() == name)
+}
+
+// Says that there's no doubt about which columns to read.
+pub spec fn has_columns(header: [List<u8>], heir_columns: [Text]) -> Bool {
+  times_named(header, "family") == 1
+    and times_named(header, "year") == 1
+    and times_named(header, "complete") <= 1
+    and every name in heir_columns { times_named(header, name) == 1 }
+}
+
 // Is empty if there's no such cell.
 pub spec fn cell(header: [List<u8>], row: [List<u8>], name: [u8]) -> [u8] {
   at = column(header, name) else return []
