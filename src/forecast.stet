@@ -13,11 +13,11 @@ pub data Question { few: Size, survival: Target, max_digits: Size }
 // `fraction` is the chance of having died out once more, unless it's too long.
 pub data Outlook { died_out: Percent, only_a_few: Percent, founders: Founders, fraction: Fraction? }
 
-// Says that an outlook is right for the line after a generation for each tally. It says
-// nothing of `only_a_few`.
+// Says that an outlook is right for the line after a generation for each tally.
 pub spec fn Outlook.is_right(self, tallies: [Tally], question: Question) -> Bool {
   chance = model.extinction(tallies)
   @died_out.shows(chance)
+    and @only_a_few.shows(model.only_a_few(tallies, question.few))
     and @founders.are_fewest(chance, question.survival)
     and if @fraction is some(exact) { exact.ratio().equals(chance) } else { true }
 }
@@ -68,9 +68,17 @@ fn attempt(tallies: [Tally], question: Question, scale: Scale) -> Outlook? {
   claim if result is some(outlook) { outlook.is_right(tallies, question) }
 
   chance = bounds.extinction(tallies, scale)
+  died_out = try percent.round(chance)
+  few_chance = bearers.only_a_few(tallies, question.few, scale)
+  only_a_few = try percent.round(few_chance)
+  proof percent.rounding_ignores_form(
+    only_a_few,
+    few_chance.exact,
+    model.only_a_few(tallies, question.few),
+  )
   Outlook {
-    died_out: try percent.round(chance),
-    only_a_few: try percent.round(bearers.only_a_few(tallies, question.few, scale)),
+    died_out,
+    only_a_few,
     founders: try founders.fewest(chance, question.survival),
     fraction: fraction.extinction(tallies, question.max_digits),
   }

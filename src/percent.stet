@@ -74,3 +74,8 @@ pub proof fn rounding_keeps_order(a: Percent, low: Ratio, b: Percent, high: Rati
     scaling_keeps_order(2 * million * high.top, (2 * n + 1) * high.bottom, low.bottom)
   }
 }
+
+pub proof fn rounding_ignores_form(percent: Percent, chance: Ratio, same: Ratio) {
+  require percent.shows(chance), chance.equals(same)
+  claim percent.shows(same)
+}

@@ -1,4 +1,4 @@
-// Why joining and mixing odds loses no outcome.
+// Why joining and mixing odds loses no outcome, and why lines can be joined in any grouping.
 
 part of odds
 
@@ -97,4 +97,87 @@ pub proof fn none_or_up_to(a: Odds, most: Int) {
   claim a.ways_for(0) + a.chance_of_up_to(most).top == a.ways_below(most + 1)
 
   if most > 0 { none_or_up_to(a, most - 1) }
+}
+
+// Lines can be joined in any grouping, which lets the code double them.
+pub proof fn lines_add(a: Odds, some_lines: Int, more_lines: Int) {
+  require some_lines >= 0, more_lines >= 0
+  claim a.repeated(some_lines + more_lines) == a.repeated(some_lines).joined(a.repeated(more_lines))
+
+  if some_lines == 0 {
+    joining_no_bearers(a.repeated(more_lines))
+  } else {
+    lines_add(a, some_lines - 1, more_lines)
+    joining_regroups(a, a.repeated(some_lines - 1), a.repeated(more_lines))
+  }
+}
+
+pub proof fn joining_no_bearers(a: Odds) {
+  claim no_bearers().joined(a) == a and a.joined(no_bearers()) == a
+
+  prove every n in 0..a.ways.size { a.pairs(no_bearers(), n, a.ways.size) == a.ways[n] } by {
+    pairs_with_no_bearers(a, n, a.ways.size)
+  }
+}
+
+proof fn pairs_with_no_bearers(a: Odds, n: Int, limit: Int) {
+  claim a.pairs(no_bearers(), n, limit) == if n < limit { a.ways_for(n) } else { 0 }
+}
+
+proof fn joining_regroups(a: Odds, b: Odds, c: Odds) {
+  claim a.joined(b).joined(c) == a.joined(b.joined(c))
+
+  left = a.joined(b).joined(c)
+  right = a.joined(b.joined(c))
+  prove every n in 0..left.ways.size { left.ways[n] == right.ways[n] } by {
+    triples_from_left(a, b, c, n, a.joined(b).ways.size)
+    triples_from_right(a, b, c, n, a.ways.size, a.joined(b).ways.size)
+  }
+}
+
+// The ways for three lines to have n bearers, with fewer than `limit` in the first, and fewer than
+// `pair_limit` in the first two.
+spec fn triples(a: Odds, b: Odds, c: Odds, n: Int, limit: Int, pair_limit: Int) -> Int {
+  decreases pair_limit
+
+  if pair_limit <= 0 { return 0 }
+  pair = pair_limit - 1
+  triples(a, b, c, n, limit, pair) + a.pairs(b, pair, limit) * c.ways_for(n - pair)
+}
+
+proof fn triples_from_left(a: Odds, b: Odds, c: Odds, n: Int, pair_limit: Int) {
+  claim a.joined(b).pairs(c, n, pair_limit) == triples(a, b, c, n, a.ways.size, pair_limit)
+
+  if pair_limit > 0 {
+    triples_from_left(a, b, c, n, pair_limit - 1)
+    joined_ways(a, b, pair_limit - 1)
+  }
+}
+
+proof fn triples_from_right(a: Odds, b: Odds, c: Odds, n: Int, limit: Int, pair_limit: Int) {
+  require limit >= 0, pair_limit >= limit + b.ways.size - 1
+  claim a.pairs(b.joined(c), n, limit) == triples(a, b, c, n, limit, pair_limit)
+
+  if limit > 0 {
+    own = limit - 1
+    triples_from_right(a, b, c, n, own, pair_limit)
+    triples_grow(a, b, c, n, own, pair_limit)
+    joined_ways(b, c, n - own)
+    no_pairs_past_end(b, c, n - own, pair_limit - own)
+  }
+}
+
+proof fn triples_grow(a: Odds, b: Odds, c: Odds, n: Int, own: Int, pair_limit: Int) {
+  require own >= 0
+  decreases pair_limit
+  claim triples(a, b, c, n, own + 1, pair_limit)
+    == triples(a, b, c, n, own, pair_limit)
+      + a.ways_for(own) * b.pairs(c, n - own, pair_limit - own)
+
+  if pair_limit > 0 { triples_grow(a, b, c, n, own, pair_limit - 1) }
+}
+
+pub proof fn no_pairs_past_end(a: Odds, b: Odds, n: Int, limit: Int) {
+  require limit >= a.ways.size
+  claim a.pairs(b, n, limit) == a.pairs(b, n, a.ways.size)
 }
