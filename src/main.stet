@@ -65,6 +65,39 @@ fn load(file: cli.FileOrDash, heir_columns: [Text]) -> records.Records {
 fn print(section: Str) { Console.print(section.trim_suffix("\n")) }
 
 fn run(options: Options) {
+  // The whole file is read, once, for the heirs that the user chose.
+  claim records.read.calls.size <= 1
+  claim before records.read(text, heir_columns) {
+    heir_columns == column_names(options.heirs)
+      and any io.Reader.read_all(_) returned contents { text == contents.utf8_lossy() }
+  }
+
+  // The incomplete families are printed, even if there's no forecast.
+  claim after records.read(_, _) returned found {
+    found.set_aside.is_empty() or any report.set_aside(listed) returned section {
+      listed == found.set_aside and print(section) called
+    }
+  }
+
+  // The forecast is made from the other families, and answers the user's question.
+  claim before forecast.forecast(tallies, question) {
+    tallies.size == options.generations
+      and question.few == options.few
+      and question.survival == options.survival.units
+      and question.max_digits == options.digits
+      and any records.read(_, _) returned found {
+        start = options.start else found.families.map(family => family.year).min() else 0
+        periods.are_tallies_of(tallies, found.families, start, options.period_years)
+      }
+  }
+
+  // That forecast is the one that's reported.
+  claim before report.chances(generations, outlooks, question) {
+    forecast.forecast(generations.map(generation => generation.tally), question) returned outlooks
+  }
+
+  claim before report.fractions(outlooks, _) { forecast.forecast returned outlooks }
+
   heir_columns = column_names(options.heirs)
   found = load(options.file, heir_columns)
 

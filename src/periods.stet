@@ -68,6 +68,20 @@ pub fn Period.years(self) -> Text {
 // A generation's families are like those of the period in `years`.
 pub data Generation { years: Text, tally: Tally, is_past_records: Bool }
 
+// Says that each generation's tally counts the families of its own period, or those of the last
+// family's period once the records have ended.
+pub spec fn are_tallies_of(
+  tallies: [Tally],
+  families: [Family],
+  start: Year,
+  length: Length,
+) -> Bool {
+  latest = families.map(family => family.year).max() else return false
+  latest >= start and every at, tally in tallies {
+    tally.counts(sizes_in(min(at, (latest - start) / length), families, start, length))
+  }
+}
+
 pub data EmptyPeriod { years: Text }
 
 // Gives each generation its own period, and the last period to those past the end of the records.
