@@ -14,6 +14,9 @@ pub spec fn Fraction.ratio(self) -> Ratio {
 }
 
 pub fn Fraction.text(self) -> Text {
+  claim result == decimal(@top.value()) + "/" + decimal(@bottom.value())
+    or (@bottom.value() == 1 and result == decimal(@top.value()))
+
   if @bottom == Nat.from_u64(1) { "{@top}" } else { "{@top}/{@bottom}" }
 }
 

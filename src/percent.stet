@@ -57,6 +57,11 @@ pub fn round(chance: Bounds) -> Percent? {
 }
 
 pub fn Percent.text(self) -> Text {
+  // Only a sure outcome reads as 0% or 100%, with or without decimal places.
+  claim (result == "0%") == (self is :impossible) and (result == "100%") == (self is :certain)
+  claim result != "0.0000%" and result != "100.0000%"
+  claim if self is :about(n) and 0 < n < million { result == fixed_point_text(n, 4) + "%" }
+
   match self {
     :impossible => "0%"
     :certain => "100%"
