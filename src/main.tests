@@ -1,5 +1,7 @@
 // These tests run the real main on a simulated machine.
+import big { Nat }
 import server/scenarios { CommandResult, run_command }
+import ./helpers { Families, Heirs, Parish, histories }
 
 const parish = """
   family,year,sons,daughters
@@ -180,5 +182,190 @@ test "a wrong command line exits with 2" with scenarios {
   with_parish(() => {
     outcome = run_command(arguments)
     expect outcome.exit_code == 2 and outcome.stdout == ""
+  })
+}
+
+// The rest of this file compares the whole report with one that's worked out from the rows alone.
+// Years and counts are few, so that families often share a period or sit on its edge.
+
+type Offset = Int where 0 <= it <= 5
+type OneToThree = Int where 1 <= it <= 3
+type Hundredths = Int where 1 <= it <= 99
+type Doubt = no_doubt | year | sons | daughters | mark
+type Entries = List<Entry> where it.size <= 5
+
+data Entry { offset: Offset, sons: Heirs, has_daughter: Bool, doubt: Doubt }
+
+data Choices {
+  are_daughters_heirs: Bool,
+  start: Offset?,
+  length: OneToThree,
+  generations: OneToThree,
+  few: OneToThree,
+  survival: Hundredths,
+}
+
+fn Entry.daughters(self) -> Int { Int(@has_daughter and @sons < 3) }
+
+fn Entry.row(self, name: Str) -> Text {
+  year = if @doubt is :year { "?" } else { "{1700 + @offset}" }
+  sons = if @doubt is :sons { "?" } else { "{@sons}" }
+  daughters = if @doubt is :daughters { "?" } else { "{@daughters()}" }
+  mark = if @doubt is :mark { "no" } else { "yes" }
+  "{daughters},{mark},{year},{name},{sons}\n"
+}
+
+// Returns none for a family that's counted.
+fn Entry.complaint(self, choices: Choices) -> Text? {
+  match @doubt {
+    :no_doubt => none
+    :daughters if not choices.are_daughters_heirs => none
+    :mark => `complete is "no", not yes`
+    :year => `year is "?", not a year`
+    :sons | :daughters => "{@doubt.name} is \"?\", not a count"
+  }
+}
+
+fn Entry.heirs(self, choices: Choices) -> Heirs {
+  @sons + if choices.are_daughters_heirs { @daughters() } else { 0 }
+}
+
+fn Choices.arguments(self) -> Text {
+  heirs = if @are_daughters_heirs { "sons,daughters" } else { "sons" }
+  start = if @start is some(offset) { " --start {1700 + offset}" } else { "" }
+  "- --heirs {heirs} --period-years {@length} -g {@generations} --few {@few} --survival {@survival}{start}"
+}
+
+fn nat(n: Int) -> Nat { Nat.from_u64(u64(n)) }
+
+fn quotient(top: Nat, bottom: Nat) -> Nat {
+  (top.div_rem(bottom) else panic("it isn't 0")).quotient
+}
+
+fn plain_percent(ways: Nat, total: Nat) -> Text {
+  if ways.is_zero() { return "0%" }
+  if ways == total { return "100%" }
+  rounded = quotient(ways.mul(nat(2_000_000)).add(total), total.mul(nat(2)))
+  millionths = Int(rounded.to_u64() else panic("a chance is small"))
+  if millionths == 0 { return "<0.0001%" }
+  if millionths == 1_000_000 { return ">99.9999%" }
+  "{millionths / 10_000}.{(millionths % 10_000).zero_pad(4)}%"
+}
+
+fn plain_founders(ways: Nat, total: Nat, survival: Hundredths) -> Text {
+  if ways == total { return "no number is enough" }
+  var founders = 0, all_end = nat(100), allowed = nat(100 - survival)
+  while all_end.compare(allowed) > 0 {
+    founders += 1
+    (all_end, allowed) = (all_end.mul(ways), allowed.mul(total))
+  }
+
+  "{founders}"
+}
+
+data PlainPeriod { years: Text, sizes: List<Heirs> }
+
+fn plain_periods(counted: [Entry], start: Int, choices: Choices) -> List<PlainPeriod> {
+  var found = List<PlainPeriod>()
+  for entry in counted {
+    at = (entry.offset - start) / choices.length
+    while found.size <= at {
+      first = 1700 + start + found.size * choices.length
+      years = if choices.length == 1 { "{first}" } else { "{first}-{first + choices.length - 1}" }
+      found.push(PlainPeriod { years, sizes: [] })
+    }
+
+    found[at].sizes.push(entry.heirs(choices))
+  }
+
+  found
+}
+
+fn plain_frequencies(found: [PlainPeriod]) -> List<Text> {
+  sizes = Set.of(found.flat_map(period => period.sizes)).keys().sorted()
+  var lines: List<Text> = ["Families by number of heirs"]
+  lines.push("Period Families {sizes.map(size => "{size}").join(" ")}")
+  for period in found {
+    counts = sizes.map(size => "{period.sizes.count(other => other == size)}").join(" ")
+    cells = if period.sizes.is_empty() { "none" } else { "{period.sizes.size} {counts}" }
+    lines.push("{period.years} {cells}")
+  }
+
+  lines
+}
+
+// Returns none if a generation has no families to draw from.
+fn plain_forecast(found: [PlainPeriod], choices: Choices) -> List<Text>? {
+  few = if choices.few == 1 { "1 bearer" } else { "1-{choices.few} bearers" }
+  var lines: List<Text> = [
+    "One founder's line, if families are independent",
+    "Generation Period Died out {few} Founders for {choices.survival}% survival",
+  ]
+  var fractions: List<Text> = ["Exact chance of having died out"], so_far = List<Families>()
+  for generation in 1..=choices.generations {
+    period = try found.first_items(generation).last()
+    so_far.push(try Families.of(period.sizes))
+    counted = histories(Parish(so_far))
+    (ended, total) = (counted.ways[0], counted.total)
+    var with_few = nat(0)
+    for ways in counted.ways[1..=choices.few] { with_few = with_few.add(ways) }
+
+    mark = if generation > found.size { "*" } else { "" }
+    chances = "{plain_percent(ended, total)} {plain_percent(with_few, total)}"
+    lines.push(
+      "{generation} {period.years}{mark} {chances} {plain_founders(ended, total, choices.survival)}"
+    )
+    common = ended.gcd(total)
+    below = if common == total { "" } else { "/{quotient(total, common)}" }
+    fractions.push("Generation {generation}: {quotient(ended, common)}{below}")
+  }
+
+  if choices.generations > found.size {
+    lines.push("* No complete family is this late, so the last period is used again.")
+  }
+
+  lines + fractions
+}
+
+// The lines have single spaces in place of padding, and none is blank.
+data PlainReport { lines: List<Text>, exit_code: Int }
+
+fn plain_report(entries: [Entry], choices: Choices) -> PlainReport {
+  var listed = List<Text>()
+  for at, entry in entries {
+    if entry.complaint(choices) is some(why) { listed.push("{at + 2} F{at} {why}") }
+  }
+
+  complete = entries.filter(entry => entry.complaint(choices) is none)
+  start = choices.start else complete.map(entry => entry.offset).min() else 0
+  counted = complete.filter(entry => entry.offset >= start)
+  early = complete.size - counted.size
+  left_out = if early > 0 { ", {early} left out as earlier than {1700 + start}" } else { "" }
+  var lines: List<Text> = [
+    "The name passes to: sons{if choices.are_daughters_heirs { " + daughters" } else { "" }}",
+    "{entries.size.with_noun("family", "families")}: {counted.size} counted, {listed.size} set aside{left_out}",
+  ]
+  if not listed.is_empty() {
+    lines += ["Set aside as incomplete", "Line Family Why"] + listed
+  }
+
+  if counted.is_empty() { return PlainReport { lines, exit_code: 1 } }
+
+  found = plain_periods(counted, start, choices)
+  lines += plain_frequencies(found)
+  chances = plain_forecast(found, choices) else return PlainReport { lines, exit_code: 1 }
+  PlainReport { lines: lines + chances, exit_code: 0 }
+}
+
+test "the report is the one that's worked out from the rows" (entries: Entries, choices: Choices)
+    with scenarios {
+  var text = "daughters,complete,year,family,sons\n"
+  for at, entry in entries { text.add(entry.row("F{at}")) }
+  with_parish(() => {
+    outcome = run_command(choices.arguments(), input: text)
+    lines = outcome.stdout.lines()
+      .filter(line => not line.is_empty())
+      .map(line => line.words().list().join(" "))
+    expect PlainReport { lines, exit_code: outcome.exit_code } == plain_report(entries, choices)
   })
 }
