@@ -34,6 +34,13 @@ test "a chance that's only a hair above nothing isn't 0%" {
   expect died_out([tally_of([1 << 56]), tally_of([0, 1])]) == ["0%", "<0.0001%"]
 }
 
+test "only a few is 100% just when it's sure, even if the first bounds can't tell" {
+  // Four generations of one or two heirs leave at most 16 bearers, with a chance of 3^-15.
+  tallies = List.filled(4, tally_of([1, 1, 2]))
+  expect settle(tallies, Question { ..usual, few: 16 }).only_a_few.text() == "100%"
+  expect settle(tallies, Question { ..usual, few: 15 }).only_a_few.text() == ">99.9999%"
+}
+
 test "a half is rounded up even when the steps to it aren't decimals" {
   // The line survives with a chance of 3/128 times 1/3, and so dies out with one of 99.21875%.
   mostly_childless = tally_of(List.filled(3, Size(1)) + List.filled(125, Size(0)))

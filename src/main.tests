@@ -145,6 +145,13 @@ test "incomplete families are listed even when there are no others" with scenari
   })
 }
 
+test "a row that's too short to have a name is still listed" with scenarios {
+  with_parish(() => {
+    expect run_command("-", input: "year,sons,family\n1700,1,Ash\n1700\n").stdout
+      .contains("   3          the row has 1 cell, and the header has 3\n")
+  })
+}
+
 test "a name can't stop the report or control the terminal" with scenarios {
   with_parish(() => {
     expect run_command("latin1.csv").stdout.contains("M\u{fffd}ller")
@@ -158,6 +165,16 @@ test "records that can't be used exit with 1" with scenarios {
     expect run_command("parish.csv --heirs boys") == CommandResult {
       exit_code: 1,
       stderr: "surname-odds: the first row has no column called boys\n",
+    }
+
+    expect run_command("-", input: "family,year,sons,Year\n") == CommandResult {
+      exit_code: 1,
+      stderr: "surname-odds: the first row has two columns called year\n",
+    }
+
+    expect run_command("-", input: "family,year,sons\nAsh,\",1\nElm,\",0\n") == CommandResult {
+      exit_code: 1,
+      stderr: "surname-odds: line 2: CSV has no ditto marks, so write the value out\n",
     }
 
     unclosed = run_command("-", input: "family,year,sons\n\"Ash,1700,1\n")
