@@ -56,9 +56,7 @@ fn Spread.any_bearers(self, scale: Scale) -> Bounds {
     total = total.plus(chance)
   }
 
-  prove every n in @chances.size..=@most { @exact.ways_for(n) == 0 } by {
-    prove chance_at(@chances, n) == whole(0)
-  }
+  prove every n in @chances.size..=@most { @exact.ways_for(n) == 0 }
 
   total
 }
@@ -75,7 +73,6 @@ fn for_parent(tally: Tally, each_heir: Spread, scale: Scale) -> Spread {
   }
 
   for at, row in tally.rows {
-    invariant parent.most == each_heir.most
     invariant parent.exact == model.for_parent(tally.rows[..at], tally.families, each_heir.exact)
 
     share = Bounds.of(row.families, tally.families, scale)
@@ -95,7 +92,6 @@ fn Spread.or_else(take self, share: Bounds, other: Spread) -> Spread {
   spec exact = @exact
   var chances = take @chances
   for bearers, chance in other.chances {
-    invariant chances.size == max(before.size, bearers)
     invariant every n in 0..=other.most {
       chance_at(chances, n)
         == if n < bearers {
@@ -150,7 +146,6 @@ fn Spread.joined(self, other: Spread) -> Spread {
 
   var both = List<Bounds>()
   for bearers, chance in @chances {
-    invariant bearers <= both.size <= @most + 1
     invariant every n in 0..=@most {
       chance_at(both, n).equals(pairs_chance(@exact, other.exact, n, bearers))
     }

@@ -59,23 +59,10 @@ pub proof fn power_of_square(a: Ratio, n: Int) {
   if n > 0 { power_of_square(a, n - 1) }
 }
 
-pub proof fn times_keeps_value(a: Ratio, b: Ratio, same_a: Ratio, same_b: Ratio) {
-  require a.equals(same_a), b.equals(same_b)
-  claim a.times(b).equals(same_a.times(same_b))
-}
-
-pub proof fn plus_keeps_value(a: Ratio, b: Ratio, same_a: Ratio, same_b: Ratio) {
-  require a.equals(same_a), b.equals(same_b)
-  claim a.plus(b).equals(same_a.plus(same_b))
-}
-
 pub proof fn mixing_keeps_value(a: Ratio, same_a: Ratio, share: Ratio, b: Ratio, same_b: Ratio) {
   require a.equals(same_a), b.equals(same_b)
   claim a.plus(share.times(b)).equals(same_a.plus(share.times(same_b)))
   claim if b.top == 0 { a.equals(same_a.plus(share.times(same_b))) }
-
-  times_keeps_value(share, b, share, same_b)
-  plus_keeps_value(a, share.times(b), same_a, share.times(same_b))
 }
 
 pub proof fn tops_add(a: Ratio, b: Ratio, same_a: Ratio, same_b: Ratio) {

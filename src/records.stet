@@ -89,9 +89,6 @@ pub fn read(text: Str, heir_columns: [Text]) -> Records {
   var records = Records {}
   spec var done = 1
   while next_filled_row(edit reader) {
-    invariant reader.separator_byte() == separator and not reader.is_exact()
-    invariant not reader.has_failed() and reader.names.is_empty()
-    invariant is_valid(reader) == is_valid(csv.reader(text, separator))
     invariant 1 <= done <= rows.size and unread(reader) == rows[done..]
     invariant records.account_for(rows[0], rows[1..done], heir_columns)
 
@@ -151,7 +148,6 @@ fn next_filled_row(edit reader: csv.Reader) -> Bool {
 
   while reader.next() {
     invariant reader.separator_byte() == (old reader).separator_byte() and not reader.is_exact()
-    invariant not reader.has_failed() and reader.names.is_empty()
     invariant unread(reader) == unread(old reader) and is_valid(reader) == is_valid(old reader)
 
     if reader.row.any(cell => not cell.is_blank()) { return true }

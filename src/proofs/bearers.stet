@@ -19,13 +19,6 @@ proof fn one_more_pair(a: Spread, b: Spread, so_far: Ratio, n: Int, own: Int) {
     so_far.equals(wanted)
   }
 
-  prove chance_at(b.chances, n - own).equals(b.exact.chance(n - own))
-  ratio.times_keeps_value(
-    chance_at(a.chances, own),
-    chance_at(b.chances, n - own),
-    a.exact.chance(own),
-    b.exact.chance(n - own),
-  )
   ratio.tops_add(
     so_far,
     pair,
@@ -39,19 +32,5 @@ proof fn all_pairs_are_added(a: Spread, b: Odds, n: Int) {
   require 0 <= n <= a.most
   claim a.exact.joined(b).chance(n) == pairs_chance(a.exact, b, n, a.chances.size)
 
-  limit = max(a.exact.ways.size, a.chances.size)
   odds.joined_ways(a.exact, b, n)
-  odds.no_pairs_past_end(a.exact, b, n, limit)
-  no_pairs_past_spread(a, b, n, limit)
-}
-
-proof fn no_pairs_past_spread(a: Spread, b: Odds, n: Int, limit: Int) {
-  require n <= a.most, limit >= a.chances.size
-  decreases limit
-  claim a.exact.pairs(b, n, limit) == a.exact.pairs(b, n, a.chances.size)
-
-  if limit > a.chances.size {
-    no_pairs_past_spread(a, b, n, limit - 1)
-    prove chance_at(a.chances, limit - 1) == whole(0)
-  }
 }

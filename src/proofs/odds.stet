@@ -4,12 +4,6 @@ part of odds
 
 pub proof fn joined_ways(a: Odds, b: Odds, n: Int) {
   claim a.joined(b).ways_for(n) == a.pairs(b, n, a.ways.size)
-
-  no_pairs_outside(a, b, n, a.ways.size)
-}
-
-proof fn no_pairs_outside(a: Odds, b: Odds, n: Int, limit: Int) {
-  claim if n < 0 or n >= limit + b.ways.size - 1 { a.pairs(b, n, limit) == 0 }
 }
 
 pub proof fn mixed_chance(a: Odds, share: Ratio, b: Odds, n: Int) {
@@ -22,7 +16,6 @@ pub proof fn repeated_has_none(a: Odds, lines: Int) {
   if lines > 0 {
     rest = a.repeated(lines - 1)
     repeated_has_none(a, lines - 1)
-    joined_ways(a, rest, 0)
     pairs_with_none(a, rest, a.ways.size)
   }
 }
@@ -67,10 +60,7 @@ spec fn pairs_below(a: Odds, b: Odds, n: Int, limit: Int) -> Int {
 proof fn joined_ways_below(a: Odds, b: Odds, n: Int) {
   claim a.joined(b).ways_below(n) == pairs_below(a, b, n, a.ways.size)
 
-  if n > 0 {
-    joined_ways_below(a, b, n - 1)
-    joined_ways(a, b, n - 1)
-  }
+  if n > 0 { joined_ways_below(a, b, n - 1) }
 }
 
 proof fn all_pairs(a: Odds, b: Odds, n: Int, limit: Int) {
@@ -104,9 +94,7 @@ pub proof fn lines_add(a: Odds, some_lines: Int, more_lines: Int) {
   require some_lines >= 0, more_lines >= 0
   claim a.repeated(some_lines + more_lines) == a.repeated(some_lines).joined(a.repeated(more_lines))
 
-  if some_lines == 0 {
-    joining_no_bearers(a.repeated(more_lines))
-  } else {
+  if some_lines > 0 {
     lines_add(a, some_lines - 1, more_lines)
     joining_regroups(a, a.repeated(some_lines - 1), a.repeated(more_lines))
   }
@@ -114,14 +102,6 @@ pub proof fn lines_add(a: Odds, some_lines: Int, more_lines: Int) {
 
 pub proof fn joining_no_bearers(a: Odds) {
   claim no_bearers().joined(a) == a and a.joined(no_bearers()) == a
-
-  prove every n in 0..a.ways.size { a.pairs(no_bearers(), n, a.ways.size) == a.ways[n] } by {
-    pairs_with_no_bearers(a, n, a.ways.size)
-  }
-}
-
-proof fn pairs_with_no_bearers(a: Odds, n: Int, limit: Int) {
-  claim a.pairs(no_bearers(), n, limit) == if n < limit { a.ways_for(n) } else { 0 }
 }
 
 proof fn joining_regroups(a: Odds, b: Odds, c: Odds) {
@@ -163,7 +143,6 @@ proof fn triples_from_right(a: Odds, b: Odds, c: Odds, n: Int, limit: Int, pair_
     triples_from_right(a, b, c, n, own, pair_limit)
     triples_grow(a, b, c, n, own, pair_limit)
     joined_ways(b, c, n - own)
-    no_pairs_past_end(b, c, n - own, pair_limit - own)
   }
 }
 
@@ -175,9 +154,4 @@ proof fn triples_grow(a: Odds, b: Odds, c: Odds, n: Int, own: Int, pair_limit: I
       + a.ways_for(own) * b.pairs(c, n - own, pair_limit - own)
 
   if pair_limit > 0 { triples_grow(a, b, c, n, own, pair_limit - 1) }
-}
-
-pub proof fn no_pairs_past_end(a: Odds, b: Odds, n: Int, limit: Int) {
-  require limit >= a.ways.size
-  claim a.pairs(b, n, limit) == a.pairs(b, n, a.ways.size)
 }
