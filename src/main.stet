@@ -97,6 +97,10 @@ fn run(options: Options) {
   }
 
   claim before report.fractions(outlooks, _) { forecast.forecast returned outlooks }
+  claim if succeeds {
+    (any report.chances(_, _, _) returned section { print(section) called })
+      and any report.fractions(_, _) returned section { print(section) called }
+  }
 
   heir_columns = column_names(options.heirs)
   found = load(options.file, heir_columns)

@@ -68,7 +68,8 @@ pub spec fn Family.is_read_from(
 }
 
 // Reads CSV text. A family's heirs are the total of its cells in `heir_columns`.
-pub fn read(text: Str, heir_columns: [Text]) -> Records {
+pub fn read(text: Str, heir_columns: [Text]) -> Records
+    fails csv.ParseError | HeaderError | DittoMark {
   spec rows = transcript.rows_of(text, separator_of(text))
   claim if succeeds {
     rows.size >= 1 and result.account_for(rows[0], rows[1..], heir_columns)
@@ -78,6 +79,18 @@ pub fn read(text: Str, heir_columns: [Text]) -> Records {
   claim if succeeds {
     result.families.size + result.set_aside.size == rows.size - 1
   }
+
+  // A file is only refused for its columns, for a cell of several lines, or if it isn't CSV.
+  spec has_columns = rows.size >= 1 and transcript.has_columns(rows[0], heir_columns)
+  claim if succeeds { has_columns }
+  claim if fails HeaderError(_) { not has_columns }
+  claim if fails DittoMark(_) {
+    any row in rows {
+      any cell in row { cell.has('\n') }
+    }
+  }
+
+  claim if fails csv.ParseError(_) { not is_valid(csv.reader(text, separator_of(text))) }
 
   separator = separator_of(text)
   var reader = csv.reader(text, separator)
@@ -89,6 +102,7 @@ pub fn read(text: Str, heir_columns: [Text]) -> Records {
   var records = Records {}
   spec var done = 1
   while next_filled_row(edit reader) {
+    invariant is_valid(reader) == is_valid(csv.reader(text, separator))
     invariant 1 <= done <= rows.size and unread(reader) == rows[done..]
     invariant records.account_for(rows[0], rows[1..done], heir_columns)
 
@@ -157,11 +171,21 @@ fn next_filled_row(edit reader: csv.Reader) -> Bool {
 }
 
 fn read_header(row: [Text], heir_columns: [Text]) -> Header {
+  claim succeeds == transcript.has_columns(bytes_of(row), heir_columns)
   claim if succeeds {
     result.headings == bytes_of(row) and result.heir_columns == heir_columns
   }
 
   names = row.map(name => name.trim().lower_ascii())
+  proof names_match_headings(names, bytes_of(row), "family")
+  proof names_match_headings(names, bytes_of(row), "year")
+  proof names_match_headings(names, bytes_of(row), "complete")
+  prove every name in heir_columns {
+    names.count(other => other == name) == transcript.times_named(bytes_of(row), name)
+  } by {
+    names_match_headings(names, bytes_of(row), name)
+  }
+
   Header {
     family: find_column(names, "family"),
     year: find_column(names, "year"),
@@ -170,6 +194,16 @@ fn read_header(row: [Text], heir_columns: [Text]) -> Header {
     names,
     headings: proof_only(bytes_of(row)),
     heir_columns: proof_only(heir_columns),
+  }
+}
+
+proof fn names_match_headings(names: [Text], headings: [List<u8>], name: [u8]) {
+  require names.size == headings.size
+  require every at in 0..names.size { names[at] == headings[at].trim().lower_ascii() }
+  claim names.count(other => other == name) == transcript.times_named(headings, name)
+
+  if names.size > 0 {
+    names_match_headings(names[..names.size - 1], headings[..names.size - 1], name)
   }
 }
 
