@@ -9,6 +9,9 @@
 - **How should an exact chance be printed?** A fraction grows several times longer with each
   generation, and soon fills pages. Here every chance is a percentage rounded from its exact value,
   and the fractions follow, up to a length that the user chooses.
+- **Should a cell be allowed several lines?** Here it is, for notes. So if a stray `"` opens a cell
+  that has words in it, and another closes one in a later row, the rows between are read as a note,
+  and aren't counted or listed. Only a `"` that's alone in its cell is taken for a ditto mark.
 
 ## Rules that must always hold
 1. A family whose record is incomplete is set aside and listed. It's never counted as childless.
@@ -23,11 +26,13 @@
   the forecast is refused. The gap is never skipped or taken as childless.
 - Families earlier than `--start` are left out, and the summary says how many.
 - A year is from 0 to 9999. Any other, or a dual date such as 1700/01, sets the family aside.
+  So do more than 2^56 heirs.
 - Two rows with the same name are two families.
 - Cells may be separated by commas, semicolons, tabs or bars. Headings ignore case, spaces around a
   cell don't matter, and empty rows are skipped. Bytes that aren't UTF-8 show as a replacement mark.
 - A file is refused if it isn't valid CSV, or if a `"` used as a ditto mark would hide rows.
 - A half in the fifth decimal place rounds up. A chance that only rounds to 0% or 100% is shown as
   `<0.0001%` or `>99.9999%`.
-- A fraction is left out if it, or one on the way to it, is longer than `--digits` allows.
+- A fraction is left out if it, or one on the way to it, is longer than `--digits` allows. A later
+  generation's is still shown if it's short enough.
 - Meeting the survival chance exactly is enough. The founders all start in the first period.

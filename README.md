@@ -79,23 +79,38 @@ plain number, or if its row has too many or too few cells.
 
 ## What's proved, and what's tested
 
-These are proved, for any run that gives an answer. The true chance is defined in `src/model.stet`.
-- A row that's checked is either counted or set aside. It's only counted if every cell of heirs
-  holds a number, and then with their total. So an unknown count is never taken as 0.
-- A tally has the right number of families of each size, out of those that it's given.
-- From those tallies, each fraction equals the true chance of having died out, and each "Died out"
-  percentage is that chance rounded to four places. It's 0% or 100% only if that's exact.
+The claims rest on two definitions: `src/transcript.stet` says what a file of records means, and
+`src/model.stet` says what the true chances are. They take as given the claims of Stet's own
+libraries, such as those for CSV and big numbers.
+
+These are proved, for any run that finishes:
+- Every row after the header, unless it's empty, is counted or set aside, once. It's counted just
+  when it's complete, and then with its own year and the total of the columns that you chose. So an
+  unknown count is never taken as 0, and a complete family is never set aside.
+- Reading only refuses a file that isn't valid CSV, lacks or repeats a column that's needed, or has
+  a cell of several lines.
+- Each counted family from the starting year on is in the tally of its own period, once. Each
+  generation uses its own period's tally, or the last one after the records end. The forecast is
+  refused for a gap just when a generation's period has no family.
+- The forecast is made from those tallies and your options, and is the one that the report is given.
+  The section on families set aside is made from all of them, and printed even with no forecast.
+- Each "Died out" percentage, and each for only a few bearers, is the true chance rounded to four
+  places. It reads 0% or 100% only if that's exact. Each fraction equals the true chance.
+- In the model, dying out is the same as having no bearers, and the chances of all the numbers of
+  bearers add up to 1.
 - The chance of having died out never falls from one generation to the next, before or after rounding.
 - The founder count meets the requested chance, and no smaller count does. "No number is enough"
   only appears when the line is certain to end.
 
 These are only tested:
-- Splitting the CSV into rows and checking each one, finding the columns, reading the year and the
-  `complete` mark, and that a complete family is never set aside.
-- Putting each family in its period, and each period in its generation.
-- The chance of only a few bearers. It's compared, as the fractions are, with a count of every
-  possible history of small parishes.
-- That fractions are in lowest terms, that the work finishes, and the report's wording and
-  layout.
+- Before the proofs start: reading the command line, splitting `--heirs` into names, and guessing
+  the separator.
+- Telling ditto marks from a note of several lines. To the proofs, either is one cell.
+- The line number and the reason that are given for a family that's set aside.
+- Which fractions are left out for their length, that the others are in lowest terms, and that the
+  work finishes.
+- After the proofs stop: the report's totals, labels and wording, and that each value is in its row
+  and column. For generated small parishes, the whole report is compared with one that counts every
+  possible history.
 
 That reducing a fraction leaves no remainder is checked on every call.
