@@ -177,6 +177,8 @@ fn read_header(row: [Text], heir_columns: [Text]) -> Header {
   }
 
   names = row.map(name => name.trim().lower_ascii())
+
+  // Each needed name is among the tidied names as often as it is among the headings.
   proof names_match_headings(names, bytes_of(row), "family")
   proof names_match_headings(names, bytes_of(row), "year")
   proof names_match_headings(names, bytes_of(row), "complete")

@@ -13,16 +13,7 @@ pub proof fn mixed_chance(a: Odds, share: Ratio, b: Odds, n: Int) {
 pub proof fn repeated_has_none(a: Odds, lines: Int) {
   claim a.repeated(lines).chance(0) == a.chance(0).power(lines)
 
-  if lines > 0 {
-    rest = a.repeated(lines - 1)
-    repeated_has_none(a, lines - 1)
-    pairs_with_none(a, rest, a.ways.size)
-  }
-}
-
-proof fn pairs_with_none(a: Odds, b: Odds, limit: Int) {
-  require limit >= 1
-  claim a.pairs(b, 0, limit) == a.ways_for(0) * b.ways_for(0)
+  if lines > 0 { repeated_has_none(a, lines - 1) }
 }
 
 pub proof fn no_ways_past_end(a: Odds, n: Int) {
