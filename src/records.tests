@@ -35,6 +35,21 @@ test "with a complete column, only families marked yes are counted" {
   expect reasons(records) == [:not_marked_complete("no"), :not_marked_complete("")]
 }
 
+test "the complete column isn't overlooked for a mark in its heading" {
+  // An older spreadsheet's no-break space is read as U+FFFD.
+  heading =
+    each("complete\u{a0}", "complete\u{fffd}", "\u{200b}complete", "\u{200e}complete", "Complete?")
+  expect read("family,year,sons,{heading}\nAsh,1700,0,no\n", ["sons"]) == Records {
+    set_aside: [SetAside { line: 2, name: "Ash", reason: :not_marked_complete("no") }],
+  }
+}
+
+test "a heading that only has the word complete in it is another column's" {
+  heading = each("incomplete", "completed by", "complete 2")
+  expect read("family,year,sons,{heading}\nAsh,1700,0,no\n", ["sons"])
+    == Records { families: [Family { year: 1700, heirs: 0 }] }
+}
+
 test "a row whose cells may have slipped is set aside" {
   records = read(header + "Ash,3,0\nBirch,2,1700,0,1\n", ["sons"])
   expect records.families.is_empty()
