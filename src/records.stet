@@ -201,7 +201,7 @@ fn read_header(row: [Text], heir_columns: [Text]) -> Header {
 
 proof fn names_match_headings(names: [Text], headings: [List<u8>], name: [u8]) {
   require names.size == headings.size
-  require every at in 0..names.size { names[at] == headings[at].trim().lower_ascii() }
+  require every at in 0..names.size { names[at] == transcript.name_of(headings[at]) }
   claim names.count(other => other == name) == transcript.times_named(headings, name)
 
   if names.size > 0 {

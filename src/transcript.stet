@@ -16,12 +16,23 @@ pub spec fn is_filled(row: [List<u8>]) -> Bool {
   }
 }
 
+// A file needn't have the `complete` column, so nothing would show that it had been overlooked.
+// It's any whose letters and digits spell that word, whatever else is in the heading.
+pub spec fn name_of(heading: [u8]) -> List<u8> {
+  spelling = heading.filter(byte => byte.is_letter() or byte.is_digit())
+  if spelling.equals_no_case_ascii("complete") {
+    "complete".bytes
+  } else {
+    heading.trim().lower_ascii()
+  }
+}
+
 pub spec fn column(header: [List<u8>], name: [u8]) -> Int? {
-  header.find_where(heading => heading.trim().lower_ascii() == name)
+  header.find_where(heading => name_of(heading) == name)
 }
 
 pub spec fn times_named(header: [List<u8>], name: [u8]) -> Int {
-  header.count(heading => heading.trim().lower_ascii() == name)
+  header.count(heading => name_of(heading) == name)
 }
 
 // Says that there's no doubt about which columns to read.
