@@ -30,6 +30,7 @@
 - Two rows with the same name are two families.
 - Cells may be separated by commas, semicolons, tabs or bars. Headings ignore case, spaces around a
   cell don't matter, and empty rows are skipped. Bytes that aren't UTF-8 show as a replacement mark.
+- The `complete` column is any whose letters and digits spell that word, such as `Complete?`.
 - A file is refused if it isn't valid CSV, or if a `"` used as a ditto mark would hide rows.
 - A half in the fifth decimal place rounds up. A chance that only rounds to 0% or 100% is shown as
   `<0.0001%` or `>99.9999%`.

@@ -40,7 +40,7 @@ type Positive = Int where 1 <= it <= 1 << 56
 type HeirColumns = Text
   where are_distinct(column_names(it)), "must name each column once, with commas between them"
 
-fn column_names(list: Str) -> List<Text> { list.split(',').map(name => name.trim().lower_ascii()) }
+fn column_names(list: Str) -> List<Text> { list.split(',').map(name => records.column_name(name)) }
 
 fn are_distinct(names: [Text]) -> Bool {
   names.all(name => not name.is_empty() and names.count(other => other == name) == 1)

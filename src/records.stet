@@ -170,13 +170,22 @@ fn next_filled_row(edit reader: csv.Reader) -> Bool {
   false
 }
 
+// Overlooking the optional `complete` column would count the families that it rules out, so no mark
+// in its heading hides it.
+pub fn column_name(heading: Str) -> Text {
+  claim result == transcript.name_of(heading)
+
+  spelling = heading.bytes.filter(byte => byte.is_letter() or byte.is_digit())
+  if spelling.equals_no_case_ascii("complete") { "complete" } else { heading.trim().lower_ascii() }
+}
+
 fn read_header(row: [Text], heir_columns: [Text]) -> Header {
   claim succeeds == transcript.has_columns(bytes_of(row), heir_columns)
   claim if succeeds {
     result.headings == bytes_of(row) and result.heir_columns == heir_columns
   }
 
-  names = row.map(name => name.trim().lower_ascii())
+  names = row.map(heading => column_name(heading))
 
   // Each needed name is among the tidied names as often as it is among the headings.
   proof names_match_headings(names, bytes_of(row), "family")
