@@ -80,6 +80,14 @@ test "the user chooses the heirs and the periods" with scenarios {
   })
 }
 
+test "a heading's case doesn't matter, in any alphabet" with scenarios {
+  (heading, option) = each(("SÖHNE", "söhne"), ("söhne", "SÖHNE"), ("Сыновья", "сыновья"))
+  with_parish(() => {
+    expect run_command("- --heirs {option}", input: "family,year,{heading}\nAsh,1700,2\n").stdout
+      .contains("1 family: 1 counted")
+  })
+}
+
 test "the user chooses how many generations, and how long a fraction" with scenarios {
   with_parish(() => {
     expect run_command("parish.csv -g 1").stdout.ends_with("died out\nGeneration 1: 1/4\n")

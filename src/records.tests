@@ -65,6 +65,20 @@ test "a spreadsheet's export is read as it is" {
   }
 }
 
+test "no kind of space around a cell matters" {
+  space = each(" ", "\t", "\u{a0}", "\u{202f}", "\u{3000}")
+  rows = [
+    ["family", "year", "sons", "complete"],
+    ["Ash", "1700", "2", "yes"],
+    ["Elm", "1701", "?", "y"],
+  ]
+  text = rows.map(row => row.map(cell => "{space}{cell}{space}").join(",")).join("\n")
+  expect read(text, ["sons"]) == Records {
+    families: [Family { year: 1700, heirs: 2 }],
+    set_aside: [SetAside { line: 3, name: "Elm", reason: :unknown_heirs("sons", "?") }],
+  }
+}
+
 test "the separator is found after empty rows, and in a header of several lines" {
   start = each("", "\n \n", "\u{feff}\r\n", ";;;\n")
   note = each("notes", "\"notes, if\nany\"")
