@@ -1,6 +1,7 @@
 // Reads transcribed records, one family to a row, and sets aside those that are incomplete.
 
 import csv
+import unicode
 import ./transcript
 
 pub type Year = Int where 0 <= it <= 9999
@@ -23,7 +24,7 @@ pub type HeaderError = missing_column(Text) | repeated_column(Text)
 // A lone `"` opens a quoted cell, so the rows up to the next one would vanish into it.
 pub data DittoMark { line: Size }
 
-// Column names are in lower case, with no spaces around them.
+// `names` are the headings as `column_name` gives them.
 type Header {
   names: List<Text>,
   family: Size,
@@ -176,7 +177,7 @@ pub fn column_name(heading: Str) -> Text {
   claim result == transcript.name_of(heading)
 
   spelling = heading.bytes.filter(byte => byte.is_letter() or byte.is_digit())
-  if spelling.equals_no_case_ascii("complete") { "complete" } else { heading.trim().lower_ascii() }
+  if spelling.equals_no_case_ascii("complete") { "complete" } else { unicode.name_key(heading) }
 }
 
 fn read_header(row: [Text], heir_columns: [Text]) -> Header {
@@ -242,7 +243,7 @@ fn Records.add(edit self, header: Header, row: [Text], line: Size) {
   }
 
   family = read_family(header, row) catch reason {
-    name = (row.get(header.family) else "").trim()
+    name = unicode.trim(row.get(header.family) else "")
     @set_aside.push(SetAside { line, name, reason })
     return
   }
@@ -260,10 +261,10 @@ fn read_family(header: Header, row: [Text]) -> Family {
   // With a cell too many or too few, the others may be under the wrong headings.
   if row.size != header.names.size { fail Reason.wrong_cell_count(row.size, header.names.size) }
   if header.complete is some(at) and not says_yes(row[at]) {
-    fail Reason.not_marked_complete(row[at].trim())
+    fail Reason.not_marked_complete(unicode.trim(row[at]))
   }
 
-  year = year_in(row[header.year]) else fail Reason.unknown_year(row[header.year].trim())
+  year = year_in(row[header.year]) else fail Reason.unknown_year(unicode.trim(row[header.year]))
   var heirs: Size = 0
   for done, at in header.heirs {
     invariant heirs == transcript.heirs(header.headings, cells, header.heir_columns[..done])
@@ -271,25 +272,27 @@ fn read_family(header: Header, row: [Text]) -> Family {
       transcript.is_number(transcript.cell(header.headings, cells, name))
     }
 
-    heirs =
-      plus_cell(heirs, row[at]) else fail Reason.unknown_heirs(header.names[at], row[at].trim())
+    heirs = plus_cell(heirs, row[at])
+      else fail Reason.unknown_heirs(header.names[at], unicode.trim(row[at]))
   }
 
   Family { year, heirs }
 }
 
 fn says_yes(cell: Str) -> Bool {
-  cell.trim().equals_no_case_ascii("yes") or cell.trim().equals_no_case_ascii("y")
+  mark = unicode.trim(cell)
+  mark.equals_no_case_ascii("yes") or mark.equals_no_case_ascii("y")
 }
 
 // Accepts only digits, so that a blank, a dash, "?" and "2+" are all unknown.
 fn number_in(cell: Str) -> Size? {
-  claim if result is some(n) { parsed_int(cell.trim()) == n }
+  claim if result is some(n) { parsed_int(unicode.trim(cell)) == n }
   claim (result is not none)
-    == (transcript.is_number(cell.trim()) and value_of_digits(cell.trim(), 10) <= 1 << 56)
-  claim if result is some(n) { n == value_of_digits(cell.trim(), 10) }
+    == (transcript.is_number(unicode.trim(cell))
+      and value_of_digits(unicode.trim(cell), 10) <= 1 << 56)
+  claim if result is some(n) { n == value_of_digits(unicode.trim(cell), 10) }
 
-  Size.of(try cell.trim().parse_digits(10))
+  Size.of(try unicode.trim(cell).parse_digits(10))
 }
 
 fn year_in(cell: Str) -> Year? { Year.of(try number_in(cell)) }

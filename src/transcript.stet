@@ -4,6 +4,7 @@
 // that it checks.
 
 import csv
+import unicode
 
 // The header, and then a row for each family.
 pub spec fn rows_of(text: [u8], separator: u8) -> List<List<List<u8>>> {
@@ -16,6 +17,12 @@ pub spec fn is_filled(row: [List<u8>]) -> Bool {
   }
 }
 
+// The unicode library only takes text of a size that can exist, as any real cell's is.
+pub spec fn text_of(cell: [u8]) -> Text {
+  text = cell.utf8_lossy()
+  if text.size <= Size.max_items() { text } else { "" }
+}
+
 // A file needn't have the `complete` column, so nothing would show that it had been overlooked.
 // It's any whose letters and digits spell that word, whatever else is in the heading.
 pub spec fn name_of(heading: [u8]) -> List<u8> {
@@ -23,7 +30,7 @@ pub spec fn name_of(heading: [u8]) -> List<u8> {
   if spelling.equals_no_case_ascii("complete") {
     "complete".bytes
   } else {
-    heading.trim().lower_ascii()
+    unicode.name_key(text_of(heading)).bytes
   }
 }
 
@@ -46,7 +53,7 @@ pub spec fn has_columns(header: [List<u8>], heir_columns: [Text]) -> Bool {
 // Is empty if there's no such cell.
 pub spec fn cell(header: [List<u8>], row: [List<u8>], name: [u8]) -> [u8] {
   at = column(header, name) else return []
-  if at < row.size { row[at].trim() } else { [] }
+  if at < row.size { unicode.trim(text_of(row[at])) } else { [] }
 }
 
 pub spec fn is_number(digits: [u8]) -> Bool {
