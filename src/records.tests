@@ -106,6 +106,15 @@ test "nor does one in the header, or between tabs" {
   expect read("family\tyear\tsons\nAsh\t\"\t2\nElm\t\"\t0\n", ["sons"]) fails DittoMark { line: 2 }
 }
 
+test "nor does a stray quote with words beside it" {
+  rows = each(
+    "Ash,1700,2,\"see below\nBirch,1701,0,\nCole,1702,?,\nDunn,1703,0,as above\"\n",
+    "Ash,1700,2,\" twins\nBirch,1701,0,\"\n",
+    "\" & Mary,1700,?,\nJohn & \",1701,0,\n",
+  )
+  expect read("family,year,sons,notes\n" + rows, ["sons"]) fails DittoMark { line: 2 }
+}
+
 test "a note of several lines isn't taken for ditto marks" {
   note = each("\n", "\nsee Elm", "twins,\nboth died")
   expect read("family,year,sons,notes\nAsh,1700,2,\"{note}\"\n", ["sons"])
