@@ -121,6 +121,67 @@ test "a note of several lines isn't taken for ditto marks" {
     == Records { families: [Family { year: 1700, heirs: 2 }] }
 }
 
+type Column = Int where 0 <= it <= 3
+type Sheet = List<Row> where 2 <= it.size <= 5
+type Words = nothing | word | space | two_words
+
+data Row { year: Year?, sons: u8?, note: Words }
+
+// A position in the sheet, and the words that are typed there along with a quote.
+data Slip { row: u8, column: Column, words: Words }
+
+table text_of(words: Words) -> Text {
+  :nothing   => ""
+  :word      => "twins"
+  :space     => " "
+  :two_words => " see below"
+}
+
+// Turns a row round, so that each column is tried in each position.
+fn line_of(cells: [Text], first: Column, separator: Str) -> Text {
+  (cells[first..] + cells[..first]).join(separator) + "\n"
+}
+
+test "wherever two stray quotes fall, the file is refused or no family is lost" (
+  sheet: Sheet,
+  first: Column,
+  opening: Slip,
+  closing: Slip,
+) {
+  separator = each(",", ", ", ";", "\t")
+  var rows: List<List<Text>> = [["family", "year", "sons", "notes"]]
+  for row in sheet {
+    year = row.year.map(year => "{year}") else "?"
+    rows.push(["Ash", year, row.sons.map(sons => "{sons}") else "", text_of(row.note)])
+  }
+
+  edit opened = rows[Int(opening.row) % rows.size][opening.column]
+  opened = "\"{text_of(opening.words)}{opened}"
+  rows[Int(closing.row) % rows.size][closing.column].add("{text_of(closing.words)}\"")
+
+  records = read(rows.map(row => line_of(row, first, separator)).join(""), ["sons"]) catch _ {
+    return
+  }
+
+  // A header that has run into a row can be too wide for all the others. Then there's no forecast.
+  is_header_too_wide = records.set_aside.all(family => family.reason is :wrong_cell_count(4, _))
+  if Int(opening.row) % rows.size == 0 and records.families.is_empty() and is_header_too_wide {
+    return
+  }
+
+  expect records.families.size + records.set_aside.size == sheet.size
+}
+
+test "a note in words is never refused, whatever its lines and commas" (
+  note: List<List<u8>>,
+  first: Column,
+) {
+  lines = note.map(line => line.map(age => "John, {age}").join(", "))
+  text = line_of(["family", "year", "sons", "notes"], first, ",")
+    + line_of(["Ash", "1700", "2", "\"{(["See the register"] + lines).join("\n")}\""], first, ",")
+  expect read(text, ["sons"]) == Records { families: [Family { year: 1700, heirs: 2 }] }
+}
+
 test "each column that's used has to be there, once" {
   expect read("", ["sons"]) fails HeaderError.missing_column("family")
   expect read("family,sons\n", ["sons"]) fails HeaderError.missing_column("year")
