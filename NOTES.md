@@ -9,9 +9,10 @@
 - **How should an exact chance be printed?** A fraction grows several times longer with each
   generation, and soon fills pages. Here every chance is a percentage rounded from its exact value,
   and the fractions follow, up to a length that the user chooses.
-- **Should a cell be allowed several lines?** Here it is, for notes. So if a stray `"` opens a cell
-  that has words in it, and another closes one in a later row, the rows between are read as a note,
-  and aren't counted or listed. Only a `"` that's alone in its cell is taken for a ditto mark.
+- **Should a cell be allowed several lines?** Here it is, for notes, so rows between two stray
+  quotes have to be told from a note by their look. They can still pass for one, and be neither
+  counted nor listed, if they're short of cells or have spaces that the rest of their row lacks.
+  Refusing every cell of several lines would rule that out, but would refuse real notes too.
 
 ## Rules that must always hold
 1. A family whose record is incomplete is set aside and listed. It's never counted as childless.
@@ -31,7 +32,9 @@
 - Cells may be separated by commas, semicolons, tabs or bars. Headings ignore case, spaces around a
   cell don't matter, and empty rows are skipped. Bytes that aren't UTF-8 show as a replacement mark.
 - The `complete` column is any whose letters and digits spell that word, such as `Complete?`.
-- A file is refused if it isn't valid CSV, or if a `"` used as a ditto mark would hide rows.
+- A file is refused if it isn't valid CSV, or if a stray `"` seems to hide rows. That's so if it's
+  a ditto mark, or if two lines of one row are each as wide as the header and it doesn't read as a
+  note, with a space after each separator in it.
 - A half in the fifth decimal place rounds up. A chance that only rounds to 0% or 100% is shown as
   `<0.0001%` or `>99.9999%`.
 - A fraction is left out if it, or one on the way to it, is longer than `--digits` allows. A later

@@ -105,7 +105,7 @@ These are proved, for any run that finishes:
 These are only tested:
 - Before the proofs start: reading the command line, splitting `--heirs` into names, and guessing
   the separator.
-- Telling ditto marks from a note of several lines. To the proofs, either is one cell.
+- Telling rows between stray quotes from a note of several lines. To the proofs, either is one cell.
 - The line number and the reason that are given for a family that's set aside.
 - Which fractions are left out for their length, that the others are in lowest terms, and that the
   work finishes.

@@ -55,7 +55,7 @@ fn load(file: cli.FileOrDash, heir_columns: [Text]) -> records.Records {
   records.read(contents.utf8_lossy(), heir_columns) catch e {
     fail Failure.unusable_records(match e {
       csv.ParseError(problem) => "line {problem.line}: {problem.kind.message()}"
-      records.DittoMark(mark) => "line {mark.line}: CSV has no ditto marks, so write the value out"
+      records.StrayQuote(quote) => "line {quote.line}: a quote runs on into the next rows. Remove it, or close it on the same line"
       records.HeaderError(:missing_column(name)) => "the first row has no column called {name}"
       records.HeaderError(:repeated_column(name)) => "the first row has two columns called {name}"
     })

@@ -182,7 +182,7 @@ test "records that can't be used exit with 1" with scenarios {
 
     expect run_command("-", input: "family,year,sons\nAsh,\",1\nElm,\",0\n") == CommandResult {
       exit_code: 1,
-      stderr: "surname-odds: line 2: CSV has no ditto marks, so write the value out\n",
+      stderr: "surname-odds: line 2: a quote runs on into the next rows. Remove it, or close it on the same line\n",
     }
 
     unclosed = run_command("-", input: "family,year,sons\n\"Ash,1700,1\n")

@@ -21,8 +21,9 @@ pub data Records { families: List<Family> = [], set_aside: List<SetAside> = [] }
 
 pub type HeaderError = missing_column(Text) | repeated_column(Text)
 
-// A lone `"` opens a quoted cell, so the rows up to the next one would vanish into it.
-pub data DittoMark { line: Size }
+// A stray `"`, such as a ditto mark, opens a quoted cell, so the rows up to the next one would
+// vanish into it.
+pub data StrayQuote { line: Size }
 
 // `names` are the headings as `column_name` gives them.
 type Header {
@@ -70,7 +71,7 @@ pub spec fn Family.is_read_from(
 
 // Reads CSV text. A family's heirs are the total of its cells in `heir_columns`.
 pub fn read(text: Str, heir_columns: [Text]) -> Records
-    fails csv.ParseError | HeaderError | DittoMark {
+    fails csv.ParseError | HeaderError | StrayQuote {
   spec rows = transcript.rows_of(text, separator_of(text))
   claim if succeeds {
     rows.size >= 1 and result.account_for(rows[0], rows[1..], heir_columns)
@@ -85,7 +86,7 @@ pub fn read(text: Str, heir_columns: [Text]) -> Records
   spec has_columns = rows.size >= 1 and transcript.has_columns(rows[0], heir_columns)
   claim if succeeds { has_columns }
   claim if fails HeaderError(_) { not has_columns }
-  claim if fails DittoMark(_) {
+  claim if fails StrayQuote(_) {
     any row in rows {
       any cell in row { cell.has('\n') }
     }
@@ -97,7 +98,7 @@ pub fn read(text: Str, heir_columns: [Text]) -> Records
   var reader = csv.reader(text, separator)
   if not next_filled_row(edit reader) { fail HeaderError.missing_column("family") }
   width = reader.row.size
-  if hides_rows(reader.row, separator, width) { fail DittoMark { line: reader.line } }
+  if hides_rows(reader.row, separator, width) { fail StrayQuote { line: reader.line } }
   header = read_header(reader.row, heir_columns)
 
   var records = Records {}
@@ -107,7 +108,7 @@ pub fn read(text: Str, heir_columns: [Text]) -> Records
     invariant 1 <= done <= rows.size and unread(reader) == rows[done..]
     invariant records.account_for(rows[0], rows[1..done], heir_columns)
 
-    if hides_rows(reader.row, separator, width) { fail DittoMark { line: reader.line } }
+    if hides_rows(reader.row, separator, width) { fail StrayQuote { line: reader.line } }
     records.add(header, reader.row, reader.line)
     spec done += 1
   }
@@ -127,18 +128,34 @@ fn separator_of(text: Str) -> csv.Separator {
   csv.guess_separator(rows)
 }
 
-// Spots what lies between two ditto marks. Unlike a note of several lines, it starts where a cell
-// ends. It holds the cells between the marks, or if there are none, joins two rows into a wide one.
+// Tells rows that two stray quotes have run together from a row with a note of several lines.
 fn hides_rows(row: [Text], separator: csv.Separator, width: Size) -> Bool {
   claim if result {
     any cell in bytes_of(row) { cell.has('\n') }
   }
 
+  if not row.any(cell => cell.has('\n')) { return false }
+  if has_ditto_marks(row, separator, width) { return true }
+
+  lines = row.join("{Char(separator)}").lines()
+  is_note = row.size == width and row.all(cell => is_prose(cell, separator))
+  lines.count(line => line.split(separator).count() >= width) > 1 and not is_note
+}
+
+// Unlike a note, what lies between two ditto marks starts where a cell ends. It holds the cells
+// between the marks, or if there are none, joins two rows into a wide one.
+fn has_ditto_marks(row: [Text], separator: csv.Separator, width: Size) -> Bool {
   row.any(cell => {
     (first_line, some(_)) = cell.cut('\n') else return false
     (after_mark, _) = first_line.cut(separator)
     after_mark.is_blank() and (cell.has(separator) or row.size > width)
   })
+}
+
+// In prose, a space follows each comma. That tells nothing in a file whose cells begin with one.
+fn is_prose(cell: Str, separator: csv.Separator) -> Bool {
+  not cell.starts_with(" ")
+    and cell.split(separator).list()[1..].all(rest => rest.trim_start().size < rest.size)
 }
 
 spec fn unread(reader: csv.Reader) -> List<List<List<u8>>> {

@@ -95,15 +95,15 @@ test "ditto marks don't hide a family" {
     "Ash,1700,2,\"\u{a0}\nElm,1701,0,\"\n",
     "Ash,1700,2,\"\n\",1701,0,1\n",
   )
-  expect read(header + rows, ["sons"]) fails DittoMark { line: 2 }
+  expect read(header + rows, ["sons"]) fails StrayQuote { line: 2 }
 }
 
 test "nor does one in the header, or between tabs" {
-  expect read("family,year,sons,\"\nAsh,1700,2,\"\nElm,1701,0,\n", ["sons"]) fails DittoMark {
+  expect read("family,year,sons,\"\nAsh,1700,2,\"\nElm,1701,0,\n", ["sons"]) fails StrayQuote {
     line: 1,
   }
 
-  expect read("family\tyear\tsons\nAsh\t\"\t2\nElm\t\"\t0\n", ["sons"]) fails DittoMark { line: 2 }
+  expect read("family\tyear\tsons\nAsh\t\"\t2\nElm\t\"\t0\n", ["sons"]) fails StrayQuote { line: 2 }
 }
 
 test "nor does a stray quote with words beside it" {
@@ -112,7 +112,7 @@ test "nor does a stray quote with words beside it" {
     "Ash,1700,2,\" twins\nBirch,1701,0,\"\n",
     "\" & Mary,1700,?,\nJohn & \",1701,0,\n",
   )
-  expect read("family,year,sons,notes\n" + rows, ["sons"]) fails DittoMark { line: 2 }
+  expect read("family,year,sons,notes\n" + rows, ["sons"]) fails StrayQuote { line: 2 }
 }
 
 test "a note of several lines isn't taken for ditto marks" {
