@@ -86,6 +86,15 @@ test "the separator is found after empty rows, and in a header of several lines"
     == Records { families: [Family { year: 1700, heirs: 2 }] }
 }
 
+test "commas in a heading or an empty row don't hide the separator" {
+  text = each(
+    "family;year;sons;source (parish, book, page, entry, date)\nAsh;1700;2;\n",
+    "\u{a0}\nfamily;year;sons\nAsh;1700;2\n",
+    "\"\"\nfamily\tyear\tsons\nAsh\t1700\t2\n",
+  )
+  expect read(text, ["sons"]) == Records { families: [Family { year: 1700, heirs: 2 }] }
+}
+
 test "ditto marks don't hide a family" {
   rows = each(
     "Ash,1700,2,\"\nElm,1701,0,\"\n",
