@@ -95,6 +95,37 @@ test "commas in a heading or an empty row don't hide the separator" {
   expect read(text, ["sons"]) == Records { families: [Family { year: 1700, heirs: 2 }] }
 }
 
+type Mark = comma | semicolon | tab | bar
+
+table separator_for(mark: Mark) -> csv.Separator {
+  :comma     => ','
+  :semicolon => ';'
+  :tab       => '\t'
+  :bar       => '|'
+}
+
+test "what a spreadsheet writes is read, whatever its separator and other heading" (
+  mark: Mark,
+  others: List<Mark>,
+  blank: List<Bool>,
+) {
+  heading = "source" + others.map(other => "{Char(separator_for(other))} page").join("")
+  var sheet = csv.Writer.for_programs(separator_for(mark))
+  sheet.write_row(blank.map(has_space => if has_space { "\u{a0}" } else { "" }))
+  sheet.write_row([heading, "family", "year", "sons"])
+  sheet.write_row([heading, "Ash", "1700", "2"])
+  expect read(sheet.take_text(), ["sons"])
+    == Records { families: [Family { year: 1700, heirs: 2 }] }
+}
+
+test "a missing column is named, whatever the separator" (mark: Mark) {
+  (headings, missing) =
+    each((["year", "sons"], "family"), (["family", "sons"], "year"), (["family", "year"], "sons"))
+  quote = each("", "\"")
+  text = headings.map(name => "{quote}{name}{quote}").join("{Char(separator_for(mark))}")
+  expect read(text, ["sons"]) fails HeaderError.missing_column(missing)
+}
+
 test "ditto marks don't hide a family" {
   rows = each(
     "Ash,1700,2,\"\nElm,1701,0,\"\n",
