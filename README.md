@@ -103,7 +103,7 @@ These are proved, for any run that finishes:
   only appears when the line is certain to end.
 
 These are only tested:
-- Before the proofs start: reading the command line, splitting `--heirs` into names, and guessing
+- Before the proofs start: reading the command line, splitting `--heirs` into names, and finding
   the separator.
 - Telling rows between stray quotes from a note of several lines. To the proofs, either is one cell.
 - The line number and the reason that are given for a family that's set aside.

@@ -116,16 +116,20 @@ pub fn read(text: Str, heir_columns: [Text]) -> Records
   records
 }
 
-// Only the first row is asked, since the others may be full of commas.
-fn separator_of(text: Str) -> csv.Separator {
-  rows = text.trim_prefix("\u{feff}").trim_start()
-  var is_quoted = false
-  for at, byte in rows.bytes {
-    if byte == '"' { is_quoted = not is_quoted }
-    if byte == '\n' and not is_quoted { return csv.guess_separator(rows[..at]) }
-  }
+const separators: [csv.Separator] = [',', ';', '\t', '|']
 
-  csv.guess_separator(rows)
+// The separator is the one that brings out the columns that every file has.
+fn separator_of(text: Str) -> csv.Separator {
+  separators.max_by(separator => columns_found(text, separator)) else panic("there are separators")
+}
+
+// Returns -1 if the header isn't even valid with this separator.
+fn columns_found(text: Str, separator: csv.Separator) -> Int {
+  var reader = csv.reader(text, separator)
+  has_header = next_filled_row(edit reader) catch csv.ParseError(_) { return -1 }
+  if not has_header { return 0 }
+  names = reader.row.map(heading => column_name(heading))
+  Int(names.has("family")) + Int(names.has("year"))
 }
 
 // Tells rows that two stray quotes have run together from a row with a note of several lines.
