@@ -116,6 +116,20 @@ test "a fraction keeps its generation when an earlier one is left out" with scen
   })
 }
 
+test "a short fraction that's left out for a long step isn't called long itself" with scenarios {
+  // The second generation's is 1/4, which is 1/6 + 5/6 of 1/10.
+  rows =
+    "family,year,sons\nA,1700,0\n" + "B,1700,1\n".repeat(5) + "C,1730,0\n" + "D,1730,1\n".repeat(9)
+  with_parish(() => {
+    expect run_command("- -g 2 --digits 2", input: rows).stdout.ends_with("Generation 2: 1/4\n")
+    expect run_command("- -g 2 --digits 1", input: rows).stdout.ends_with("""
+      Generation 1: 1/6
+      Working out the rest takes more than 1 digit below the line. Raise --digits to see them.
+
+      """)
+  })
+}
+
 test "the user chooses the chance of survival" with scenarios {
   with_parish(() => {
     expect run_command("parish.csv -g 1 --survival 93.75").stdout.contains(
