@@ -93,7 +93,7 @@ test "the user chooses how many generations, and how long a fraction" with scena
     expect run_command("parish.csv -g 1").stdout.ends_with("died out\nGeneration 1: 1/4\n")
     expect run_command("parish.csv --digits 3").stdout.ends_with("""
       Generation 3: 77/128
-      The rest need more than 3 digits below the line. Raise --digits to see them.
+      Working out the rest takes more than 3 digits below the line. Raise --digits to see them.
 
       """)
   })
@@ -108,7 +108,7 @@ test "a fraction keeps its generation when an earlier one is left out" with scen
       Generation 1: 1/3
       Generation 3: 1
       Generation 4: 1
-      The rest need more than 1 digit below the line. Raise --digits to see them.
+      Working out the rest takes more than 1 digit below the line. Raise --digits to see them.
 
       """)
     expect run_command("- -g 4 --digits 2", input: rows).stdout

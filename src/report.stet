@@ -115,7 +115,7 @@ pub fn fractions(outlooks: [Outlook], max_digits: Size) -> Text {
 
   if outlooks.any(outlook => outlook.fraction is none) {
     text.add(
-      "The rest need more than {max_digits.with_noun("digit", "digits")} below the line. Raise --digits to see them.\n"
+      "Working out the rest takes more than {max_digits.with_noun("digit", "digits")} below the line. Raise --digits to see them.\n"
     )
   }
 
