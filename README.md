@@ -81,7 +81,7 @@ plain number, or if its row has too many or too few cells.
 
 The claims rest on two definitions: `src/transcript.stet` says what a file of records means, and
 `src/model.stet` says what the true chances are. They take as given the claims of Stet's own
-libraries, such as those for CSV and big numbers.
+libraries, such as those for CSV, Unicode and big numbers.
 
 These are proved, for any run that finishes:
 - Every row after the header, unless it's empty, is counted or set aside, once. It's counted just
@@ -91,11 +91,13 @@ These are proved, for any run that finishes:
   a cell of several lines.
 - Each counted family from the starting year on is in the tally of its own period, once. Each
   generation uses its own period's tally, or the last one after the records end. The forecast is
-  refused for a gap just when a generation's period has no family.
+  refused just when there's no family to count, or a generation's period has none.
 - The forecast is made from those tallies and your options, and is the one that the report is given.
-  The section on families set aside is made from all of them, and printed even with no forecast.
+  The section on families set aside is made from all of them, and printed even with no forecast. The
+  section on the tallies is printed even if there's a gap.
 - Each "Died out" percentage, and each for only a few bearers, is the true chance rounded to four
-  places. It reads 0% or 100% only if that's exact. Each fraction equals the true chance.
+  places. It reads 0% or 100% only if that's exact, and otherwise <0.0001% or >99.9999% if it rounds
+  to one of them. Each fraction equals the true chance.
 - In the model, dying out is the same as having no bearers, and the chances of all the numbers of
   bearers add up to 1.
 - The chance of having died out never falls from one generation to the next, before or after rounding.

@@ -62,7 +62,11 @@ fn load(file: cli.FileOrDash, heir_columns: [Text]) -> records.Records {
   }
 }
 
-fn print(section: Str) { Console.print(section.trim_suffix("\n")) }
+fn print(section: Str) {
+  claim Console.print(section.trim_suffix("\n")) called
+
+  Console.print(section.trim_suffix("\n"))
+}
 
 fn run(options: Options) {
   // The whole file is read, once, for the heirs that the user chose.
@@ -79,7 +83,30 @@ fn run(options: Options) {
     }
   }
 
-  // The forecast is made from the other families, and answers the user's question.
+  // Once the records are read, the only reasons to stop are having no families, and a gap.
+  claim if fails {
+    load failed _
+      or periods.generations failed _
+      or any periods.group(_, _, _) returned all_periods { all_periods.is_empty() }
+  }
+
+  // The other families are tallied by the user's periods, and that's printed before any gap is
+  // found.
+  claim before periods.group(families, start, length) {
+    length == options.period_years
+      and start == (options.start else families.map(family => family.year).min() else 0)
+      and any records.read(_, _) returned found { families == found.families }
+  }
+
+  claim before periods.generations(all_periods, count) {
+    count == options.generations
+      and periods.group returned all_periods
+      and any report.frequencies(shown) returned section {
+        shown == all_periods and print(section) called
+      }
+  }
+
+  // The forecast is made from those families, and answers the user's question.
   claim before forecast.forecast(tallies, question) {
     tallies.size == options.generations
       and question.few == options.few
@@ -129,7 +156,11 @@ fn run(options: Options) {
     max_digits: options.digits,
   }
 
-  outlooks = forecast.forecast(generations.map(generation => generation.tally), question)
+  tallies = generations.map(generation => generation.tally)
+  proof periods.generations_have_own_tallies(
+    tallies, all_periods, found.families, start, options.period_years,
+  )
+  outlooks = forecast.forecast(tallies, question)
   print(report.chances(generations, outlooks, question))
   print(report.fractions(outlooks, question.max_digits))
 }

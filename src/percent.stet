@@ -11,6 +11,8 @@ pub type Millionths = Int where 0 <= it <= million
 // A percentage as people write it, whose units are millionths.
 pub type Written = Decimal(4)
 
+claim Written.units(million) == 100
+
 // A chance that only rounds to 0% or 100% is kept apart from one that's impossible or certain.
 pub type Percent = impossible | about(Millionths) | certain
 
@@ -61,6 +63,8 @@ pub fn Percent.text(self) -> Text {
   claim (result == "0%") == (self is :impossible) and (result == "100%") == (self is :certain)
   claim result != "0.0000%" and result != "100.0000%"
   claim if self is :about(n) and 0 < n < million { result == fixed_point_text(n, 4) + "%" }
+  claim if self == :about(0) { result == "<0.0001%" }
+  claim if self == :about(million) { result == ">99.9999%" }
 
   match self {
     :impossible => "0%"

@@ -82,6 +82,21 @@ pub spec fn are_tallies_of(
   }
 }
 
+// Joins what `group` claims to what `generations` does.
+pub proof fn generations_have_own_tallies(
+  tallies: [Tally],
+  all_periods: [Period],
+  families: [Family],
+  start: Year,
+  length: Length,
+) {
+  require every at, period in all_periods { period.is_right(at, families, start, length) }
+  require every family in families { family.year < start + all_periods.size * length }
+  require all_periods.last() is some(last) and last.tally is not none
+  require every at, tally in tallies { all_periods[min(at, all_periods.size - 1)].tally == tally }
+  claim are_tallies_of(tallies, families, start, length)
+}
+
 pub data EmptyPeriod { years: Text }
 
 // Gives each generation its own period, and the last period to those past the end of the records.

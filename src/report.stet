@@ -101,6 +101,11 @@ pub fn chances(generations: [Generation], outlooks: [Outlook], question: Questio
 }
 
 fn founder_count(needed: Founders) -> Text {
+  claim match needed {
+    :count(n) => result == decimal_with_commas(n.value())
+    :hopeless => result == "no number is enough"
+  }
+
   match needed {
     :count(n) => n.decimal().with_commas()
     :hopeless => "no number is enough"
