@@ -59,6 +59,18 @@ test "the whole report" with scenarios {
   })
 }
 
+const example: [u8] = embed "../examples/parish.csv"
+const readme: [u8] = embed "../README.md"
+
+test "the example parish gives the report in README.md" with scenarios {
+  scenarios.run(main, autostart: false, files: [("parish.csv", example)], () => {
+    outcome = run_command("parish.csv")
+    indented = outcome.stdout.lines().map(line => if line.is_empty() { "" } else { "    {line}" })
+    expect outcome.exit_code == 0
+    expect readme.contains("an invented parish:\n\n{indented.join("\n")}\n\nGeneration 1 is")
+  })
+}
+
 test "the user chooses the heirs and the periods" with scenarios {
   with_parish(() => {
     output = run_command("parish.csv --heirs Sons,daughters --start 1705 --period-years 20").stdout
