@@ -13,6 +13,11 @@
   quotes have to be told from a note by their look. They can still pass for one, and be neither
   counted nor listed, if they're short of cells or have spaces that the rest of their row lacks.
   Refusing every cell of several lines would rule that out, but would refuse real notes too.
+- **Should a column called `completed` or `complete (y/n)` count as the `complete` column?** Here
+  it's ignored like any other, with no warning, so a family that it marks "no" is counted. The
+  report could instead say which columns it ignored.
+- **Is there a most for `--generations` and `--few`?** The spec says a handful, and here there's no
+  limit. So a slip such as `-g 1900` runs for a long time, and a far larger one runs out of memory.
 
 ## Rules that must always hold
 1. A family whose record is incomplete is set aside and listed. It's never counted as childless.
@@ -30,7 +35,9 @@
   So do more than 2^56 heirs.
 - Two rows with the same name are two families.
 - Cells may be separated by commas, semicolons, tabs or bars. Headings ignore case, spaces around a
-  cell don't matter, and empty rows are skipped. Bytes that aren't UTF-8 show as a replacement mark.
+  cell don't matter, and empty rows are skipped. Bytes that aren't UTF-8 show as a replacement mark,
+  and a column with any in its heading can't be chosen for `--heirs` by its proper spelling.
+- If an option is given twice, the last one counts. That includes `--heirs`, which takes a list.
 - The `complete` column is any whose letters and digits spell that word, such as `Complete?`.
 - A file is refused if it isn't valid CSV, or if a stray `"` seems to hide rows. That's so if it's
   a ditto mark, or if two lines of one row are each as wide as the header and it doesn't read as a

@@ -58,8 +58,9 @@ Generation 1 is the founder's own heirs. To let every child pass the name on, an
 | `--digits N` | 100 | The longest denominator to print in an exact fraction |
 
 The percentages and founder counts don't depend on `--digits`, and take under a second for a million
-families or a hundred generations. Fractions grow quickly: with up to 12 heirs in a family, the sixth
-generation's has a denominator of about 700,000 digits, and takes half a minute.
+families. A hundred generations of a dwindling line take a few seconds, and a thousand generations,
+or a `--few` in the thousands, can take minutes. Fractions grow quickly: with up to 12 heirs in a
+family, the sixth generation's has a denominator of about 700,000 digits, and takes half a minute.
 
 It exits with 1 if the records can't be used, and with 2 for a wrong option or an unreadable file.
 

@@ -51,7 +51,7 @@ type Failure = unusable_records(LogLine) | read_failed(LogLine)
 fn load(file: cli.FileOrDash, heir_columns: [Text]) -> records.Records {
   contents = io.reader_or_stdin(file.path()).read_all() catch e { fail Failure.read_failed("{e}") }
 
-  // An older spreadsheet's encoding can only spoil a name, since the counts are in ASCII.
+  // An older spreadsheet's encoding can spoil a name, but can't turn one count into another.
   records.read(contents.utf8_lossy(), heir_columns) catch e {
     fail Failure.unusable_records(match e {
       csv.ParseError(problem) => "line {problem.line}: {problem.kind.message()}"
