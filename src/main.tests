@@ -216,6 +216,50 @@ test "records that can't be used exit with 1" with scenarios {
   })
 }
 
+test "a heading that may be the complete mark stops the run, and is quoted" with scenarios {
+  heading = each("completed", "Complete (Y/N)", "incomplete")
+  with_parish(() => {
+    rows = "family,year,sons,{heading}\nAsh,1700,0,no\nDunn,1700,2,yes\n"
+    expect run_command("-", input: rows) == CommandResult {
+      exit_code: 1,
+      stderr: "surname-odds: the column \"{heading}\" may mark which families are complete. Rename it to complete, or to something else if it isn't that mark\n",
+    }
+  })
+}
+
+test "beside the complete column, such a heading is ignored" with scenarios {
+  rows = """
+    family,year,sons,Date completed,Complete?
+    Ash,1700,0,May,no
+    Birch,1705,0,,yes
+    Cole,1710,1,June,y
+    Dunn,1720,2,June,yes
+    """
+  expected = """
+    The name passes to: sons
+    4 families: 3 counted, 1 set aside
+
+    Set aside as incomplete
+    Line  Family  Why
+       2  Ash     complete is "no", not yes
+
+    Families by number of heirs
+    Period     Families  0  1  2
+    1705-1734         3  1  1  1
+
+    One founder's line, if families are independent
+    Generation  Period     Died out  1-3 bearers  Founders for 95% survival
+             1  1705-1734  33.3333%     66.6667%                          3
+
+    Exact chance of having died out
+    Generation 1: 1/3
+
+    """
+  with_parish(() => {
+    expect run_command("- -g 1", input: rows) == CommandResult { stdout: expected }
+  })
+}
+
 test "a wrong command line exits with 2" with scenarios {
   arguments = each(
     "",

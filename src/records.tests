@@ -46,7 +46,7 @@ test "the complete column isn't overlooked for a mark in its heading" {
 
 test "a heading that only has the word complete in it is another column's" {
   heading = each("incomplete", "completed by", "complete 2")
-  expect read("family,year,sons,{heading}\nAsh,1700,0,no\n", ["sons"])
+  expect read("family,year,sons,{heading},complete\nAsh,1700,0,no,yes\n", ["sons"])
     == Records { families: [Family { year: 1700, heirs: 0 }] }
 }
 
