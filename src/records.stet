@@ -82,6 +82,13 @@ pub fn read(text: Str, heir_columns: [Text]) -> Records
     result.families.size + result.set_aside.size == rows.size - 1
   }
 
+  // A heading with "complete" in it is never ignored, unless the file has that column itself.
+  claim if succeeds {
+    every heading in rows[0] {
+      not transcript.is_unclear_mark(rows[0], heading, heir_columns)
+    }
+  }
+
   // A file is only refused for its columns, for a cell of several lines, or if it isn't CSV.
   spec has_columns = rows.size >= 1 and transcript.has_columns(rows[0], heir_columns)
   claim if succeeds { has_columns }

@@ -23,11 +23,14 @@ pub spec fn text_of(cell: [u8]) -> Text {
   if text.size <= Size.max_items() { text } else { "" }
 }
 
+pub spec fn spelling_of(heading: [u8]) -> List<u8> {
+  heading.filter(byte => byte.is_letter() or byte.is_digit())
+}
+
 // A file needn't have the `complete` column, so nothing would show that it had been overlooked.
 // It's any whose letters and digits spell that word, whatever else is in the heading.
 pub spec fn name_of(heading: [u8]) -> List<u8> {
-  spelling = heading.filter(byte => byte.is_letter() or byte.is_digit())
-  if spelling.equals_no_case_ascii("complete") {
+  if spelling_of(heading).equals_no_case_ascii("complete") {
     "complete".bytes
   } else {
     unicode.name_key(text_of(heading)).bytes
@@ -48,6 +51,13 @@ pub spec fn has_columns(header: [List<u8>], heir_columns: [Text]) -> Bool {
     and times_named(header, "year") == 1
     and times_named(header, "complete") <= 1
     and every name in heir_columns { times_named(header, name) == 1 }
+}
+
+// Says that a column which isn't read may be the one that marks families as incomplete.
+pub spec fn is_unclear_mark(header: [List<u8>], heading: [u8], heir_columns: [Text]) -> Bool {
+  spelling_of(heading).lower_ascii().contains("complete")
+    and times_named(header, "complete") == 0
+    and every name in heir_columns { name != name_of(heading) }
 }
 
 // Is empty if there's no such cell.
