@@ -13,9 +13,6 @@
   quotes have to be told from a note by their look. They can still pass for one, and be neither
   counted nor listed, if they're short of cells or have spaces that the rest of their row lacks.
   Refusing every cell of several lines would rule that out, but would refuse real notes too.
-- **Should a column called `completed` or `complete (y/n)` count as the `complete` column?** Here
-  it's ignored like any other, with no warning, so a family that it marks "no" is counted. The
-  report could instead say which columns it ignored.
 - **Is there a most for `--generations` and `--few`?** The spec says a handful, and here there's no
   limit. So a slip such as `-g 1900` runs for a long time, and a far larger one runs out of memory.
 
@@ -26,6 +23,8 @@
    once, and 0% and 100% mean impossible and certain.
 4. The chance of having died out never falls from one generation to the next.
 5. The founder count meets the survival chance that I asked for, and no smaller count does.
+6. A heading that contains "complete" is never ignored, unless the file has the `complete` column
+   itself.
 
 ## Other rules
 - If a generation's period has no complete family, but a later one has, the tallies are printed and
@@ -39,6 +38,7 @@
   and a column with any in its heading can't be chosen for `--heirs` by its proper spelling.
 - If an option is given twice, the last one counts. That includes `--heirs`, which takes a list.
 - The `complete` column is any whose letters and digits spell that word, such as `Complete?`.
+  Here, and in looking for the word inside a heading, only A to Z and 0 to 9 count.
 - A file is refused if it isn't valid CSV, or if a stray `"` seems to hide rows. That's so if it's
   a ditto mark, or if two lines of one row are each as wide as the header and it doesn't read as a
   note, with a space after each separator in it.

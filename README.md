@@ -75,8 +75,13 @@ Give it a CSV file, or `-` for standard input, with a header and one row for eac
 | `sons`, `daughters`, or any that you name in `--heirs`, such as `married_sons` | A number of children. Write `0` for none, and `?` or nothing if it isn't known |
 | `complete`, which is optional | `yes` or `y`. Anything else, even a blank, sets the family aside |
 
-Other columns are ignored. A family is also set aside if its year or a count of its heirs isn't a
-plain number, or if its row has too many or too few cells.
+A family is also set aside if its year or a count of its heirs isn't a plain number, or if its row
+has too many or too few cells.
+
+If there's no `complete` column, and the letters and digits of another heading contain "complete",
+in any case, the file is refused. So it is with `completed`, `Complete (Y/N)` or `incomplete`, unless
+you name that column in `--heirs`. Rename it to `complete`, or to something else if it isn't that
+mark. All other columns are ignored, so a mark under any other heading, such as `checked`, isn't seen.
 
 ## What's proved, and what's tested
 
@@ -88,8 +93,9 @@ These are proved, for any run that finishes:
 - Every row after the header, unless it's empty, is counted or set aside, once. It's counted just
   when it's complete, and then with its own year and the total of the columns that you chose. So an
   unknown count is never taken as 0, and a complete family is never set aside.
-- Reading only refuses a file that isn't valid CSV, lacks or repeats a column that's needed, or has
-  a cell of several lines.
+- A heading that contains "complete" is never ignored, unless the file has the `complete` column.
+- Reading only refuses a file for such a heading, or if it isn't valid CSV, lacks or repeats a column
+  that's needed, or has a cell of several lines.
 - Each counted family from the starting year on is in the tally of its own period, once. Each
   generation uses its own period's tally, or the last one after the records end. The forecast is
   refused just when there's no family to count, or a generation's period has none.
@@ -109,7 +115,8 @@ These are only tested:
 - Before the proofs start: reading the command line, splitting `--heirs` into names, and finding
   the separator.
 - Telling rows between stray quotes from a note of several lines. To the proofs, either is one cell.
-- The line number and the reason that are given for a family that's set aside.
+- The line number and the reason that are given for a family that's set aside, and which heading a
+  refusal quotes.
 - Which fractions are left out for their length, that the others are in lowest terms, and that the
   work finishes.
 - After the proofs stop: the report's totals, labels and wording, and that each value is in its row

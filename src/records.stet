@@ -19,7 +19,7 @@ pub type Reason =
 
 pub data Records { families: List<Family> = [], set_aside: List<SetAside> = [] }
 
-pub type HeaderError = missing_column(Text) | repeated_column(Text)
+pub type HeaderError = missing_column(Text) | repeated_column(Text) | unclear_mark(heading: Text)
 
 // A stray `"`, such as a ditto mark, opens a quoted cell, so the rows up to the next one would
 // vanish into it.
@@ -84,9 +84,8 @@ pub fn read(text: Str, heir_columns: [Text]) -> Records
 
   // A heading with "complete" in it is never ignored, unless the file has that column itself.
   claim if succeeds {
-    every heading in rows[0] {
-      not transcript.is_unclear_mark(rows[0], heading, heir_columns)
-    }
+    transcript.times_named(rows[0], "complete") == 1
+      or every heading in rows[0] { not transcript.may_be_mark(heading, heir_columns) }
   }
 
   // A file is only refused for its columns, for a cell of several lines, or if it isn't CSV.
@@ -204,8 +203,15 @@ fn next_filled_row(edit reader: csv.Reader) -> Bool {
 pub fn column_name(heading: Str) -> Text {
   claim result == transcript.name_of(heading)
 
-  spelling = heading.bytes.filter(byte => byte.is_letter() or byte.is_digit())
-  if spelling.equals_no_case_ascii("complete") { "complete" } else { unicode.name_key(heading) }
+  if spelling_of(heading).equals_no_case_ascii("complete") {
+    "complete"
+  } else {
+    unicode.name_key(heading)
+  }
+}
+
+fn spelling_of(heading: Str) -> List<u8> {
+  heading.bytes.filter(byte => byte.is_letter() or byte.is_digit())
 }
 
 fn read_header(row: [Text], heir_columns: [Text]) -> Header {
@@ -226,7 +232,7 @@ fn read_header(row: [Text], heir_columns: [Text]) -> Header {
     names_match_headings(names, bytes_of(row), name)
   }
 
-  Header {
+  header = Header {
     family: find_column(names, "family"),
     year: find_column(names, "year"),
     complete: if names.has("complete") { find_column(names, "complete") } else { none },
@@ -234,6 +240,21 @@ fn read_header(row: [Text], heir_columns: [Text]) -> Header {
     names,
     headings: proof_only(bytes_of(row)),
     heir_columns: proof_only(heir_columns),
+  }
+
+  if header.complete is none { refuse_unclear_marks(row, heir_columns) }
+  header
+}
+
+// A heading such as `completed` or `incomplete` may be meant as the mark, or as its opposite.
+fn refuse_unclear_marks(row: [Text], heir_columns: [Text]) {
+  claim fails == any heading in bytes_of(row) { transcript.may_be_mark(heading, heir_columns) }
+
+  for heading in row {
+    has_word = spelling_of(heading).lower_ascii().contains("complete")
+    if has_word and not heir_columns.has(column_name(heading)) {
+      fail HeaderError.unclear_mark(unicode.trim(heading))
+    }
   }
 }
 

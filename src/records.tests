@@ -50,6 +50,27 @@ test "a heading that only has the word complete in it is another column's" {
     == Records { families: [Family { year: 1700, heirs: 0 }] }
 }
 
+test "with no complete column, the first heading that has the word in it is refused" {
+  heading = each("INCOMPLETE", "Date Completed", "complete 2", "com-plete by", "Geprüft (complete)")
+  expect read("family,year,sons, {heading} ,completed\nAsh,1700,0,no,no\n", [
+    "sons",
+  ]) fails HeaderError.unclear_mark(heading)
+}
+
+test "a column of heirs isn't taken for the mark, and doesn't excuse another" {
+  expect read("family,year,Sons (Complete)\nAsh,1700,2\n", ["sons (complete)"])
+    == Records { families: [Family { year: 1700, heirs: 2 }] }
+  expect read("family,year,Sons (Complete),completed\nAsh,1700,2,no\n", [
+    "sons (complete)",
+  ]) fails HeaderError.unclear_mark("completed")
+}
+
+test "a mark under any other heading isn't seen" {
+  heading = each("checked", "completion", "comp 2 lete")
+  expect read("family,year,sons,{heading}\nAsh,1700,0,no\n", ["sons"])
+    == Records { families: [Family { year: 1700, heirs: 0 }] }
+}
+
 test "a row whose cells may have slipped is set aside" {
   records = read(header + "Ash,3,0\nBirch,2,1700,0,1\n", ["sons"])
   expect records.families.is_empty()

@@ -50,13 +50,14 @@ pub spec fn has_columns(header: [List<u8>], heir_columns: [Text]) -> Bool {
   times_named(header, "family") == 1
     and times_named(header, "year") == 1
     and times_named(header, "complete") <= 1
-    and every name in heir_columns { times_named(header, name) == 1 }
+    and (every name in heir_columns { times_named(header, name) == 1 })
+    and (times_named(header, "complete") == 1
+      or every heading in header { not may_be_mark(heading, heir_columns) })
 }
 
 // Says that a column which isn't read may be the one that marks families as incomplete.
-pub spec fn is_unclear_mark(header: [List<u8>], heading: [u8], heir_columns: [Text]) -> Bool {
+pub spec fn may_be_mark(heading: [u8], heir_columns: [Text]) -> Bool {
   spelling_of(heading).lower_ascii().contains("complete")
-    and times_named(header, "complete") == 0
     and every name in heir_columns { name != name_of(heading) }
 }
 
