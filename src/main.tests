@@ -186,6 +186,66 @@ test "a row that's too short to have a name is still listed" with scenarios {
   })
 }
 
+test "lines that quotes have joined are listed under the count of families" with scenarios {
+  rows = "family,year,sons,notes\nAsh,1700,1,\"torn\nBirch,1700,0\nCole,1700,2\"\nDunn,1700,2,x\n"
+  expected = """
+    The name passes to: sons
+    2 families: 2 counted, 0 set aside
+    Quotes join these lines into one row: 2-4
+
+    Families by number of heirs
+    Period     Families  1  2
+    1700-1729         2  1  1
+
+    One founder's line, if families are independent
+    Generation  Period     Died out  1-3 bearers  Founders for 95% survival
+             1  1700-1729        0%         100%                          1
+
+    Exact chance of having died out
+    Generation 1: 0
+
+    """
+  with_parish(() => {
+    expect run_command("- -g 1", input: rows) == CommandResult { stdout: expected }
+  })
+}
+
+test "every kind of row is listed as joined, even with no forecast" with scenarios {
+  rows = """
+    family,year,sons,"notes
+    and sources"
+    Ash,1690,1,"page is torn
+    see the copy"
+
+    Birch,1700,?,"ink has run
+    ask the vicar
+    or his clerk"
+    Cole,1705,0,
+    Dunn,1765,2,
+    """
+  expected = """
+    The name passes to: sons
+    4 families: 2 counted, 1 set aside, 1 left out as earlier than 1700
+    Quotes join these lines into one row: 1-2, 3-4, 6-8
+
+    Set aside as incomplete
+    Line  Family  Why
+       6  Birch   sons is "?", not a count
+
+    Families by number of heirs
+    Period     Families  0  2
+    1700-1729         1  1  0
+    1730-1759      none
+    1760-1789         1  0  1
+
+    """
+  with_parish(() => {
+    outcome = run_command("- --start 1700", input: rows)
+    expect outcome.exit_code == 1 and outcome.stderr.contains("1730-1759")
+    expect outcome.stdout == expected
+  })
+}
+
 test "a name can't stop the report or control the terminal" with scenarios {
   with_parish(() => {
     expect run_command("latin1.csv").stdout.contains("M\u{fffd}ller")
