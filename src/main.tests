@@ -246,6 +246,80 @@ test "every kind of row is listed as joined, even with no forecast" with scenari
   })
 }
 
+table Piece  | text: Str {
+  line_break | "\n"
+  short_row  | "\nBirch,1700,0"
+  word       | "torn"
+  comma      | ", "
+  quote      | "\"\""
+  crlf       | "\r\n"
+  lone_cr    | "\r"
+}
+
+table Cells | text: Str {
+  counted   | "Ash,1700,1,"
+  set_aside | "Elm,1700,?,"
+  left_out  | "Oak,1690,1,"
+  too_few   | "Yew,"
+  blank     | ",,,"
+  nothing   | ""
+}
+
+type Note = List<Piece> where it.size <= 4
+type NotedRows = List<NotedRow> where it.size <= 5
+
+data NotedRow { cells: Cells, note: Note?, ends_in_crlf: Bool }
+
+fn in_quotes(note: Note) -> Text { "\"{note.map(piece => piece.text).join("")}\"" }
+
+fn NotedRow.text(self) -> Text {
+  note = if @note is some(pieces) { in_quotes(pieces) } else { "" }
+  "{@cells.text}{note}{if @ends_in_crlf { "\r\n" } else { "\n" }}"
+}
+
+fn NotedRow.is_filled(self) -> Bool {
+  @cells is not :blank | :nothing
+    or (@note is some(pieces) and pieces.any(piece => not piece.text.is_blank()))
+}
+
+// Goes by the file's lines alone. A row runs on for as long as a quote is open.
+fn plain_joined(text: Str) -> List<Text> {
+  var ranges = List<Text>(), first = 1, quotes = 0
+  for at, line in text.split('\n').list() {
+    quotes += line.count("\"")
+    if quotes % 2 == 1 { continue }
+    if first <= at { ranges.push("{first}-{at + 1}") }
+    first = at + 2
+  }
+
+  ranges
+}
+
+test "each filled line is the header or a family, or is listed as joined" (
+  heading: Note,
+  rows: NotedRows,
+) with scenarios {
+  var text = "family,year,sons,{in_quotes(heading)}\n"
+  for row in rows { text.add(row.text()) }
+  ranges = plain_joined(text)
+  with_parish(() => {
+    outcome = run_command("- --start 1700 -g 1", input: text)
+    if outcome.stderr.contains("a quote runs on") {
+      expect outcome.exit_code == 1 and outcome.stdout == "" and not ranges.is_empty()
+      return
+    }
+
+    summary = outcome.stdout.cut_text("\n\n").0.lines()
+    expect summary[1].starts_with("{rows.count(row => row.is_filled())} famil")
+    expect summary[2..].join("\n")
+      == if ranges.is_empty() {
+        ""
+      } else {
+        "Quotes join these lines into one row: {ranges.join(", ")}"
+      }
+  })
+}
+
 test "a name can't stop the report or control the terminal" with scenarios {
   with_parish(() => {
     expect run_command("latin1.csv").stdout.contains("M\u{fffd}ller")
