@@ -9,10 +9,6 @@
 - **How should an exact chance be printed?** A fraction grows several times longer with each
   generation, and soon fills pages. Here every chance is a percentage rounded from its exact value,
   and the fractions follow, up to a length that the user chooses.
-- **Should a cell be allowed several lines?** Here it is, for notes, so rows between two stray
-  quotes have to be told from a note by their look. They can still pass for one, and be neither
-  counted nor listed, if they're short of cells or have spaces that the rest of their row lacks.
-  Refusing every cell of several lines would rule that out, but would refuse real notes too.
 - **Is there a most for `--generations` and `--few`?** The spec says a handful, and here there's no
   limit. So a slip such as `-g 1900` runs for a long time, and a far larger one runs out of memory.
 
@@ -25,6 +21,8 @@
 5. The founder count meets the survival chance that I asked for, and no smaller count does.
 6. A heading that contains "complete" is never ignored, unless the file has the `complete` column
    itself.
+7. If I get a report, each filled line of my file is the header, or a family that's counted, set
+   aside or left out, or lies in a range that the report lists as joined.
 
 ## Other rules
 - If a generation's period has no complete family, but a later one has, the tallies are printed and
@@ -42,6 +40,7 @@
 - A file is refused if it isn't valid CSV, or if a stray `"` seems to hide rows. That's so if it's
   a ditto mark, or if two lines of one row are each as wide as the header and it doesn't read as a
   note, with a space after each separator in it.
+- An empty row is listed as joined too, if quotes spread it over several lines.
 - A half in the fifth decimal place rounds up. A chance that only rounds to 0% or 100% is shown as
   `<0.0001%` or `>99.9999%`.
 - A fraction is left out if it, or one on the way to it, is longer than `--digits` allows. A later

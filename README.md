@@ -83,6 +83,13 @@ in any case, the file is refused. So it is with `completed`, `Complete (Y/N)` or
 you name that column in `--heirs`. Rename it to `complete`, or to something else if it isn't that
 mark. All other columns are ignored, so a mark under any other heading, such as `checked`, isn't seen.
 
+A cell in quotes may have several lines, as a note often does. But two stray quotes look much the
+same, and hide the families between them. The plainest cases are refused. Otherwise, the first and
+last line of every row that spans several are listed under the count of families, even if there's no
+forecast, so that you can check them:
+
+    Quotes join these lines into one row: 2-4, 7-8
+
 ## What's proved, and what's tested
 
 The claims rest on two definitions: `src/transcript.stet` says what a file of records means, and
@@ -100,8 +107,8 @@ These are proved, for any run that finishes:
   generation uses its own period's tally, or the last one after the records end. The forecast is
   refused just when there's no family to count, or a generation's period has none.
 - The forecast is made from those tallies and your options, and is the one that the report is given.
-  The section on families set aside is made from all of them, and printed even with no forecast. The
-  section on the tallies is printed even if there's a gap.
+  The section on families set aside is made from all of them. It and the summary are printed even
+  with no forecast. The section on the tallies is printed even if there's a gap.
 - Each "Died out" percentage, and each for only a few bearers, is the true chance rounded to four
   places. It reads 0% or 100% only if that's exact, and otherwise <0.0001% or >99.9999% if it rounds
   to one of them. Each fraction equals the true chance.
@@ -115,6 +122,8 @@ These are only tested:
 - Before the proofs start: reading the command line, splitting `--heirs` into names, and finding
   the separator.
 - Telling rows between stray quotes from a note of several lines. To the proofs, either is one cell.
+- The list of joined lines. For generated files, it's compared with one that's made by counting the
+  quotes on each line.
 - The line number and the reason that are given for a family that's set aside, and which heading a
   refusal quotes.
 - Which fractions are left out for their length, that the others are in lowest terms, and that the

@@ -77,6 +77,11 @@ fn run(options: Options) {
       and any io.Reader.read_all(_) returned contents { text == contents.utf8_lossy() }
   }
 
+  // The summary, with its joined lines, is printed even if there's no forecast.
+  claim after records.read(_, _) returned found {
+    any report.summary(shown, _, _) returned section { shown == found and print(section) called }
+  }
+
   // The incomplete families are printed, even if there's no forecast.
   claim after records.read(_, _) returned found {
     found.set_aside.is_empty() or any report.set_aside(listed) returned section {

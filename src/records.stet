@@ -17,7 +17,14 @@ pub type Reason =
   | unknown_year(cell: Text)
   | unknown_heirs(column: Text, cell: Text)
 
-pub data Records { families: List<Family> = [], set_aside: List<SetAside> = [] }
+// The first and last line of a row that quotes have joined from several.
+pub data JoinedLines { first: Size, last: Size }
+
+pub data Records {
+  families: List<Family> = [],
+  set_aside: List<SetAside> = [],
+  joined: List<JoinedLines> = [],
+}
 
 pub type HeaderError = missing_column(Text) | repeated_column(Text) | unclear_mark(heading: Text)
 
@@ -102,14 +109,15 @@ pub fn read(text: Str, heir_columns: [Text]) -> Records
 
   separator = separator_of(text)
   var reader = csv.reader(text, separator)
-  if not next_filled_row(edit reader) { fail HeaderError.missing_column("family") }
+  var joined = List<JoinedLines>()
+  if not next_filled_row(edit reader, edit joined) { fail HeaderError.missing_column("family") }
   width = reader.row.size
   if hides_rows(reader.row, separator, width) { fail StrayQuote { line: reader.line } }
   header = read_header(reader.row, heir_columns)
 
   var records = Records {}
   spec var done = 1
-  while next_filled_row(edit reader) {
+  while next_filled_row(edit reader, edit joined) {
     invariant is_valid(reader) == is_valid(csv.reader(text, separator))
     invariant 1 <= done <= rows.size and unread(reader) == rows[done..]
     invariant records.account_for(rows[0], rows[1..done], heir_columns)
@@ -119,7 +127,7 @@ pub fn read(text: Str, heir_columns: [Text]) -> Records
     spec done += 1
   }
 
-  records
+  Records { ..records, joined }
 }
 
 const separators: [csv.Separator] = [',', ';', '\t', '|']
@@ -132,7 +140,8 @@ fn separator_of(text: Str) -> csv.Separator {
 // Returns -1 if the header isn't even valid with this separator.
 fn columns_found(text: Str, separator: csv.Separator) -> Int {
   var reader = csv.reader(text, separator)
-  has_header = next_filled_row(edit reader) catch csv.ParseError(_) { return -1 }
+  var joined = List<JoinedLines>()
+  has_header = next_filled_row(edit reader, edit joined) catch csv.ParseError(_) { return -1 }
   if not has_header { return 0 }
   names = reader.row.map(heading => column_name(heading))
   Int(names.has("family")) + Int(names.has("year"))
@@ -178,8 +187,9 @@ spec fn is_valid(reader: csv.Reader) -> Bool {
 
 spec fn bytes_of(row: [Text]) -> List<List<u8>> { row.map(cell => cell.bytes) }
 
-// Skips rows of empty cells, which spreadsheets often leave behind.
-fn next_filled_row(edit reader: csv.Reader) -> Bool {
+// Skips rows of empty cells, which spreadsheets often leave behind. Adds to `joined` each row of
+// several lines that it reads, even one that it skips.
+fn next_filled_row(edit reader: csv.Reader, edit joined: List<JoinedLines>) -> Bool {
   proved require not reader.is_exact() and not reader.has_failed() and reader.names.is_empty()
   claim if succeeds { not reader.has_failed() and reader.names.is_empty() }
   claim is_valid(old reader) == (succeeds and is_valid(reader))
@@ -191,6 +201,11 @@ fn next_filled_row(edit reader: csv.Reader) -> Bool {
   while reader.next() {
     invariant reader.separator_byte() == (old reader).separator_byte() and not reader.is_exact()
     invariant unread(reader) == unread(old reader) and is_valid(reader) == is_valid(old reader)
+
+    breaks = reader.row.sum(cell => cell.count("\n"))
+    if breaks > 0 {
+      joined.push(JoinedLines { first: reader.line, last: reader.line + breaks })
+    }
 
     if reader.row.any(cell => not cell.is_blank()) { return true }
   }

@@ -83,6 +83,7 @@ test "a spreadsheet's export is read as it is" {
   expect read(text, ["sons"]) == Records {
     families: [Family { year: 1700, heirs: 2 }],
     set_aside: [SetAside { line: 6, name: "Elm", reason: :unknown_heirs("sons", "?") }],
+    joined: [JoinedLines { first: 2, last: 3 }],
   }
 }
 
@@ -101,10 +102,12 @@ test "no kind of space around a cell matters" {
 }
 
 test "the separator is found after empty rows, and in a header of several lines" {
-  start = each("", "\n \n", "\u{feff}\r\n", ";;;\n")
+  (start, first) = each(("", 1), ("\n \n", 3), ("\u{feff}\r\n", 2), (";;;\n", 2))
   note = each("notes", "\"notes, if\nany\"")
-  expect read("{start}{note};family;year;sons\n;Ash;1700;2\n", ["sons"])
-    == Records { families: [Family { year: 1700, heirs: 2 }] }
+  expect read("{start}{note};family;year;sons\n;Ash;1700;2\n", ["sons"]) == Records {
+    families: [Family { year: 1700, heirs: 2 }],
+    joined: if note.has('\n') { [JoinedLines { first, last: first + 1 }] } else { [] },
+  }
 }
 
 test "commas in a heading or an empty row don't hide the separator" {
@@ -178,8 +181,15 @@ test "nor does a stray quote with words beside it" {
 
 test "a note of several lines isn't taken for ditto marks" {
   note = each("\n", "\nsee Elm", "twins,\nboth died")
-  expect read("family,year,sons,notes\nAsh,1700,2,\"{note}\"\n", ["sons"])
-    == Records { families: [Family { year: 1700, heirs: 2 }] }
+  expect read("family,year,sons,notes\nAsh,1700,2,\"{note}\"\n", ["sons"]) == Records {
+    families: [Family { year: 1700, heirs: 2 }],
+    joined: [JoinedLines { first: 2, last: 3 }],
+  }
+}
+
+test "an empty row of several lines is no family, but is listed as joined" {
+  expect read("\"\n\"\nfamily,year,sons\n,\" \n\n\",\n", ["sons"])
+    == Records { joined: [JoinedLines { first: 1, last: 2 }, JoinedLines { first: 4, last: 6 }] }
 }
 
 type Column = Int where 0 <= it <= 3
@@ -240,7 +250,10 @@ test "a note in words is never refused, whatever its lines and commas" (
   lines = note.map(line => line.map(age => "John, {age}").join(", "))
   text = line_of(["family", "year", "sons", "notes"], first, ",")
     + line_of(["Ash", "1700", "2", "\"{(["See the register"] + lines).join("\n")}\""], first, ",")
-  expect read(text, ["sons"]) == Records { families: [Family { year: 1700, heirs: 2 }] }
+  expect read(text, ["sons"]) == Records {
+    families: [Family { year: 1700, heirs: 2 }],
+    joined: if lines.is_empty() { [] } else { [JoinedLines { first: 2, last: 2 + lines.size }] },
+  }
 }
 
 test "each column that's used has to be there, once" {

@@ -19,6 +19,14 @@ pub fn summary(found: Records, heir_columns: [Text], start: Year) -> Text {
 
   "The name passes to: {printf.replace_control_chars(heir_columns.join(" + "))}\n"
     + "{total.with_noun("family", "families")}: {counts}\n"
+    + joined_lines(found.joined)
+}
+
+// The file can't show whether these hold a note, or families between two stray quotes.
+fn joined_lines(joined: [records.JoinedLines]) -> Text {
+  if joined.is_empty() { return "" }
+  ranges = joined.map(lines => "{lines.first}-{lines.last}")
+  "Quotes join these lines into one row: {ranges.join(", ")}\n"
 }
 
 pub fn set_aside(families: [records.SetAside]) -> Text {
