@@ -92,6 +92,80 @@ test "the user chooses the heirs and the periods" with scenarios {
   })
 }
 
+const children = """
+  family,year,sons,daughters
+  Ash,1700,0,1
+  Birch,1702,0,0
+  Cole,1704,1,?
+  Dunn,1710,2,0
+  Elm,1715,1,1
+  """
+
+test "each --heirs adds to the one before" with scenarios {
+  expected = """
+    The name passes to: sons + daughters
+    5 families: 4 counted, 1 set aside
+
+    Set aside as incomplete
+    Line  Family  Why
+       4  Cole    daughters is "?", not a count
+
+    Families by number of heirs
+    Period     Families  0  1  2
+    1700-1729         4  1  1  2
+
+    One founder's line, if families are independent
+    Generation  Period      Died out  1-3 bearers  Founders for 95% survival
+             1  1700-1729   25.0000%     75.0000%                          3
+             2  1700-1729*  34.3750%     53.1250%                          3
+    * No complete family is this late, so the last period is used again.
+
+    Exact chance of having died out
+    Generation 1: 1/4
+    Generation 2: 11/32
+
+    """
+  with_parish(() => {
+    expect run_command("- --heirs sons -g 2 --heirs daughters", input: children)
+      == CommandResult { stdout: expected }
+  })
+}
+
+test "a column that's named twice is refused, in one --heirs or in two" with scenarios {
+  arguments = each("--heirs sons,daughters,Sons", "--heirs sons --heirs daughters,Sons")
+  with_parish(() => {
+    expect run_command("- {arguments}", input: children) == CommandResult {
+      exit_code: 2,
+      stderr: "surname-odds: --heirs: must name each column once, with commas between them (see --help)\n",
+    }
+  })
+}
+
+test "the family, year and complete columns can't be heirs" with scenarios {
+  (arguments, column) = each(
+    ("--heirs year", "year"),
+    ("--heirs sons,year", "year"),
+    ("--heirs ' YEAR' --heirs sons", "year"),
+    ("--heirs Family", "family"),
+    ("--heirs 'sons,Complete?'", "complete"),
+  )
+  with_parish(() => {
+    expect run_command("- {arguments}", input: children) == CommandResult {
+      exit_code: 2,
+      stderr: "surname-odds: --heirs: the {column} column doesn't count children (see --help)\n",
+    }
+  })
+}
+
+test "for any other option, the last one counts" with scenarios {
+  last = "-g 2 --few 1 --start 1705 --period-years 20 --survival 50 --digits 1"
+  with_parish(() => {
+    expect run_command(
+      "parish.csv -g 3 --few 2 --start 1600 --period-years 5 --survival 99 --digits 9 {last}"
+    ) == run_command("parish.csv {last}")
+  })
+}
+
 test "a heading's case doesn't matter, in any alphabet" with scenarios {
   (heading, option) = each(("SÖHNE", "söhne"), ("söhne", "SÖHNE"), ("Сыновья", "сыновья"))
   with_parish(() => {
