@@ -77,6 +77,16 @@ fn run(options: Options) {
       and any io.Reader.read_all(_) returned contents { text == contents.utf8_lossy() }
   }
 
+  // No column is counted twice, and a family's name, year or mark is never taken for its children.
+  claim before records.read(_, heir_columns) {
+    every name in heir_columns {
+      heir_columns.count(other => other == name) == 1
+        and name != "family"
+        and name != "year"
+        and name != "complete"
+    }
+  }
+
   // The summary, with its joined lines, is printed even if there's no forecast.
   claim after records.read(_, _) returned found {
     any report.summary(shown, _, _) returned section { shown == found and print(section) called }

@@ -157,6 +157,42 @@ test "the family, year and complete columns can't be heirs" with scenarios {
   })
 }
 
+// Each set of children has a different total, so the tally shows which columns were counted.
+table Column | children: Int? {
+  sons       | 1
+  daughters  | 2
+  wards      | 4
+  family     | none
+  year       | none
+  complete   | none
+}
+
+type HeirOption = List<Named> where 1 <= it.size <= 2
+type HeirOptions = List<HeirOption> where 1 <= it.size <= 3
+
+data Named { column: Column, is_untidy: Bool }
+
+fn Named.text(self) -> Text {
+  if @is_untidy { "\u{a0}{@column.name.upper_ascii()} " } else { @column.name }
+}
+
+test "every column that's named as heirs is counted once, or the run is refused" (
+  options: HeirOptions,
+) with scenarios {
+  arguments = options.map(option => "--heirs '{option.map(named => named.text()).join(",")}'")
+  columns = options.flat_map(option => option.map(named => named.column))
+  counts = columns.filter_map(column => column.children)
+  rows = "family,year,complete,sons,daughters,wards\n8,16,yes,1,2,4\n"
+  with_parish(() => {
+    outcome = run_command("- -g 1 {arguments.join(" ")}", input: rows)
+    if Set.of(counts).size == columns.size {
+      expect outcome.exit_code == 0 and outcome.stdout.contains("Families  {counts.sum()}\n")
+    } else {
+      expect outcome.exit_code == 2 and outcome.stdout == ""
+    }
+  })
+}
+
 test "for any other option, the last one counts" with scenarios {
   last = "-g 2 --few 1 --start 1705 --period-years 20 --survival 50 --digits 1"
   with_parish(() => {
