@@ -23,6 +23,7 @@
    itself.
 7. If I get a report, each filled line of my file is the header, or a family that's counted, set
    aside or left out, or lies in a range that the report lists as joined.
+8. Every column that I name as heirs is counted once, or the run is refused.
 
 ## Other rules
 - If a generation's period has no complete family, but a later one has, the tallies are printed and
@@ -34,7 +35,6 @@
 - Cells may be separated by commas, semicolons, tabs or bars. Headings ignore case, spaces around a
   cell don't matter, and empty rows are skipped. Bytes that aren't UTF-8 show as a replacement mark,
   and a column with any in its heading can't be chosen for `--heirs` by its proper spelling.
-- If an option is given twice, the last one counts. That includes `--heirs`, which takes a list.
 - The `complete` column is any whose letters and digits spell that word, such as `Complete?`.
   Here, and in looking for the word inside a heading, only A to Z and 0 to 9 count.
 - A file is refused if it isn't valid CSV, or if a stray `"` seems to hide rows. That's so if it's

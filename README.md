@@ -57,6 +57,10 @@ Generation 1 is the founder's own heirs. To let every child pass the name on, an
 | `--survival PERCENT` | 95 | The chance of survival to find founders for, above 0 and below 100 |
 | `--digits N` | 100 | The longest denominator to print in an exact fraction |
 
+`--heirs sons --heirs daughters` means just what `--heirs sons,daughters` does. It's a wrong option
+to name a column twice, or to name `family`, `year` or `complete`, however it's spelled. If any other
+option is given twice, the last one counts.
+
 The percentages and founder counts don't depend on `--digits`, and take under a second for a million
 families. A hundred generations of a dwindling line take a few seconds, and a thousand generations,
 or a `--few` in the thousands, can take minutes. Fractions grow quickly: with up to 12 heirs in a
@@ -100,6 +104,7 @@ These are proved, for any run that finishes:
 - Every row after the header, unless it's empty, is counted or set aside, once. It's counted just
   when it's complete, and then with its own year and the total of the columns that you chose. So an
   unknown count is never taken as 0, and a complete family is never set aside.
+- No column of heirs is counted twice, and none is the `family`, `year` or `complete` column.
 - A heading that contains "complete" is never ignored, unless the file has the `complete` column.
 - Reading only refuses a file for such a heading, or if it isn't valid CSV, lacks or repeats a column
   that's needed, or has a cell of several lines.
@@ -119,8 +124,8 @@ These are proved, for any run that finishes:
   only appears when the line is certain to end.
 
 These are only tested:
-- Before the proofs start: reading the command line, splitting `--heirs` into names, and finding
-  the separator.
+- Before the proofs start: reading the command line, gathering the names from each `--heirs`, and
+  finding the separator.
 - Telling rows between stray quotes from a note of several lines. To the proofs, either is one cell.
 - The list of joined lines. For generated files, it's compared with one that's made by counting the
   quotes on each line.

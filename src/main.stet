@@ -16,7 +16,8 @@ import ./report
 // input.
 data Options {
   file: cli.FileOrDash,
-  heirs: HeirColumns = "sons",  // the children who pass the name on, as in sons,daughters
+  // the children who pass the name on, as in sons,daughters (sons by default)
+  heirs: HeirColumns = ["sons"],
   start: records.Year?,  // when the first period begins, if not with the earliest family
   period_years: periods.Length = 30,  // the length of a period, which stands for a generation
   generations: Positive = 5,  // how many generations to follow
@@ -36,11 +37,17 @@ Options is cli.Cli {
 type Survival = percent.Written where 0 < it < 100, "must be above 0 and below 100"
 type Positive = Int where 1 <= it <= 1 << 56
 
-// A column that was named twice would count its children twice.
-type HeirColumns = Text
-  where are_distinct(column_names(it)), "must name each column once, with commas between them"
+// Has a list of names for each --heirs. A column that was named twice would count its children
+// twice.
+type HeirColumns = List<Text>
+  where not column_names(it).has("family"), "the family column doesn't count children",
+    not column_names(it).has("year"), "the year column doesn't count children",
+    not column_names(it).has("complete"), "the complete column doesn't count children",
+    are_distinct(column_names(it)), "must name each column once, with commas between them"
 
-fn column_names(list: Str) -> List<Text> { list.split(',').map(name => records.column_name(name)) }
+fn column_names(lists: [Text]) -> List<Text> {
+  lists.join(",").split(',').map(name => records.column_name(name))
+}
 
 fn are_distinct(names: [Text]) -> Bool {
   names.all(name => not name.is_empty() and names.count(other => other == name) == 1)
