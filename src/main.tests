@@ -504,6 +504,36 @@ test "beside the complete column, such a heading is ignored" with scenarios {
   })
 }
 
+fn past_limit(option: Str, limit: Int) -> CommandResult {
+  CommandResult {
+    exit_code: 2,
+    stderr: "surname-odds: {option} must be a whole number from 1 to {limit} (see --help)\n",
+  }
+}
+
+test "too many generations or bearers are refused, with the limit" with scenarios {
+  with_parish(() => {
+    expect run_command("parish.csv -g 101") == past_limit("--generations", 100)
+    expect run_command("parish.csv --few 51") == past_limit("--few", 50)
+    expect run_command("parish.csv -g 1900") == past_limit("--generations", 100)
+  })
+}
+
+test "so is any other value that they don't allow" with scenarios {
+  value = each("0", "-1", "10000000000", "99999999999999999999", "1.5", "five", "''")
+  with_parish(() => {
+    expect run_command("- --generations {value}") == past_limit("--generations", 100)
+    expect run_command("- --few {value}") == past_limit("--few", 50)
+  })
+}
+
+test "the limits themselves are allowed" with scenarios {
+  with_parish(() => {
+    expect run_command("parish.csv -g 100").stdout.contains("\n       100  1730-1759*  ")
+    expect run_command("parish.csv --few 50").stdout.contains("  1-50 bearers  ")
+  })
+}
+
 test "a wrong command line exits with 2" with scenarios {
   arguments = each(
     "",
