@@ -141,6 +141,12 @@ fn run(options: Options) {
       }
   }
 
+  // No slip can ask for more generations or bearers than these.
+  claim before periods.generations(_, count) { 1 <= count <= 100 }
+  claim before forecast.forecast(tallies, question) {
+    tallies.size <= 100 and 1 <= question.few <= 50
+  }
+
   // That forecast is the one that's reported.
   claim before report.chances(generations, outlooks, question) {
     forecast.forecast(generations.map(generation => generation.tally), question) returned outlooks
