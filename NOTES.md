@@ -9,8 +9,6 @@
 - **How should an exact chance be printed?** A fraction grows several times longer with each
   generation, and soon fills pages. Here every chance is a percentage rounded from its exact value,
   and the fractions follow, up to a length that the user chooses.
-- **Is there a most for `--generations` and `--few`?** The spec says a handful, and here there's no
-  limit. So a slip such as `-g 1900` runs for a long time, and a far larger one runs out of memory.
 
 ## Rules that must always hold
 1. A family whose record is incomplete is set aside and listed. It's never counted as childless.

@@ -52,8 +52,8 @@ Generation 1 is the founder's own heirs. To let every child pass the name on, an
 | `--heirs COLUMNS` | `sons` | The columns that count the children who pass the name on |
 | `--start YEAR` | the earliest complete family's | When the first period begins |
 | `--period-years N` | 30 | The length of a period, which stands for one generation |
-| `-g`, `--generations N` | 5 | How many generations to follow |
-| `--few N` | 3 | The most bearers that count as only a few |
+| `-g`, `--generations N` | 5 | How many generations to follow, from 1 to 100 |
+| `--few N` | 3 | The most bearers that count as only a few, from 1 to 50 |
 | `--survival PERCENT` | 95 | The chance of survival to find founders for, above 0 and below 100 |
 | `--digits N` | 100 | The longest denominator to print in an exact fraction |
 
@@ -62,8 +62,8 @@ to name a column twice, or to name `family`, `year` or `complete`, however it's 
 option is given twice, the last one counts.
 
 The percentages and founder counts don't depend on `--digits`, and take under a second for a million
-families. A hundred generations of a dwindling line take a few seconds, and a thousand generations,
-or a `--few` in the thousands, can take minutes. Fractions grow quickly: with up to 12 heirs in a
+families. A hundred generations of a dwindling line take a few seconds, or with `--few 50`
+up to some minutes. Fractions grow quickly: with up to 12 heirs in a
 family, the sixth generation's has a denominator of about 700,000 digits, and takes half a minute.
 
 It exits with 1 if the records can't be used, and with 2 for a wrong option or an unreadable file.

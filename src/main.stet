@@ -20,8 +20,8 @@ data Options {
   heirs: HeirColumns = ["sons"],
   start: records.Year?,  // when the first period begins, if not with the earliest family
   period_years: periods.Length = 30,  // the length of a period, which stands for a generation
-  generations: Positive = 5,  // how many generations to follow
-  few: Positive = 3,  // the most bearers that count as only a few
+  generations: Generations = 5,  // how many generations to follow
+  few: Few = 3,  // the most bearers that count as only a few
   survival: Survival = 95,  // the chance of survival to find founders for, as a percentage
   digits: Positive = 100,  // the longest denominator to print in an exact fraction
 }
@@ -36,6 +36,25 @@ Options is cli.Cli {
 
 type Survival = percent.Written where 0 < it < 100, "must be above 0 and below 100"
 type Positive = Int where 1 <= it <= 1 << 56
+
+// Far beyond these, a run takes minutes or runs out of memory.
+const max_generations = 100
+const max_few = 50
+
+type Generations = Int where 1 <= it <= max_generations
+type Few = Int where 1 <= it <= max_few
+
+// The library's own message leaves out the limit if the value isn't an integer, or is a huge one.
+fn with_limit(take problem: cli.Error) -> cli.Error {
+  if problem.reason is not :invalid | :bad_number { return problem }
+  limit = match problem.name.unquoted() {
+    "--generations" => max_generations
+    "--few" => max_few
+    else => return problem
+  }
+
+  cli.invalid("surname-odds", "{problem.name} must be a whole number from 1 to {limit}")
+}
 
 // Has a list of names for each --heirs. A column that was named twice would count its children
 // twice.
@@ -195,7 +214,7 @@ fn run(options: Options) {
 }
 
 fn main() -> u8 {
-  options = cli.read<Options>("surname-odds") catch e { return cli.report(e) }
+  options = cli.read<Options>("surname-odds") catch e { return cli.report(with_limit(e)) }
   run(options) catch failure {
     return match failure {
       :unusable_records(message) => io.report(1, "surname-odds: {message}")

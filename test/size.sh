@@ -16,4 +16,8 @@ grep -q '^ *50  1820-1849\*  ' report
 # The fourth generation's fraction has thousands of digits.
 "$PROGRAM" county.csv --generations 4 --digits 100000 > report
 [ "$(grep '^Generation 4: ' report | wc -c)" -gt 10000 ]
+
+# These are the most that the options allow.
+"$PROGRAM" county.csv --generations 100 --few 50 > report
+grep -q '^ *100  1820-1849\*  ' report
 echo "a million families took $(( $(date +%s) - start )) s"
