@@ -62,9 +62,9 @@ to name a column twice, or to name `family`, `year` or `complete`, however it's 
 option is given twice, the last one counts.
 
 The percentages and founder counts don't depend on `--digits`, and take under a second for a million
-families. A hundred generations of a dwindling line take a few seconds, or with `--few 50`
-up to some minutes. Fractions grow quickly: with up to 12 heirs in a
-family, the sixth generation's has a denominator of about 700,000 digits, and takes half a minute.
+families. A hundred generations of a dwindling line take a few seconds. With `--few 50` as well, and
+up to 12 heirs in a family, a run takes about 20 seconds. Fractions grow quickly: with that many
+heirs, the sixth generation's has a denominator of about 700,000 digits, and takes half a minute.
 
 It exits with 1 if the records can't be used, and with 2 for a wrong option or an unreadable file.
 

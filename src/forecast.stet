@@ -1,7 +1,7 @@
 // Works out how one founder's line stands after each generation.
 
 import ./bearers
-import ./bounds { Scale }
+import ./bounds
 import ./founders { Founders, Target }
 import ./fraction { Fraction }
 import ./model
@@ -57,29 +57,36 @@ pub fn forecast(tallies: [Tally], question: Question) -> List<Outlook> {
 fn settle(tallies: [Tally], question: Question) -> Outlook {
   claim result.is_right(tallies, question)
 
+  only_a_few = settle_few(tallies, question.few)
   var scale = bounds.first_scale(tallies)
   loop {
-    if attempt(tallies, question, copy scale) is some(outlook) { return outlook }
+    chance = bounds.extinction(tallies, copy scale)
+    if percent.round(chance) is some(died_out)
+        and founders.fewest(chance, question.survival) is some(needed) {
+      return Outlook {
+        died_out,
+        only_a_few,
+        founders: needed,
+        fraction: fraction.extinction(tallies, question.max_digits),
+      }
+    }
+
     scale = bounds.finer(scale)
   }
 }
 
-fn attempt(tallies: [Tally], question: Question, scale: Scale) -> Outlook? {
-  claim if result is some(outlook) { outlook.is_right(tallies, question) }
+// This is the costly part, so it has its own scale. A large founder count needs a far finer one.
+fn settle_few(tallies: [Tally], few: Size) -> Percent {
+  claim result.shows(model.only_a_few(tallies, few))
 
-  chance = bounds.extinction(tallies, scale)
-  died_out = try percent.round(chance)
-  few_chance = bearers.only_a_few(tallies, question.few, scale)
-  only_a_few = try percent.round(few_chance)
-  proof percent.rounding_ignores_form(
-    only_a_few,
-    few_chance.exact,
-    model.only_a_few(tallies, question.few),
-  )
-  Outlook {
-    died_out,
-    only_a_few,
-    founders: try founders.fewest(chance, question.survival),
-    fraction: fraction.extinction(tallies, question.max_digits),
+  var scale = bounds.first_scale(tallies)
+  loop {
+    chance = bearers.only_a_few(tallies, few, copy scale)
+    if percent.round(chance) is some(rounded) {
+      proof percent.rounding_ignores_form(rounded, chance.exact, model.only_a_few(tallies, few))
+      return rounded
+    }
+
+    scale = bounds.finer(scale)
   }
 }
