@@ -1,14 +1,7 @@
 # Notes
 
 ## Open questions about the spec
-- **What makes a record incomplete?** Here it's a doubt about anything that the answer uses: the
-  year, a column of heirs, or the transcriber's `complete` mark. So a family with `?` daughters is
-  still counted when only sons pass the name on.
-- **How do periods map to generations?** Here a period is one generation long, 30 years unless the
-  user says otherwise. Generations past the end of the records repeat the last period.
-- **How should an exact chance be printed?** A fraction grows several times longer with each
-  generation, and soon fills pages. Here every chance is a percentage rounded from its exact value,
-  and the fractions follow, up to a length that the user chooses.
+None.
 
 ## Rules that must always hold
 1. A family whose record is incomplete is set aside and listed. It's never counted as childless.
@@ -24,6 +17,10 @@
 8. Every column that I name as heirs is counted once, or the run is refused.
 
 ## Other rules
+- A record is incomplete if there's a doubt about anything that the answer uses: the year, a column
+  of heirs, or the `complete` mark. A doubt about children who aren't heirs sets no family aside.
+- A period is one generation. Generations past the end of the records repeat the last period.
+- Every chance is shown as a percentage. The fractions follow, up to the length that `--digits` allows.
 - If a generation's period has no complete family, but a later one has, the tallies are printed and
   the forecast is refused. The gap is never skipped or taken as childless.
 - Families earlier than `--start` are left out, and the summary says how many.
