@@ -1,7 +1,10 @@
 # Notes
 
 ## Open questions about the spec
-None.
+- In a row with the wrong number of cells, should the name be looked for in every cell? Today it's
+  only looked for under `surname` and `family`, as in any other row. So if the cells have slipped, as
+  an unquoted `Ash, John` makes them do before a `surname` column, the row is listed as set aside but
+  may not be seen to bear the name.
 
 ## Rules that must always hold
 1. A family whose record is incomplete is set aside and listed. It's never counted as childless.
@@ -15,6 +18,11 @@ None.
 7. If I get a report, each filled line of my file is the header, or a family that's counted, set
    aside or left out, or lies in a range that the report lists as joined.
 8. Every column that I name as heirs is counted once, or the run is refused.
+9. I'm never told that the name was last recorded with no heirs while an incomplete family of it is
+   undated or in that period.
+10. Each family of the name, unless it's before the first period, is in just one period or listed as
+    undated.
+11. The name's chances are exact, and its chance of having died out never falls.
 
 ## Other rules
 - A record is incomplete if there's a doubt about anything that the answer uses: the year, a column
@@ -40,4 +48,9 @@ None.
   `<0.0001%` or `>99.9999%`.
 - A fraction is left out if it, or one on the way to it, is longer than `--digits` allows. A later
   generation's is still shown if it's short enough.
-- Meeting the survival chance exactly is enough. The founders all start in the first period.
+- Meeting the survival chance exactly is enough. The founders that it takes all start in the first
+  period.
+- Any kind of space, such as a no-break one, may come before a spelling at the end of a `family`
+  cell. Accents and the spaces inside a spelling have to match.
+- A spelling that's given twice is shown twice in the title, and counts no family twice.
+- If no period has a family of the name, the refusal also gives the lines of any that are undated.
