@@ -98,13 +98,13 @@ fn print(section: Str) {
 fn run(options: Options) {
   // The whole file is read, once, for the heirs that the user chose.
   claim records.read.calls.size <= 1
-  claim before records.read(text, heir_columns) {
+  claim before records.read(text, heir_columns, _) {
     heir_columns == column_names(options.heirs)
       and any io.Reader.read_all(_) returned contents { text == contents.utf8_lossy() }
   }
 
   // No column is counted twice, and a family's name, year or mark is never taken for its children.
-  claim before records.read(_, heir_columns) {
+  claim before records.read(_, heir_columns, _) {
     every name in heir_columns {
       heir_columns.count(other => other == name) == 1
         and name != "family"
@@ -114,12 +114,12 @@ fn run(options: Options) {
   }
 
   // The summary, with its joined lines, is printed even if there's no forecast.
-  claim after records.read(_, _) returned found {
+  claim after records.read(_, _, _) returned found {
     any report.summary(shown, _, _) returned section { shown == found and print(section) called }
   }
 
   // The incomplete families are printed, even if there's no forecast.
-  claim after records.read(_, _) returned found {
+  claim after records.read(_, _, _) returned found {
     found.set_aside.is_empty() or any report.set_aside(listed) returned section {
       listed == found.set_aside and print(section) called
     }
@@ -137,7 +137,7 @@ fn run(options: Options) {
   claim before periods.group(families, start, length) {
     length == options.period_years
       and start == (options.start else families.map(family => family.year).min() else 0)
-      and any records.read(_, _) returned found { families == found.families }
+      and any records.read(_, _, _) returned found { families == found.families }
   }
 
   claim before periods.generations(all_periods, count) {
@@ -154,7 +154,7 @@ fn run(options: Options) {
       and question.few == options.few
       and question.survival == options.survival.units
       and question.max_digits == options.digits
-      and any records.read(_, _) returned found {
+      and any records.read(_, _, _) returned found {
         start = options.start else found.families.map(family => family.year).min() else 0
         periods.are_tallies_of(tallies, found.families, start, options.period_years)
       }

@@ -17,6 +17,9 @@ pub type Reason =
   | unknown_year(cell: Text)
   | unknown_heirs(column: Text, cell: Text)
 
+// A family that bears the surname which is being followed. An undated one is set aside too.
+pub type Namesake = counted(Family) | set_aside(Year) | undated(line: Size)
+
 // The first and last line of a row that quotes have joined from several.
 pub data JoinedLines { first: Size, last: Size }
 
@@ -24,6 +27,7 @@ pub data Records {
   families: List<Family> = [],
   set_aside: List<SetAside> = [],
   joined: List<JoinedLines> = [],
+  namesakes: List<Namesake> = [],
 }
 
 pub type HeaderError = missing_column(Text) | repeated_column(Text) | unclear_mark(heading: Text)
@@ -38,6 +42,7 @@ type Header {
   family: Size,
   year: Size,
   complete: Size?,
+  surname: Size?,
   heirs: List<Size>,
   headings: ProofOnly<List<List<u8>>>,
   heir_columns: ProofOnly<List<Text>>,
@@ -47,6 +52,7 @@ type Header {
   claim transcript.column(@headings, "family") == @family
   claim transcript.column(@headings, "year") == @year
   claim transcript.column(@headings, "complete") == @complete
+  claim transcript.column(@headings, "surname") == @surname
   claim every at, name in @heir_columns { transcript.column(@headings, name) == @heirs[at] }
 
 // Says that the complete rows are counted, with their own years and heirs, and that the others are
@@ -76,12 +82,45 @@ pub spec fn Family.is_read_from(
   @year == transcript.year(header, row) and @heirs == transcript.heirs(header, row, heir_columns)
 }
 
-// Reads CSV text. A family's heirs are the total of its cells in `heir_columns`.
-pub fn read(text: Str, heir_columns: [Text]) -> Records
+// Says that these are the families that bear the name, each once, in the order of the file.
+pub spec fn are_namesakes_in(
+  namesakes: [Namesake],
+  header: [List<u8>],
+  rows: [List<List<u8>>],
+  heir_columns: [Text],
+  spellings: [Text],
+) -> Bool {
+  named = rows.filter(row => transcript.bears_name(header, row, spellings))
+  namesakes.size == named.size
+    and every at, family in namesakes { family.is_read_from(named[at], header, heir_columns) }
+}
+
+pub spec fn Namesake.is_read_from(
+  self,
+  row: [List<u8>],
+  header: [List<u8>],
+  heir_columns: [Text],
+) -> Bool {
+  is_complete = transcript.is_complete(header, row, heir_columns)
+  match self {
+    :counted(family) => is_complete and family.is_read_from(row, header, heir_columns)
+    :set_aside(year) =>
+      not is_complete and transcript.is_dated(header, row) and year == transcript.year(header, row)
+    :undated(_) => not transcript.is_dated(header, row)
+  }
+}
+
+// Reads CSV text. A family's heirs are the total of its cells in `heir_columns`. With no
+// `spellings`, no surname is followed.
+pub fn read(text: Str, heir_columns: [Text], spellings: [Text] = []) -> Records
     fails csv.ParseError | HeaderError | StrayQuote {
   spec rows = transcript.rows_of(text, separator_of(text))
   claim if succeeds {
     rows.size >= 1 and result.account_for(rows[0], rows[1..], heir_columns)
+  }
+
+  claim if succeeds {
+    are_namesakes_in(result.namesakes, rows[0], rows[1..], heir_columns, spellings)
   }
 
   // No row is lost, or taken twice.
@@ -96,7 +135,7 @@ pub fn read(text: Str, heir_columns: [Text]) -> Records
   }
 
   // A file is only refused for its columns, for a cell of several lines, or if it isn't CSV.
-  spec has_columns = rows.size >= 1 and transcript.has_columns(rows[0], heir_columns)
+  spec has_columns = rows.size >= 1 and transcript.has_columns(rows[0], heir_columns, spellings)
   claim if succeeds { has_columns }
   claim if fails HeaderError(_) { not has_columns }
   claim if fails StrayQuote(_) {
@@ -113,21 +152,27 @@ pub fn read(text: Str, heir_columns: [Text]) -> Records
   if not next_filled_row(edit reader, edit joined) { fail HeaderError.missing_column("family") }
   width = reader.row.size
   if hides_rows(reader.row, separator, width) { fail StrayQuote { line: reader.line } }
-  header = read_header(reader.row, heir_columns)
+  header = read_header(reader.row, heir_columns, spellings)
+  keys = spellings.map(spelling => unicode.name_key(spelling))
 
-  var records = Records {}
+  var records = Records {}, namesakes = List<Namesake>()
   spec var done = 1
   while next_filled_row(edit reader, edit joined) {
     invariant is_valid(reader) == is_valid(csv.reader(text, separator))
     invariant 1 <= done <= rows.size and unread(reader) == rows[done..]
     invariant records.account_for(rows[0], rows[1..done], heir_columns)
+    invariant are_namesakes_in(namesakes, rows[0], rows[1..done], heir_columns, spellings)
 
     if hides_rows(reader.row, separator, width) { fail StrayQuote { line: reader.line } }
     records.add(header, reader.row, reader.line)
+    if not keys.is_empty() and bears_name(header, reader.row, keys) {
+      namesakes.push(read_namesake(header, reader.row, reader.line))
+    }
+
     spec done += 1
   }
 
-  Records { ..records, joined }
+  Records { ..records, joined, namesakes }
 }
 
 const separators: [csv.Separator] = [',', ';', '\t', '|']
@@ -229,8 +274,8 @@ fn spelling_of(heading: Str) -> List<u8> {
   heading.bytes.filter(byte => byte.is_letter() or byte.is_digit())
 }
 
-fn read_header(row: [Text], heir_columns: [Text]) -> Header {
-  claim succeeds == transcript.has_columns(bytes_of(row), heir_columns)
+fn read_header(row: [Text], heir_columns: [Text], spellings: [Text]) -> Header {
+  claim succeeds == transcript.has_columns(bytes_of(row), heir_columns, spellings)
   claim if succeeds {
     result.headings == bytes_of(row) and result.heir_columns == heir_columns
   }
@@ -241,6 +286,7 @@ fn read_header(row: [Text], heir_columns: [Text]) -> Header {
   proof names_match_headings(names, bytes_of(row), "family")
   proof names_match_headings(names, bytes_of(row), "year")
   proof names_match_headings(names, bytes_of(row), "complete")
+  proof names_match_headings(names, bytes_of(row), "surname")
   prove every name in heir_columns {
     names.count(other => other == name) == transcript.times_named(bytes_of(row), name)
   } by {
@@ -251,6 +297,7 @@ fn read_header(row: [Text], heir_columns: [Text]) -> Header {
     family: find_column(names, "family"),
     year: find_column(names, "year"),
     complete: if names.has("complete") { find_column(names, "complete") } else { none },
+    surname: names.find_where(name => name == "surname"),
     heirs: heir_columns.map(name => find_column(names, name)),
     names,
     headings: proof_only(bytes_of(row)),
@@ -258,6 +305,10 @@ fn read_header(row: [Text], heir_columns: [Text]) -> Header {
   }
 
   if header.complete is none { refuse_unclear_marks(row, heir_columns) }
+  if not spellings.is_empty() and header.names.count(name => name == "surname") > 1 {
+    fail HeaderError.repeated_column("surname")
+  }
+
   header
 }
 
@@ -341,6 +392,36 @@ fn read_family(header: Header, row: [Text]) -> Family {
   }
 
   Family { year, heirs }
+}
+
+// `keys` are the spellings as `unicode.name_key` gives them.
+fn bears_name(header: Header, row: [Text], keys: [Text]) -> Bool {
+  surname = if header.surname is some(at) { unicode.trim(row.get(at) else "") } else { "" }
+  if not surname.is_blank() { return keys.has(unicode.name_key(surname)) }
+  full_name = unicode.name_key(unicode.trim(row.get(header.family) else ""))
+  keys.any(key => is_last_name(key, full_name))
+}
+
+fn is_last_name(name: Str, full_name: Str) -> Bool {
+  claim result == transcript.is_last_name(name, full_name)
+
+  first_names = full_name.strip_suffix(name) else return false
+  last = first_names.chars.last() else return true
+  last.is_space()
+}
+
+fn read_namesake(header: Header, row: [Text], line: Size) -> Namesake {
+  claim result.is_read_from(bytes_of(row), header.headings, header.heir_columns)
+  claim if result is :undated(listed) { listed == line }
+
+  // The reason is only the first doubt, so it doesn't tell whether the year is usable.
+  family = read_family(header, row) catch _ {
+    if row.size != header.names.size { return :undated(line) }
+    year = year_in(row[header.year]) else return :undated(line)
+    return :set_aside(year)
+  }
+
+  :counted(family)
 }
 
 fn says_yes(cell: Str) -> Bool {

@@ -279,3 +279,58 @@ test "known families are counted and the rest are listed" (rows: List<(Year, u8?
   expect records.families == families
   expect records.set_aside.map(family => Int(family.line)) == lines
 }
+
+fn is_namesake(headings: Str, cells: Str, spellings: [Text]) -> Bool {
+  read("year,sons,{headings}\n1700,1,{cells}\n", ["sons"], spellings).namesakes.size == 1
+}
+
+test "a family cell bears the name if it's a spelling, or ends with a space and one" {
+  name =
+    each("Ash", " ASHE\u{a0}", "John ash", "John\u{a0}Ash", "Hugh De La Mare", "Jo MU\u{308}LLER")
+  expect is_namesake("family", name, ["Ash", "ashe", "de la Mare", "Müller"])
+}
+
+test "no other family cell does" {
+  name = each("", "John Nash", "Ash Birch", "Ashe", "Smith-Ash", `"Ash, John"`, "la Mare", "Muller")
+  expect not is_namesake("family", name, ["Ash", "de la Mare", "Müller"])
+}
+
+test "a surname cell decides, unless it's blank" {
+  expect is_namesake("family,Surname", `"Ash, John", ASH `, ["Ash"])
+  expect not is_namesake("family,Surname", "Ann Ash,Birch", ["Ash"])
+  expect not is_namesake("family,Surname", "Ann,van Ash", ["Ash"])
+  for blank in ["", ",", ", \u{a0}", ",\u{200b}"] {
+    expect is_namesake("family,Surname", "Ann Ash{blank}", ["Ash"])
+  }
+}
+
+test "a family that's set aside still bears the name, and has a year if that's usable" {
+  text = """
+    family,year,sons,complete
+    Ash,1700,2,yes
+    Ash,1701,?,yes
+    Ash,1702,1,no
+    Elm,?,1,yes
+    Ash,c.1703,1,yes
+    Ash,?,1,no
+    Ash,1704,1
+    Ash,1705,1,yes,
+    """
+  expect read(text, ["sons"], ["Ash", "ash"]).namesakes == [
+    :counted(Family { year: 1700, heirs: 2 }),
+    :set_aside(1701),
+    :set_aside(1702),
+    :undated(6),
+    :undated(7),
+    :undated(8),
+    :undated(9),
+  ]
+}
+
+test "two surname columns are only refused if a name is followed, and after any other fault" {
+  text = "family,year,sons,surname,Surname"
+  expect read(text, ["sons"]) == Records {}
+  expect read(text, ["sons"], ["Ash"]) fails HeaderError.repeated_column("surname")
+  expect read(text, ["boys"], ["Ash"]) fails HeaderError.missing_column("boys")
+  expect read(text + ",completed", ["sons"], ["Ash"]) fails HeaderError.unclear_mark("completed")
+}

@@ -46,10 +46,11 @@ pub spec fn times_named(header: [List<u8>], name: [u8]) -> Int {
 }
 
 // Says that there's no doubt about which columns to read.
-pub spec fn has_columns(header: [List<u8>], heir_columns: [Text]) -> Bool {
+pub spec fn has_columns(header: [List<u8>], heir_columns: [Text], spellings: [Text]) -> Bool {
   times_named(header, "family") == 1
     and times_named(header, "year") == 1
     and times_named(header, "complete") <= 1
+    and (spellings.is_empty() or times_named(header, "surname") <= 1)
     and (every name in heir_columns { times_named(header, name) == 1 })
     and (times_named(header, "complete") == 1
       or every heading in header { not may_be_mark(heading, heir_columns) })
@@ -93,4 +94,31 @@ pub spec fn is_complete(header: [List<u8>], row: [List<u8>], heir_columns: [Text
     and year(header, row) <= 9999
     and (every name in heir_columns { is_number(cell(header, row, name)) })
     and heirs(header, row, heir_columns) <= 1 << 56
+}
+
+// Says that the family's year is known, even if the rest of its record isn't.
+pub spec fn is_dated(header: [List<u8>], row: [List<u8>]) -> Bool {
+  row.size == header.size and is_number(cell(header, row, "year")) and year(header, row) <= 9999
+}
+
+// Says that the family has the surname with these spellings.
+pub spec fn bears_name(header: [List<u8>], row: [List<u8>], spellings: [Text]) -> Bool {
+  surname = cell(header, row, "surname")
+  any spelling in spellings {
+    if is_filled([surname]) {
+      key_of(surname) == key_of(spelling)
+    } else {
+      is_last_name(key_of(spelling), key_of(cell(header, row, "family")))
+    }
+  }
+}
+
+// Ignores case and outer spaces.
+pub spec fn key_of(name: [u8]) -> [u8] { unicode.name_key(text_of(name)).bytes }
+
+// Says that the name is the whole of the full one, or its end, after a space.
+pub spec fn is_last_name(name: [u8], full_name: [u8]) -> Bool {
+  if not full_name.ends_with(name) { return false }
+  last = text_of(full_name[..full_name.size - name.size]).chars.remaining().last() else return true
+  last.is_space()
 }
