@@ -140,8 +140,9 @@ fn run(options: Options) {
       and any records.read(_, _, _) returned found { families == found.families }
   }
 
-  claim before periods.generations(all_periods, count) {
+  claim before periods.generations(all_periods, count, first) {
     count == options.generations
+      and first == 0
       and periods.group returned all_periods
       and any report.frequencies(shown) returned section {
         shown == all_periods and print(section) called
@@ -156,12 +157,12 @@ fn run(options: Options) {
       and question.max_digits == options.digits
       and any records.read(_, _, _) returned found {
         start = options.start else found.families.map(family => family.year).min() else 0
-        periods.are_tallies_of(tallies, found.families, start, options.period_years)
+        periods.are_tallies_of(tallies, found.families, start, options.period_years, 0)
       }
   }
 
   // No slip can ask for more generations or bearers than these.
-  claim before periods.generations(_, count) { 1 <= count <= 100 }
+  claim before periods.generations(_, count, _) { 1 <= count <= 100 }
   claim before forecast.forecast(tallies, question) {
     tallies.size <= 100 and 1 <= question.few <= 50
   }
@@ -206,7 +207,12 @@ fn run(options: Options) {
 
   tallies = generations.map(generation => generation.tally)
   proof periods.generations_have_own_tallies(
-    tallies, all_periods, found.families, start, options.period_years,
+    tallies,
+    all_periods,
+    found.families,
+    start,
+    options.period_years,
+    0,
   )
   outlooks = forecast.forecast(tallies, question)
   print(report.chances(generations, outlooks, question))

@@ -69,16 +69,17 @@ pub fn Period.years(self) -> Text {
 pub data Generation { years: Text, tally: Tally, is_past_records: Bool }
 
 // Says that each generation's tally counts the families of its own period, or those of the last
-// family's period once the records have ended.
+// family's period once the records have ended. `first` is the number of the first one's period.
 pub spec fn are_tallies_of(
   tallies: [Tally],
   families: [Family],
   start: Year,
   length: Length,
+  first: Int,
 ) -> Bool {
   latest = families.map(family => family.year).max() else return false
   latest >= start and every at, tally in tallies {
-    tally.counts(sizes_in(min(at, (latest - start) / length), families, start, length))
+    tally.counts(sizes_in(min(first + at, (latest - start) / length), families, start, length))
   }
 }
 
@@ -89,39 +90,45 @@ pub proof fn generations_have_own_tallies(
   families: [Family],
   start: Year,
   length: Length,
+  first: Size,
 ) {
   require every at, period in all_periods { period.is_right(at, families, start, length) }
   require every family in families { family.year < start + all_periods.size * length }
   require all_periods.last() is some(last) and last.tally is not none
-  require every at, tally in tallies { all_periods[min(at, all_periods.size - 1)].tally == tally }
-  claim are_tallies_of(tallies, families, start, length)
+  require every at, tally in tallies {
+    all_periods[min(first + at, all_periods.size - 1)].tally == tally
+  }
+
+  claim are_tallies_of(tallies, families, start, length, first)
 }
 
 pub data EmptyPeriod { years: Text }
 
-// Gives each generation its own period, and the last period to those past the end of the records.
-// Fails at a period with no complete family, since nothing is known about that generation.
-pub fn generations(all_periods: [Period], count: Size) -> List<Generation> {
+// Gives each generation its own period, from the one with the number `first`, and the last period
+// to those past the end of the records. Fails at a period with no complete family, since nothing is
+// known about that generation.
+pub fn generations(all_periods: [Period], count: Size, first: Size = 0) -> List<Generation> {
   require not all_periods.is_empty()
-  claim fails == all_periods.first_items(count).any(period => period.tally is none)
+  claim fails == all_periods[min(first, all_periods.size - 1)..].first_items(count)
+    .any(period => period.tally is none)
   claim if succeeds { result.size == count }
   claim if succeeds {
     every at, generation in result {
-      period = if at < all_periods.size {
-        all_periods[at]
+      period = if first + at < all_periods.size {
+        all_periods[first + at]
       } else {
         all_periods[all_periods.size - 1]
       }
 
       period.tally == generation.tally
         and generation.years == period.years()
-        and generation.is_past_records == (at >= all_periods.size)
+        and generation.is_past_records == (first + at >= all_periods.size)
     }
   }
 
   List.filled_by(count, at => {
-    period = all_periods[min(at, all_periods.size - 1)]
+    period = all_periods[min(first + at, all_periods.size - 1)]
     tally = period.tally else fail EmptyPeriod { years: period.years() }
-    Generation { years: period.years(), tally, is_past_records: at >= all_periods.size }
+    Generation { years: period.years(), tally, is_past_records: first + at >= all_periods.size }
   })
 }

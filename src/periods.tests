@@ -43,3 +43,14 @@ test "an empty period is neither skipped nor taken as childless" {
   expect generations(all_periods, 1).size == 1
   expect generations(all_periods, 2) fails EmptyPeriod { years: "1730-1759" }
 }
+
+test "generations can begin in a later period, even past the records" {
+  all_periods = group(in_years([1700, 1760, 1790, 1791]), 1700, 30)
+  expect generations(all_periods, 3, first: 2)
+      .map(next => (Int(next.tally.families), next.is_past_records))
+    == [(1, false), (2, false), (2, true)]
+  expect generations(all_periods, 1, first: 9)
+      .map(next => (Int(next.tally.families), next.is_past_records))
+    == [(2, true)]
+  expect generations(all_periods, 1, first: 1) fails EmptyPeriod { years: "1730-1759" }
+}
