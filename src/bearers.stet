@@ -18,11 +18,11 @@ spec fn chance_at(chances: [Bounds], bearers: Int) -> Ratio {
   if 0 <= bearers < chances.size { chances[bearers].exact } else { whole(0) }
 }
 
-// Bounds the chance that one founder has from 1 to `few` bearers, after a generation for each
-// tally.
-pub fn only_a_few(tallies: [Tally], few: Size, scale: Scale) -> Bounds {
+// Bounds the chance that the founders have from 1 to `few` bearers between them, after a generation
+// for each tally.
+pub fn only_a_few(tallies: [Tally], few: Size, scale: Scale, founders: Size = 1) -> Bounds {
   require few >= 1
-  claim result.exact.equals(model.only_a_few(tallies, few))
+  claim result.exact.equals(model.only_a_few(tallies, few, founders))
 
   // This works back from the last generation, in which each heir is one bearer.
   var spread = Spread {
@@ -37,7 +37,7 @@ pub fn only_a_few(tallies: [Tally], few: Size, scale: Scale) -> Bounds {
     spread = for_parent(tally, spread, scale)
   }
 
-  spread.any_bearers(scale)
+  spread.repeated(founders, scale).any_bearers(scale)
 }
 
 fn Spread.any_bearers(self, scale: Scale) -> Bounds {

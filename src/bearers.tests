@@ -37,3 +37,15 @@ test "the chance is the share of histories with only a few bearers" (parish: Par
   expect chance.is_exact()
   expect chance.low.mul(counted.total) == ways.mul(chance.scale)
 }
+
+type Founders = Int where 2 <= it <= 4
+
+test "so it is for several founders" (parish: Parish, few: Few, founders: Founders) {
+  counted = histories(parish, founders)
+  var ways = Nat.zero()
+  for count in counted.ways[1..].first_items(few) { ways = ways.add(count) }
+
+  chance = only_a_few(tallies_of(parish), few, Nat.from_u64(60).pow(13 * founders), founders)
+  expect chance.is_exact()
+  expect chance.low.mul(counted.total) == ways.mul(chance.scale)
+}

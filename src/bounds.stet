@@ -118,7 +118,7 @@ pub fn Bounds.times(self, other: Bounds) -> Bounds {
   )
 }
 
-fn Bounds.power(self, n: Size) -> Bounds {
+pub fn Bounds.power(self, n: Size) -> Bounds {
   claim result.exact == @exact.power(n)
 
   if n == 0 { return Bounds.of(1, 1, @scale) }

@@ -69,3 +69,29 @@ test "a count that needs a finer scale is exact" {
   tallies = List.filled(30, tally_of([1, 0, 0, 0, 0, 0, 0, 0, 0, 0]))
   expect founders_needed(tallies, 500_000) == "693147180559945309417232121458"
 }
+
+fn jointly(tallies: [Tally], lines: Size) -> List<Text> {
+  joint_forecast(tallies, 3, lines)
+    .map(outlook => "{outlook.died_out.text()} {outlook.only_a_few.text()}")
+}
+
+test "several lines have to end for the name to, and their bearers add up" {
+  expect jointly([tally_of([0, 1, 1, 2]), tally_of([0, 2])], 2)
+    == ["6.2500% 87.5000%", "31.6406% 42.1875%"]
+}
+
+test "several lines keep a sure outcome sure, and a half goes up" {
+  expect jointly([tally_of([1]), tally_of([0])], 3) == ["0% 100%", "100% 0%"]
+  expect jointly([tally_of([1]), tally_of([0])], 10_000) == ["0% 0%", "100% 0%"]
+
+  // All seven end in 1 way out of 128, and from one to three go on in 7 + 21 + 35.
+  expect jointly([tally_of([0, 1])], 7) == ["0.7813% 49.2188%"]
+}
+
+test "ten thousand lines that each nearly always end" {
+  // After four generations each survives with a chance of 1/10,000, so all end with one near 1/e.
+  outlooks = jointly(List.filled(40, tally_of([1, 0, 0, 0, 0, 0, 0, 0, 0, 0])), 10_000)
+  expect outlooks[0] == "<0.0001% <0.0001%"
+  expect outlooks[3] == "36.7861% 61.3157%"
+  expect outlooks[39] == ">99.9999% <0.0001%"
+}

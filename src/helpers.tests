@@ -18,8 +18,9 @@ pub fn tallies_of(parish: Parish) -> List<Tally> {
 // Out of `total` equally likely histories, `ways[n]` end with n bearers.
 pub data Histories { ways: List<Nat>, total: Nat }
 
-pub fn histories(parish: Parish) -> Histories {
-  var ways: List<Nat> = [Nat.zero(), Nat.from_u64(1)]
+pub fn histories(parish: Parish, founders: Size = 1) -> Histories {
+  var ways = List.filled(founders, Nat.zero())
+  ways.push(Nat.from_u64(1))
   for families in parish { ways = next_generation(ways, families) }
 
   var total = Nat.zero()

@@ -25,9 +25,15 @@ pub spec fn all_lines_end(rows: [Frequency], families: Int, line_ends: Ratio) ->
     .plus(share.times(line_ends.power(row.heirs)))
 }
 
-// The chance that one founder has from 1 to `few` bearers, after a generation for each tally.
-pub spec fn only_a_few(tallies: [Tally], few: Int) -> Ratio {
-  bearers(tallies).chance_of_up_to(few)
+// The chance that none of the founders has any heirs left. Their lines are independent.
+pub spec fn joint_extinction(tallies: [Tally], founders: Int) -> Ratio {
+  extinction(tallies).power(founders)
+}
+
+// The chance that the founders have from 1 to `few` bearers between them, after a generation for
+// each tally.
+pub spec fn only_a_few(tallies: [Tally], few: Int, founders: Int) -> Ratio {
+  bearers(tallies).repeated(founders).chance_of_up_to(few)
 }
 
 // The odds of each number of bearers. Before any generation, the founder is the only one.
@@ -60,12 +66,16 @@ pub proof fn bearers_agree_with_extinction(tallies: [Tally]) {
 }
 
 // Dying out and having only a few bearers are never more than certain between them.
-pub proof fn chances_never_exceed_one(tallies: [Tally], few: Int) {
+pub proof fn chances_never_exceed_one(tallies: [Tally], few: Int, founders: Int) {
   require few >= 0
-  claim extinction(tallies).plus(only_a_few(tallies, few)).at_most(whole(1))
+  claim joint_extinction(tallies, founders)
+    .plus(only_a_few(tallies, few, founders))
+    .at_most(whole(1))
 
-  all = bearers(tallies)
+  all = bearers(tallies).repeated(founders)
   bearers_agree_with_extinction(tallies)
+  odds.repeated_has_none(bearers(tallies), founders)
+  odds.repeated_is_whole(bearers(tallies), founders)
   odds.none_or_up_to(all, few)
   odds.no_ways_past_end(all, few + 1)
 }
