@@ -61,8 +61,10 @@ pub fn group(families: [Family], start: Year, length: Length) -> List<Period> {
   periods
 }
 
-pub fn Period.years(self) -> Text {
-  if @first_year == @last_year { "{@first_year}" } else { "{@first_year}-{@last_year}" }
+pub fn Period.years(self) -> Text { years_from(@first_year, @last_year) }
+
+pub fn years_from(first_year: Int, last_year: Int) -> Text {
+  if first_year == last_year { "{first_year}" } else { "{first_year}-{last_year}" }
 }
 
 // A generation's families are like those of the period in `years`.

@@ -1,0 +1,150 @@
+// Follows what the records themselves show of one surname, from period to period.
+
+import ./periods { Length }
+import ./records { Namesake, Year }
+
+// The name's families in one period. `heirs` is the total for those that are counted.
+pub data Presence { years: Text, families: Size, heirs: i128, has_set_aside: Bool }
+
+pub type Ending = with_heirs | may_carry_on | no_heirs
+
+// The first and last periods are those with a family of the name, by their numbers in the parish.
+pub data Lineage {
+  first_period: Size,
+  by_generation: List<Presence>,
+  undated_lines: List<Size>,
+  last_period: Size,
+  last_years: Text,
+  ending: Ending,
+}
+
+spec fn year_of(family: Namesake) -> Int? {
+  match family {
+    :counted(whole) => whole.year
+    :set_aside(year) => year
+    :undated(_) => none
+  }
+}
+
+// Says that the family's year is in the period with this number. The first period is number 0.
+pub spec fn is_in(family: Namesake, period: Int, start: Year, length: Length) -> Bool {
+  year = year_of(family) else return false
+  period >= 0 and start + period * length <= year < start + (period + 1) * length
+}
+
+pub spec fn is_in_no_period(family: Namesake, start: Year) -> Bool {
+  year = year_of(family) else return true
+  year < start
+}
+
+pub spec fn Presence.is_right(
+  self,
+  period: Int,
+  namesakes: [Namesake],
+  start: Year,
+  length: Length,
+) -> Bool {
+  within = namesakes.filter(family => is_in(family, period, start, length))
+  @families == within.size
+    and @heirs == within.sum(family => if family is :counted(whole) { whole.heirs } else { 0 })
+    and @has_set_aside == within.any(family => family is :set_aside(_))
+}
+
+// Returns none if no period has a family of the name.
+pub fn follow(namesakes: [Namesake], start: Year, length: Length, generations: Size) -> Lineage? {
+  claim (result is none) == every family in namesakes { is_in_no_period(family, start) }
+
+  // The name's first and last periods each have a family of it.
+  claim if result is some(name) {
+    (any family in namesakes { is_in(family, name.first_period, start, length) })
+      and any family in namesakes { is_in(family, name.last_period, start, length) }
+  }
+
+  // Each family is listed as undated, or is before the start, or is in one period between those.
+  claim if result is some(name) {
+    name.undated_lines.size == namesakes.count(family => family is :undated(_))
+      and every family in namesakes {
+        if family is :undated(line) {
+          name.undated_lines.has(line)
+        } else if not is_in_no_period(family, start) {
+          own = ((year_of(family) else 0) - start) / length
+          name.first_period <= own <= name.last_period
+            and every period: Int { is_in(family, period, start, length) == (period == own) }
+        }
+      }
+  }
+
+  claim if result is some(name) {
+    name.by_generation.size == generations and every at, presence in name.by_generation {
+      presence.is_right(name.first_period + at, namesakes, start, length)
+    }
+  }
+
+  claim if result is some(name) {
+    (name.ending is :with_heirs) == any family in namesakes {
+      family is :counted(whole)
+        and whole.heirs > 0
+        and is_in(family, name.last_period, start, length)
+    }
+  }
+
+  // The name is said to end with no heirs just when no family leaves room for doubt.
+  claim if result is some(name) {
+    (name.ending is :no_heirs) == every family in namesakes {
+      family is not :undated(_)
+        and if is_in(family, name.last_period, start, length) {
+          family is :counted(whole) and whole.heirs == 0
+        } else {
+          true
+        }
+    }
+  }
+
+  numbers = namesakes.filter_map(family => period_of(family, start, length))
+  first_period = try numbers.min()
+  last_period = try numbers.max()
+  last = presence_in(last_period, namesakes, start, length)
+  undated_lines = undated_lines_of(namesakes)
+  Lineage {
+    first_period,
+    by_generation: List.filled_by(
+      generations,
+      at => presence_in(first_period + at, namesakes, start, length),
+    ),
+    last_period,
+    last_years: last.years,
+    ending: ending_of(last, not undated_lines.is_empty()),
+    undated_lines,
+  }
+}
+
+pub fn undated_lines_of(namesakes: [Namesake]) -> List<Size> {
+  namesakes.filter_map(family => if family is :undated(line) { line } else { none })
+}
+
+fn period_of(family: Namesake, start: Year, length: Length) -> Size? {
+  year = match family {
+    :counted(whole) => whole.year
+    :set_aside(known) => known
+    :undated(_) => return none
+  }
+
+  if year < start { none } else { (year - start) / length }
+}
+
+fn presence_in(period: Size, namesakes: [Namesake], start: Year, length: Length) -> Presence {
+  claim result.is_right(period, namesakes, start, length)
+
+  within = namesakes.filter(family => period_of(family, start, length) == period)
+  Presence {
+    years: periods.years_from(start + period * length, start + (period + 1) * length - 1),
+    families: within.size,
+    heirs: within.sum(family => if family is :counted(whole) { i128(whole.heirs) } else { 0 }),
+    has_set_aside: within.any(family => family is :set_aside(_)),
+  }
+}
+
+fn ending_of(last: Presence, is_any_undated: Bool) -> Ending {
+  if last.heirs > 0 { return :with_heirs }
+  if last.has_set_aside or is_any_undated { :may_carry_on } else { :no_heirs }
+}

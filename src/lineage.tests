@@ -1,0 +1,56 @@
+fn counted(year: Year, heirs: Size) -> Namesake { :counted(records.Family { year, heirs }) }
+
+fn followed(namesakes: [Namesake], generations: Size = 1) -> Lineage {
+  follow(namesakes, 1700, 30, generations) else panic("a period has a family")
+}
+
+test "the name starts in its first period, whatever order the families come in" {
+  namesakes: List<Namesake> = [
+    counted(1790, 4),
+    :undated(3),
+    counted(1759, 2),
+    counted(1699, 9),
+    :set_aside(1730),
+    :set_aside(1699),
+    counted(1740, 1),
+    :undated(9),
+  ]
+  expect followed(namesakes, 3) == Lineage {
+    first_period: 1,
+    by_generation: [
+      Presence { years: "1730-1759", families: 3, heirs: 3, has_set_aside: true },
+      Presence { years: "1760-1789", families: 0, heirs: 0, has_set_aside: false },
+      Presence { years: "1790-1819", families: 1, heirs: 4, has_set_aside: false },
+    ],
+    undated_lines: [3, 9],
+    last_period: 3,
+    last_years: "1790-1819",
+    ending: :with_heirs,
+  }
+}
+
+test "there's nothing to follow if every family is undated or too early" {
+  expect follow([], 1700, 30, 1) is none
+  expect follow([counted(1699, 1), :set_aside(1671), :undated(4)], 1700, 30, 1) is none
+}
+
+test "the last period may be far beyond the generations" {
+  expect followed([counted(1700, 1), :set_aside(9999)]).last_years == "9980-10009"
+}
+
+test "heirs in the last period come before any doubt" {
+  expect followed([counted(1700, 1), :set_aside(1700), :undated(4)]).ending == :with_heirs
+}
+
+test "a family that's set aside there, or undated, may carry the name on" {
+  doubt = each(Namesake.set_aside(1759), Namesake.undated(4))
+  expect followed([counted(1700, 2), counted(1730, 0), doubt]).ending == :may_carry_on
+}
+
+test "one that's set aside in an earlier period doesn't" {
+  expect followed([:set_aside(1699), :set_aside(1729), counted(1730, 0)]).ending == :no_heirs
+}
+
+test "the largest families add up" {
+  expect followed(List.filled(1024, counted(1700, 1 << 56))).by_generation[0].heirs == i128(1) << 66
+}
