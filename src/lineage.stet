@@ -18,6 +18,9 @@ pub data Lineage {
   ending: Ending,
 }
 
+// These are the name's families, counted or set aside, in the first period that has any.
+pub fn Lineage.founders(self) -> Size { @by_generation[0].families }
+
 spec fn year_of(family: Namesake) -> Int? {
   match family {
     :counted(whole) => whole.year

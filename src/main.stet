@@ -5,7 +5,10 @@
 import cli
 import csv
 import io
+import system
+import unicode
 import ./forecast
+import ./lineage
 import ./percent
 import ./periods
 import ./records
@@ -24,6 +27,7 @@ data Options {
   few: Few = 3,  // the most bearers that count as only a few
   survival: Survival = 95,  // the chance of survival to find founders for, as a percentage
   digits: Positive = 100,  // the longest denominator to print in an exact fraction
+  surname: Spellings = [],  // the spellings of one name to follow, as in Ash,Ashe
 }
 
 Options is cli.Cli {
@@ -31,6 +35,7 @@ Options is cli.Cli {
   heirs as "--heirs COLUMNS",
   start as "--start YEAR",
   survival as "--survival PERCENT",
+  surname as "--surname NAMES",
   generations as "-g --generations"
 }
 
@@ -72,13 +77,22 @@ fn are_distinct(names: [Text]) -> Bool {
   names.all(name => not name.is_empty() and names.count(other => other == name) == 1)
 }
 
+// Has a list of spellings for each --surname.
+type Spellings = List<Text>
+  where not spellings_in(it).any(spelling => spelling.is_blank()), "a spelling can't be empty"
+
+fn spellings_in(lists: [Text]) -> List<Text> {
+  if lists.is_empty() { return [] }
+  lists.join(",").split(',').map(spelling => unicode.trim(spelling))
+}
+
 type Failure = unusable_records(LogLine) | read_failed(LogLine)
 
-fn load(file: cli.FileOrDash, heir_columns: [Text]) -> records.Records {
+fn load(file: cli.FileOrDash, heir_columns: [Text], spellings: [Text]) -> records.Records {
   contents = io.reader_or_stdin(file.path()).read_all() catch e { fail Failure.read_failed("{e}") }
 
   // An older spreadsheet's encoding can spoil a name, but can't turn one count into another.
-  records.read(contents.utf8_lossy(), heir_columns) catch e {
+  records.read(contents.utf8_lossy(), heir_columns, spellings) catch e {
     fail Failure.unusable_records(match e {
       csv.ParseError(problem) => "line {problem.line}: {problem.kind.message()}"
       records.StrayQuote(quote) => "line {quote.line}: a quote runs on into the next rows. Remove it, or close it on the same line"
@@ -96,10 +110,11 @@ fn print(section: Str) {
 }
 
 fn run(options: Options) {
-  // The whole file is read, once, for the heirs that the user chose.
+  // The whole file is read, once, for the heirs and the name that the user chose.
   claim records.read.calls.size <= 1
-  claim before records.read(text, heir_columns, _) {
+  claim before records.read(text, heir_columns, spellings) {
     heir_columns == column_names(options.heirs)
+      and spellings == spellings_in(options.surname)
       and any io.Reader.read_all(_) returned contents { text == contents.utf8_lossy() }
   }
 
@@ -125,10 +140,12 @@ fn run(options: Options) {
     }
   }
 
-  // Once the records are read, the only reasons to stop are having no families, and a gap.
+  // Once the records are read, the only reasons to stop are having no families, or none of the
+  // name, and a gap.
   claim if fails {
     load failed _
       or periods.generations failed _
+      or lineage.follow returned none
       or any periods.group(_, _, _) returned all_periods { all_periods.is_empty() }
   }
 
@@ -140,9 +157,8 @@ fn run(options: Options) {
       and any records.read(_, _, _) returned found { families == found.families }
   }
 
-  claim before periods.generations(all_periods, count, first) {
+  claim before periods.generations(all_periods, count, _) {
     count == options.generations
-      and first == 0
       and periods.group returned all_periods
       and any report.frequencies(shown) returned section {
         shown == all_periods and print(section) called
@@ -178,8 +194,21 @@ fn run(options: Options) {
       and any report.fractions(_, _) returned section { print(section) called }
   }
 
+  // A name is followed just when the user gives one, and after the other sections are printed.
+  claim if succeeds {
+    (follow_name called) == not spellings_in(options.surname).is_empty()
+  }
+
+  claim before follow_name(chosen, read, from, all_periods) {
+    identical(chosen, options)
+      and records.read returned read
+      and periods.group(_, from, _) returned all_periods
+      and any report.fractions(_, _) returned section { print(section) called }
+  }
+
   heir_columns = column_names(options.heirs)
-  found = load(options.file, heir_columns)
+  spellings = spellings_in(options.surname)
+  found = load(options.file, heir_columns, spellings)
 
   // With no complete family, there are no periods from any year.
   start = options.start else found.families.map(family => family.year).min() else 0
@@ -193,12 +222,7 @@ fn run(options: Options) {
 
   print(report.frequencies(all_periods))
 
-  generations = periods.generations(all_periods, options.generations) catch gap {
-    fail Failure.unusable_records(
-      "no complete family is in {gap.years}. Try a longer --period-years, a later --start or fewer --generations"
-    )
-  }
-
+  generations = periods.generations(all_periods, options.generations) catch gap { fail in_gap(gap) }
   question = forecast.Question {
     few: options.few,
     survival: options.survival.units,
@@ -217,6 +241,78 @@ fn run(options: Options) {
   outlooks = forecast.forecast(tallies, question)
   print(report.chances(generations, outlooks, question))
   print(report.fractions(outlooks, question.max_digits))
+  if not spellings.is_empty() { follow_name(options, found, start, all_periods) }
+}
+
+fn follow_name(
+  options: Options,
+  found: records.Records,
+  start: records.Year,
+  all_periods: [periods.Period],
+) {
+  proved require periods.are_periods_of(all_periods, found.families, start, options.period_years)
+
+  claim before lineage.follow(namesakes, from, length, count) {
+    namesakes == found.namesakes
+      and from == start
+      and length == options.period_years
+      and count == options.generations
+  }
+
+  // Each founder starts a line, which draws on the whole parish's tallies from his own period on.
+  claim before forecast.joint_forecast(tallies, few, lines) {
+    tallies.size == options.generations
+      and few == options.few
+      and any lineage.follow(_, _, _, _) returned some(name) {
+        lines == found.namesakes.count(
+          family => lineage.is_in(family, name.first_period, start, options.period_years)
+        )
+          and periods.are_tallies_of(
+            tallies, found.families, start, options.period_years, name.first_period,
+          )
+      }
+  }
+
+  // That record and that forecast are the ones that are reported.
+  claim before report.surname(_, name, generations, outlooks, few) {
+    lineage.follow returned some(name)
+      and periods.generations(_, _, name.first_period) returned generations
+      and forecast.joint_forecast(
+        generations.map(generation => generation.tally),
+        few,
+        name.founders(),
+      ) returned outlooks
+  }
+
+  claim if succeeds {
+    any report.surname(_, _, _, _, _) returned section { print(section) called }
+  }
+
+  spellings = spellings_in(options.surname)
+  name = lineage.follow(found.namesakes, start, options.period_years, options.generations)
+    else fail in_no_period(spellings, lineage.undated_lines_of(found.namesakes))
+  generations = periods.generations(all_periods, options.generations, name.first_period) catch gap {
+    fail in_gap(gap)
+  }
+
+  tallies = generations.map(generation => generation.tally)
+  proof periods.generations_have_own_tallies(
+    tallies, all_periods, found.families, start, options.period_years, name.first_period,
+  )
+  outlooks = forecast.joint_forecast(tallies, options.few, name.founders())
+  print(report.surname(spellings, name, generations, outlooks, options.few))
+}
+
+fn in_gap(gap: periods.EmptyPeriod) -> Failure {
+  :unusable_records(
+    "no complete family is in {gap.years}. Try a longer --period-years, a later --start or fewer --generations"
+  )
+}
+
+fn in_no_period(spellings: [Text], undated_lines: [Size]) -> Failure {
+  var message = "no period has a family of the name {spellings.join(" / ")}"
+  if not undated_lines.is_empty() { message.add(". {report.undated(undated_lines)}") }
+  :unusable_records(system.unquoted_line(message))
 }
 
 fn main() -> u8 {

@@ -85,6 +85,19 @@ pub spec fn are_tallies_of(
   }
 }
 
+// Says that these are the right periods, up to the last family's, and that there's at least one.
+pub spec fn are_periods_of(
+  all_periods: [Period],
+  families: [Family],
+  start: Year,
+  length: Length,
+) -> Bool {
+  (every at, period in all_periods { period.is_right(at, families, start, length) })
+    and (every family in families { family.year < start + all_periods.size * length })
+    and all_periods.last() is some(last)
+    and last.tally is not none
+}
+
 // Joins what `group` claims to what `generations` does.
 pub proof fn generations_have_own_tallies(
   tallies: [Tally],
@@ -94,9 +107,7 @@ pub proof fn generations_have_own_tallies(
   length: Length,
   first: Size,
 ) {
-  require every at, period in all_periods { period.is_right(at, families, start, length) }
-  require every family in families { family.year < start + all_periods.size * length }
-  require all_periods.last() is some(last) and last.tally is not none
+  require are_periods_of(all_periods, families, start, length)
   require every at, tally in tallies {
     all_periods[min(first + at, all_periods.size - 1)].tally == tally
   }

@@ -2,8 +2,9 @@
 
 import printf
 import unicode
-import ./forecast { Outlook, Question }
+import ./forecast { JointOutlook, Outlook, Question }
 import ./founders { Founders }
+import ./lineage { Ending, Lineage }
 import ./percent
 import ./periods { Generation, Period }
 import ./records { Reason, Records, Year }
@@ -90,22 +91,25 @@ pub fn chances(generations: [Generation], outlooks: [Outlook], question: Questio
     ])
   }
 
-  few = if question.few == 1 { "1 bearer" } else { "1-{question.few} bearers" }
   target = percent.Written.units(question.survival).text().without_trailing_zeros()
   headings: List<Text> = [
     "Generation",
     "Period",
     "Died out",
-    few,
+    few_heading(question.few),
     "Founders for {target}% survival",
   ]
   title = "One founder's line, if families are independent"
-  var text = section(title, headings, rows, [:right, :left, :right, :right, :right])
-  if generations.any(generation => generation.is_past_records) {
-    text.add("* No complete family is this late, so the last period is used again.\n")
-  }
+  section(title, headings, rows, [:right, :left, :right, :right, :right]) + footnote(generations)
+}
 
-  text
+fn few_heading(few: Size) -> Text {
+  if few == 1 { "1 bearer" } else { "1-{few} bearers" }
+}
+
+fn footnote(generations: [Generation]) -> Str {
+  if not generations.any(generation => generation.is_past_records) { return "" }
+  "* No complete family is this late, so the last period is used again.\n"
 }
 
 fn founder_count(needed: Founders) -> Text {
@@ -133,6 +137,51 @@ pub fn fractions(outlooks: [Outlook], max_digits: Size) -> Text {
   }
 
   text
+}
+
+pub fn surname(
+  spellings: [Text],
+  name: Lineage,
+  generations: [Generation],
+  outlooks: [JointOutlook],
+  few: Size,
+) -> Text {
+  var rows = List<List<Text>>()
+  for at, outlook in outlooks {
+    presence = name.by_generation[at]
+    is_past_records = generations[at].is_past_records
+    is_unknown = is_past_records and presence.families == 0
+    rows.push([
+      "{at + 1}",
+      "{presence.years}{if is_past_records { "*" } else { "" }}",
+      if is_unknown { "-" } else { "{presence.families}" },
+      if is_unknown {
+        "-"
+      } else {
+        "{presence.heirs}{if presence.has_set_aside { "+" } else { "" }}"
+      },
+      outlook.died_out.text(),
+      outlook.only_a_few.text(),
+    ])
+  }
+
+  founding = name.founders().with_noun("founding family", "founding families")
+  title = "The name {printf.replace_control_chars(spellings.join(" / "))}, from {founding}"
+  headings: List<Text> = ["Generation", "Period", "Families", "Heirs", "Died out", few_heading(few)]
+  var text = section(title, headings, rows, [:right, :left, :right, :right, :right, :right])
+  text.add(footnote(generations))
+  if not name.undated_lines.is_empty() { text.add("{undated(name.undated_lines)}\n") }
+  text + "Last recorded in {name.last_years}, {ending_text(name.ending)}\n"
+}
+
+pub fn undated(lines: [Size]) -> Text {
+  "Undated, so in no period, at lines: {lines.map(line => "{line}").join(", ")}"
+}
+
+table ending_text(ending: Ending) -> Str {
+  :with_heirs   => "with heirs."
+  :may_carry_on => "but incomplete records may carry it on."
+  :no_heirs     => "with no heirs."
 }
 
 fn section(
