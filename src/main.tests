@@ -1088,3 +1088,117 @@ test "the report is the one that's worked out from the rows" (entries: Entries, 
     expect PlainReport { lines, exit_code: outcome.exit_code } == plain_report(entries, choices)
   })
 }
+
+// How a family is named, in its `family` and `surname` cells.
+table Naming   | family: Str | surname: Str | is_ash: Bool {
+  alone        | "ash"       | ""           | true
+  last_name    | "John Ashe" | " "          | true
+  in_column    | "Birch"     | "ASH"        | true
+  longer       | "Tom Nash"  | ""           | false
+  married_name | "Ann Ash"   | "Birch"      | false
+}
+
+type NamedEntries = List<NamedEntry> where it.size <= 5
+
+data NamedEntry { entry: Entry, naming: Naming, has_extra_cell: Bool }
+
+// Only a family that's in doubt anyway gets a cell too many, so that most parishes have a forecast.
+fn NamedEntry.is_too_wide(self) -> Bool { @has_extra_cell and @entry.doubt is :sons }
+
+fn NamedEntry.row(self) -> Text {
+  cells = @entry.row(@naming.family).trim_end()
+  "{@naming.surname},{cells}{if @is_too_wide() { ",x" } else { "" }}\n"
+}
+
+fn NamedEntry.is_undated(self) -> Bool { @entry.doubt is :year or @is_too_wide() }
+
+fn plain_years(start: Int, period: Int, choices: Choices) -> Text {
+  first = 1700 + start + period * choices.length
+  if choices.length == 1 { "{first}" } else { "{first}-{first + choices.length - 1}" }
+}
+
+// Takes rows that have the other sections. Returns none if the name's is refused.
+fn plain_surname(rows: [NamedEntry], choices: Choices) -> List<Text>? {
+  complete = rows.map(row => row.entry).filter(entry => entry.complaint(choices) is none)
+  start = choices.start else complete.map(entry => entry.offset).min() else 0
+  found = plain_periods(complete.filter(entry => entry.offset >= start), start, choices)
+  var undated = List<Text>(), by_period = List.filled(10, List<Entry>())
+  for at, row in rows {
+    if not row.naming.is_ash { continue }
+    if row.is_undated() {
+      undated.push("{at + 2}")
+    } else if row.entry.offset >= start {
+      by_period[(row.entry.offset - start) / choices.length].push(row.entry)
+    }
+  }
+
+  first = try by_period.find_where(families => not families.is_empty())
+  last = try by_period.find_last_where(families => not families.is_empty())
+  founders = by_period[first].size
+  few = if choices.few == 1 { "1 bearer" } else { "1-{choices.few} bearers" }
+  var so_far = List<Families>()
+  var lines: List<Text> = [
+    "The name Ash / Ashe, from {founders} founding famil{if founders == 1 { "y" } else { "ies" }}",
+    "Generation Period Families Heirs Died out {few}",
+  ]
+  for period in first..first + choices.generations {
+    drawn_from = try found.first_items(period + 1).last()
+    so_far.push(try Families.of(drawn_from.sizes))
+    counted = histories(Parish(so_far), founders)
+    var with_few = nat(0)
+    for ways in counted.ways[1..=choices.few] { with_few = with_few.add(ways) }
+
+    families = by_period[period]
+    known = families.filter(entry => entry.complaint(choices) is none)
+    plus = if known.size < families.size { "+" } else { "" }
+    mark = if period >= found.size { "*" } else { "" }
+    record = if mark == "*" and families.is_empty() {
+      "- -"
+    } else {
+      "{families.size} {known.sum(entry => Int(entry.heirs(choices)))}{plus}"
+    }
+
+    chances = [counted.ways[0], with_few].map(ways => plain_percent(ways, counted.total)).join(" ")
+    lines.push("{so_far.size} {plain_years(start, period, choices)}{mark} {record} {chances}")
+  }
+
+  if first + choices.generations > found.size {
+    lines.push("* No complete family is this late, so the last period is used again.")
+  }
+
+  if not undated.is_empty() {
+    lines.push("Undated, so in no period, at lines: {undated.join(", ")}")
+  }
+
+  last_known = by_period[last].filter(entry => entry.complaint(choices) is none)
+  ending = if last_known.any(entry => entry.heirs(choices) > 0) {
+    "with heirs."
+  } else if last_known.size < by_period[last].size or not undated.is_empty() {
+    "but incomplete records may carry it on."
+  } else {
+    "with no heirs."
+  }
+
+  lines.push("Last recorded in {plain_years(start, last, choices)}, {ending}")
+  lines
+}
+
+test "--surname adds the section that's worked out from the rows, and changes no other" (
+  rows: NamedEntries,
+  choices: Choices,
+) with scenarios {
+  text = "surname,daughters,complete,year,family,sons\n" + rows.map(row => row.row()).join("")
+  with_parish(() => {
+    without = run_command(choices.arguments(), input: text)
+    outcome = run_command("{choices.arguments()} --surname Ash,Ashe", input: text)
+    if without.exit_code != 0 {
+      expect outcome == without
+    } else if plain_surname(rows, choices) is some(expected) {
+      added = outcome.stdout.strip_prefix("{without.stdout}\n") else panic("a section has changed")
+      expect outcome.exit_code == 0
+      expect added.lines().map(line => line.words().list().join(" ")) == expected
+    } else {
+      expect outcome.exit_code == 1 and outcome.stdout == without.stdout
+    }
+  })
+}
