@@ -165,7 +165,7 @@ pub fn read(text: Str, heir_columns: [Text], spellings: [Text] = []) -> Records
 
     if hides_rows(reader.row, separator, width) { fail StrayQuote { line: reader.line } }
     records.add(header, reader.row, reader.line)
-    if not keys.is_empty() and bears_name(header, reader.row, keys) {
+    if not keys.is_empty() and bears_name(header, reader.row, keys, proof_only(spellings)) {
       namesakes.push(read_namesake(header, reader.row, reader.line))
     }
 
@@ -395,18 +395,36 @@ fn read_family(header: Header, row: [Text]) -> Family {
 }
 
 // `keys` are the spellings as `unicode.name_key` gives them.
-fn bears_name(header: Header, row: [Text], keys: [Text]) -> Bool {
+fn bears_name(header: Header, row: [Text], keys: [Text], spellings: ProofOnly<List<Text>>) -> Bool {
+  proved require keys.size == spellings.size
+  proved require every at, key in keys { key == transcript.key_of(spellings[at]) }
+  claim result == transcript.bears_name(header.headings, bytes_of(row), spellings)
+
   surname = if header.surname is some(at) { unicode.trim(row.get(at) else "") } else { "" }
+  prove surname == transcript.cell(header.headings, bytes_of(row), "surname")
+  prove surname.is_blank() == not transcript.is_filled([surname.bytes])
+  prove unicode.name_key(surname) == transcript.key_of(surname)
   if not surname.is_blank() { return keys.has(unicode.name_key(surname)) }
   full_name = unicode.name_key(unicode.trim(row.get(header.family) else ""))
+  prove full_name == transcript.key_of(transcript.cell(header.headings, bytes_of(row), "family"))
   keys.any(key => is_last_name(key, full_name))
 }
 
 fn is_last_name(name: Str, full_name: Str) -> Bool {
   claim result == transcript.is_last_name(name, full_name)
 
+  proof utf8_match(full_name, name, full_name.size - name.size)
+  prove if full_name.bytes.ends_with(name.bytes) {
+    full_name.is_boundary(full_name.size - name.size)
+  }
+
   first_names = full_name.strip_suffix(name) else return false
-  last = first_names.chars.last() else return true
+  prove transcript.text_of(full_name.bytes[..full_name.size - name.size]) == first_names
+  prove full_name.bytes.ends_with(name.bytes)
+  prove first_names.chars.list() == first_names.chars.remaining()
+  prove transcript.text_of(full_name.bytes[..full_name.size - name.size]).chars.remaining()
+    == first_names.chars.remaining()
+  last = first_names.chars.list().last() else return true
   last.is_space()
 }
 
