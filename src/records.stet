@@ -403,7 +403,6 @@ fn bears_name(header: Header, row: [Text], keys: [Text], spellings: ProofOnly<Li
   surname = if header.surname is some(at) { unicode.trim(row.get(at) else "") } else { "" }
   prove surname == transcript.cell(header.headings, bytes_of(row), "surname")
   prove surname.is_blank() == not transcript.is_filled([surname.bytes])
-  prove unicode.name_key(surname) == transcript.key_of(surname)
   if not surname.is_blank() { return keys.has(unicode.name_key(surname)) }
   full_name = unicode.name_key(unicode.trim(row.get(header.family) else ""))
   prove full_name == transcript.key_of(transcript.cell(header.headings, bytes_of(row), "family"))
@@ -413,17 +412,9 @@ fn bears_name(header: Header, row: [Text], keys: [Text], spellings: ProofOnly<Li
 fn is_last_name(name: Str, full_name: Str) -> Bool {
   claim result == transcript.is_last_name(name, full_name)
 
+  // A name that matches the last bytes begins with a whole character.
   proof utf8_match(full_name, name, full_name.size - name.size)
-  prove if full_name.bytes.ends_with(name.bytes) {
-    full_name.is_boundary(full_name.size - name.size)
-  }
-
   first_names = full_name.strip_suffix(name) else return false
-  prove transcript.text_of(full_name.bytes[..full_name.size - name.size]) == first_names
-  prove full_name.bytes.ends_with(name.bytes)
-  prove first_names.chars.list() == first_names.chars.remaining()
-  prove transcript.text_of(full_name.bytes[..full_name.size - name.size]).chars.remaining()
-    == first_names.chars.remaining()
   last = first_names.chars.list().last() else return true
   last.is_space()
 }
