@@ -3,7 +3,8 @@
 `surname-odds` reads family records, tallies the heirs per family for each period, and follows one
 founder's line through a few generations, assuming that families are independent. For each
 generation it prints the exact chance that the name has died out, the chance that only a few bearers
-remain, and the fewest founders that make survival as likely as you ask.
+remain, and the fewest founders that make survival as likely as you ask. It can also follow one
+surname through the parish.
 
 ## Running it
 
@@ -56,10 +57,12 @@ Generation 1 is the founder's own heirs. To let every child pass the name on, an
 | `--few N` | 3 | The most bearers that count as only a few, from 1 to 50 |
 | `--survival PERCENT` | 95 | The chance of survival to find founders for, above 0 and below 100 |
 | `--digits N` | 100 | The longest denominator to print in an exact fraction |
+| `--surname NAMES` | none | The spellings of one name to follow, with commas between them |
 
 `--heirs sons --heirs daughters` means just what `--heirs sons,daughters` does. It's a wrong option
-to name a column twice, or to name `family`, `year` or `complete`, however it's spelled. If any other
-option is given twice, the last one counts.
+to name a column twice, or to name `family`, `year` or `complete`, however it's spelled. Each
+`--surname` adds spellings too, and an empty one is a wrong option. If any other option is given
+twice, the last one counts.
 
 The percentages and founder counts don't depend on `--digits`, and take under a second for a million
 families. A hundred generations of a dwindling line take a few seconds. With `--few 50` as well, and
@@ -67,6 +70,49 @@ up to 12 heirs in a family, a run takes about 20 seconds. Fractions grow quickly
 heirs, the sixth generation's has a denominator of about 700,000 digits, and takes half a minute.
 
 It exits with 1 if the records can't be used, and with 2 for a wrong option or an unreadable file.
+
+## Following one surname
+
+    tmp/surname-odds examples/parish.csv --surname Marsh,Marshe --generations 4
+
+That changes no other section, and adds a last one:
+
+    The name Marsh / Marshe, from 1 founding family
+    Generation  Period      Families  Heirs  Died out  1-3 bearers
+             1  1700-1729          1      1  28.5714%     71.4286%
+             2  1730-1759          1      1  35.5429%     46.1714%
+             3  1760-1789          0      0  50.1203%     36.6810%
+             4  1790-1819*         -      -  61.8535%     28.6997%
+    * No complete family is this late, so the last period is used again.
+    Undated, so in no period, at lines: 18
+    Last recorded in 1730-1759, with heirs.
+
+**Who bears the name.** A family does if its `surname` cell is one of the spellings. Where that's
+blank or missing, its `family` cell must be a spelling, or end with a space and one. So `John Ash`
+bears the name Ash, and `John Nash` doesn't. `Ash, John` needs a `surname` column. Case and outer
+spaces are ignored.
+
+A family that's set aside still bears the name. It's undated if its year isn't usable, or its row has
+too many or too few cells. Otherwise it's in its year's period, even one past the last complete
+family. Families before the first period play no part.
+
+**The chances.** The founders are the name's families, counted or set aside, in the first period that
+has any. That period is generation 1. Each founder starts an independent line, which is drawn from
+the whole parish's tallies, whatever his recorded heirs. "Died out" is the chance that all these lines
+have ended, and the next column is the chance that they have only a few bearers between them.
+
+**The record.** Period gives the generation's own years. Families is how many of the name it has, and
+Heirs is the total for those that are counted, with `+` if any is set aside. Both are `-` in a `*` row
+with no family of the name. The last line gives the name's last period with a family, even beyond
+`--generations`. It ends:
+- `with heirs.` if a counted family of the name there has one;
+- otherwise, `but incomplete records may carry it on.` if one there is set aside, or any is undated;
+- otherwise, `with no heirs.`
+
+If no period has a family of the name, or one of its generations falls in a gap in the records, the
+other sections are printed and it exits with 1. With this option, a file with two `surname` columns is
+refused. Ten thousand founders take well under a second with the default options. At the limits of
+`--generations` and `--few`, following a name can about double the time of a run.
 
 ## The records
 
@@ -78,6 +124,7 @@ Give it a CSV file, or `-` for standard input, with a header and one row for eac
 | `year` | The year that it began, such as that of the marriage |
 | `sons`, `daughters`, or any that you name in `--heirs`, such as `married_sons` | A number of children. Write `0` for none, and `?` or nothing if it isn't known |
 | `complete`, which is optional | `yes` or `y`. Anything else, even a blank, sets the family aside |
+| `surname`, which is optional | The name that the family bears. Only `--surname` uses it |
 
 A family is also set aside if its year or a count of its heirs isn't a plain number, or if its row
 has too many or too few cells.
@@ -122,19 +169,29 @@ These are proved, for any run that finishes:
 - The chance of having died out never falls from one generation to the next, before or after rounding.
 - The founder count meets the requested chance, and no smaller count does. "No number is enough"
   only appears when the line is certain to end.
+- With `--surname`, the families that are found are just those that bear the name, each once. Each is
+  among the undated, or before the first period, or in just one period. Each generation's Families
+  and Heirs are those of its own period.
+- The founders are the name's families in its first period. Their generations use the parish's
+  tallies from there on. Both of the name's percentages are the true chances for that many lines,
+  rounded as above, and its chance of having died out never falls.
+- The ending that the report is given is "no heirs" just when no family of the name is undated, and
+  all of those in its last period are counted and have none. It's "with heirs" just when a counted
+  one there has an heir.
+- The name's section is made from that record and those chances, after the others are printed.
 
 These are only tested:
-- Before the proofs start: reading the command line, gathering the names from each `--heirs`, and
-  finding the separator.
+- Before the proofs start: reading the command line, gathering the names from each `--heirs` and
+  `--surname`, and finding the separator.
 - Telling rows between stray quotes from a note of several lines. To the proofs, either is one cell.
 - The list of joined lines. For generated files, it's compared with one that's made by counting the
   quotes on each line.
-- The line number and the reason that are given for a family that's set aside, and which heading a
-  refusal quotes.
+- The line number and the reason that are given for a family that's set aside, the line number of an
+  undated one, and which heading a refusal quotes.
 - Which fractions are left out for their length, that the others are in lowest terms, and that the
   work finishes.
 - After the proofs stop: the report's totals, labels and wording, and that each value is in its row
-  and column. For generated small parishes, the whole report is compared with one that counts every
-  possible history.
+  and column. That includes the name's years, its `+`, `-` and `*`, and the words of its last line. For
+  generated small parishes, the whole report is compared with one that counts every possible history.
 
 That reducing a fraction leaves no remainder is checked on every call.

@@ -71,6 +71,16 @@ test "the example parish gives the report in README.md" with scenarios {
   })
 }
 
+test "the example surname gives the section in README.md" with scenarios {
+  scenarios.run(main, autostart: false, files: [("parish.csv", example)], () => {
+    outcome = run_command("parish.csv --surname Marsh,Marshe --generations 4")
+    added = outcome.stdout.split_text("\n\n").last() else panic("there are sections")
+    indented = added.lines().map(line => "    {line}")
+    expect outcome.exit_code == 0
+    expect readme.contains("adds a last one:\n\n{indented.join("\n")}\n\n")
+  })
+}
+
 test "the user chooses the heirs and the periods" with scenarios {
   with_parish(() => {
     output = run_command("parish.csv --heirs Sons,daughters --start 1705 --period-years 20").stdout
