@@ -1,14 +1,14 @@
 # Notes
 
 ## Open questions about the spec
-- In a row with the wrong number of cells, should the name be looked for in every cell? Today it's
-  only looked for under `surname` and `family`, as in any other row. So if the cells have slipped, as
-  an unquoted `Ash, John` makes them do before a `surname` column, the row is listed as set aside but
-  may not be seen to bear the name.
+- Should `--end` also cut short what `--surname` shows of the records? Today it only ends the tallies,
+  and rule 10 stands. So a later family of the name is still in Families, Heirs and the last line, and
+  can be a founder. Otherwise I could be told that a name ended with no heirs when my file has some.
 
 ## Rules that must always hold
 1. A family whose record is incomplete is set aside and listed. It's never counted as childless.
-2. Every other family is counted once, in its own period, with the heirs that I chose.
+2. Every other family from `--start` to `--end` is counted once, in its own period, with the heirs
+   that I chose.
 3. The chances are exact. A fraction is the true chance, a percentage is the true chance rounded
    once, and 0% and 100% mean impossible and certain.
 4. The chance of having died out never falls from one generation to the next.
@@ -23,15 +23,18 @@
 10. Each family of the name, unless it's before the first period, is in just one period or listed as
     undated.
 11. The name's chances are exact, and its chance of having died out never falls.
+12. No family later than `--end` is in a tally.
+13. The summary's counts add up to its number of families.
 
 ## Other rules
 - A record is incomplete if there's a doubt about anything that the answer uses: the year, a column
   of heirs, or the `complete` mark. A doubt about children who aren't heirs sets no family aside.
-- A period is one generation. Generations past the end of the records repeat the last period.
+- A period is one generation. Generations past the last period with a counted family repeat it.
 - Every chance is shown as a percentage. The fractions follow, up to the length that `--digits` allows.
-- If a generation's period has no complete family, but a later one has, the tallies are printed and
+- If a generation's period has no counted family, but a later one has, the tallies are printed and
   the forecast is refused. The gap is never skipped or taken as childless.
-- Families earlier than `--start` are left out, and the summary says how many.
+- Complete families earlier than `--start` or later than `--end` are left out, and the summary says
+  how many. An incomplete one is set aside and listed, whatever its year.
 - A year is from 0 to 9999. Any other, or a dual date such as 1700/01, sets the family aside.
   So do more than 2^56 heirs.
 - Two rows with the same name are two families.
@@ -50,7 +53,9 @@
   generation's is still shown if it's short enough.
 - Meeting the survival chance exactly is enough. The founders that it takes all start in the first
   period.
-- Any kind of space, such as a no-break one, may come before a spelling at the end of a `family`
-  cell. Accents and the spaces inside a spelling have to match.
+- Any kind of space, such as a no-break one, may come before a spelling at the end of a cell.
+  Accents and the spaces inside a spelling have to match.
+- A row with the wrong number of cells bears the name if any of its cells is a spelling, or ends with
+  a space and one, even if the cell under `surname` has another name.
 - A spelling that's given twice is shown twice in the title, and counts no family twice.
 - If no period has a family of the name, the refusal also gives the lines of any that are undated.
