@@ -92,6 +92,10 @@ blank or missing, its `family` cell must be a spelling, or end with a space and 
 bears the name Ash, and `John Nash` doesn't. `Ash, John` needs a `surname` column. Case and outer
 spaces are ignored.
 
+A row with too many or too few cells also bears the name if any of its cells is a spelling, or ends
+with a space and one. That's a guess, since its cells may have slipped: a witness called `Jo Ash` would
+match too.
+
 A family that's set aside still bears the name. It's undated if its year isn't usable, or its row has
 too many or too few cells. Otherwise it's in its year's period, even one past the last complete
 family. Families before the first period play no part.

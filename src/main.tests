@@ -706,6 +706,46 @@ test "undated families of the name are listed, and may carry it on" with scenari
   })
 }
 
+test "a name that has slipped to another cell may carry it on too" with scenarios {
+  rows = """
+    family,surname,year,sons
+    John,Ash,1700,0
+    Tom,Oak,1705,2
+    Will, the younger,Ash,1730,3
+    Ned, son of Jo Nash,Nash,1731,1
+    """
+  expected = """
+    The name passes to: sons
+    4 families: 2 counted, 2 set aside
+
+    Set aside as incomplete
+    Line  Family  Why
+       4  Will    the row has 5 cells, and the header has 4
+       5  Ned     the row has 5 cells, and the header has 4
+
+    Families by number of heirs
+    Period     Families  0  2
+    1700-1729         2  1  1
+
+    One founder's line, if families are independent
+    Generation  Period     Died out  1-3 bearers  Founders for 95% survival
+             1  1700-1729  50.0000%     50.0000%                          5
+
+    Exact chance of having died out
+    Generation 1: 1/2
+
+    The name Ash, from 1 founding family
+    Generation  Period     Families  Heirs  Died out  1-3 bearers
+             1  1700-1729         1      0  50.0000%     50.0000%
+    Undated, so in no period, at lines: 4
+    Last recorded in 1700-1729, but incomplete records may carry it on.
+
+    """
+  with_parish(() => {
+    expect run_command("- --surname Ash -g 1", input: rows) == CommandResult { stdout: expected }
+  })
+}
+
 test "each --surname adds spellings, and a surname column comes before the family's"
     with scenarios {
   rows = """
@@ -1099,25 +1139,31 @@ test "the report is the one that's worked out from the rows" (entries: Entries, 
   })
 }
 
-// How a family is named, in its `family` and `surname` cells.
-table Naming   | family: Str | surname: Str | is_ash: Bool {
-  alone        | "ash"       | ""           | true
-  last_name    | "John Ashe" | " "          | true
-  in_column    | "Birch"     | "ASH"        | true
-  longer       | "Tom Nash"  | ""           | false
-  married_name | "Ann Ash"   | "Birch"      | false
+// How a family is named, in its `family` and `surname` cells. `has_ash` says that either ends in
+// the name.
+table Naming   | family: Str | surname: Str | is_ash: Bool | has_ash: Bool {
+  alone        | "ash"       | ""           | true         | true
+  last_name    | "John Ashe" | " "          | true         | true
+  in_column    | "Birch"     | "ASH"        | true         | true
+  longer       | "Tom Nash"  | ""           | false        | false
+  married_name | "Ann Ash"   | "Birch"      | false        | true
 }
 
 type NamedEntries = List<NamedEntry> where it.size <= 5
 
-data NamedEntry { entry: Entry, naming: Naming, has_extra_cell: Bool }
+data NamedEntry { entry: Entry, naming: Naming, has_extra_cell: Bool, is_extra_cell_ash: Bool }
 
 // Only a family that's in doubt anyway gets a cell too many, so that most parishes have a forecast.
 fn NamedEntry.is_too_wide(self) -> Bool { @has_extra_cell and @entry.doubt is :sons }
 
 fn NamedEntry.row(self) -> Text {
   cells = @entry.row(@naming.family).trim_end()
-  "{@naming.surname},{cells}{if @is_too_wide() { ",x" } else { "" }}\n"
+  extra = if @is_extra_cell_ash { ",Jo Ash" } else { ",x" }
+  "{@naming.surname},{cells}{if @is_too_wide() { extra } else { "" }}\n"
+}
+
+fn NamedEntry.is_ash(self) -> Bool {
+  @naming.is_ash or (@is_too_wide() and (@naming.has_ash or @is_extra_cell_ash))
 }
 
 fn NamedEntry.is_undated(self) -> Bool { @entry.doubt is :year or @is_too_wide() }
@@ -1134,7 +1180,7 @@ fn plain_surname(rows: [NamedEntry], choices: Choices) -> List<Text>? {
   found = plain_periods(complete.filter(entry => entry.offset >= start), start, choices)
   var undated = List<Text>(), by_period = List.filled(10, List<Entry>())
   for at, row in rows {
-    if not row.naming.is_ash { continue }
+    if not row.is_ash() { continue }
     if row.is_undated() {
       undated.push("{at + 2}")
     } else if row.entry.offset >= start {

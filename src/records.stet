@@ -400,12 +400,18 @@ fn bears_name(header: Header, row: [Text], keys: [Text], spellings: ProofOnly<Li
   proved require every at, key in keys { key == transcript.key_of(spellings[at]) }
   claim result == transcript.bears_name(header.headings, bytes_of(row), spellings)
 
+  // With a cell too many or too few, the name may have slipped under any heading.
+  if row.size != header.names.size and row.any(cell => ends_in_name(cell, keys)) { return true }
+
   surname = if header.surname is some(at) { unicode.trim(row.get(at) else "") } else { "" }
   prove surname == transcript.cell(header.headings, bytes_of(row), "surname")
   prove surname.is_blank() == not transcript.is_filled([surname.bytes])
   if not surname.is_blank() { return keys.has(unicode.name_key(surname)) }
-  full_name = unicode.name_key(unicode.trim(row.get(header.family) else ""))
-  prove full_name == transcript.key_of(transcript.cell(header.headings, bytes_of(row), "family"))
+  ends_in_name(row.get(header.family) else "", keys)
+}
+
+fn ends_in_name(cell: Str, keys: [Text]) -> Bool {
+  full_name = unicode.name_key(unicode.trim(cell))
   keys.any(key => is_last_name(key, full_name))
 }
 

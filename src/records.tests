@@ -304,6 +304,32 @@ test "a surname cell decides, unless it's blank" {
   }
 }
 
+test "in a row with the wrong number of cells, any cell may bear the name" {
+  row = each(
+    "Will, the younger,Ash,1730,3",
+    "Ash, John,Birch,1730,3",
+    "Will,Birch,1730,3,son of Jo\u{a0}ASHE ",
+    "Will,1730, ash",
+  )
+  expect read("family,surname,year,sons\n{row}\n", ["sons"], ["Ash", "Ashe"]).namesakes
+    == [:undated(2)]
+}
+
+test "but only if it's a spelling, or ends with a space and one" {
+  row = each(
+    "Ned, son of Jo Nash,Nash,1731,1",
+    "Ned,Ash Birch,1731",
+    "Ned,Smith-Ash,1731,1,",
+    "Ned,",
+  )
+  expect read("family,surname,year,sons\n{row}\n", ["sons"], ["Ash"]).namesakes.is_empty()
+}
+
+test "in a row of the right width, the other cells aren't searched" {
+  row = each("Ned,1731,1,Jo Ash", "Ned,1731,?,Ash", "Ned,Ash,1,")
+  expect read("family,year,sons,witness\n{row}\n", ["sons"], ["Ash"]).namesakes.is_empty()
+}
+
 test "a family that's set aside still bears the name, and has a year if that's usable" {
   text = """
     family,year,sons,complete
