@@ -22,21 +22,27 @@ data Options {
   // the children who pass the name on, as in sons,daughters (sons by default)
   heirs: HeirColumns = ["sons"],
   start: records.Year?,  // when the first period begins, if not with the earliest family
+  end: records.Year?,  // the last year to tally, if not that of the latest family
   period_years: periods.Length = 30,  // the length of a period, which stands for a generation
   generations: Generations = 5,  // how many generations to follow
   few: Few = 3,  // the most bearers that count as only a few
   survival: Survival = 95,  // the chance of survival to find founders for, as a percentage
   digits: Positive = 100,  // the longest denominator to print in an exact fraction
   surname: Spellings = [],  // the spellings of one name to follow, as in Ash,Ashe
-}
+} where are_in_order(start, end), "--end is before --start"
 
 Options is cli.Cli {
   file as "FILE",
   heirs as "--heirs COLUMNS",
   start as "--start YEAR",
+  end as "--end YEAR",
   survival as "--survival PERCENT",
   surname as "--surname NAMES",
   generations as "-g --generations"
+}
+
+fn are_in_order(start: records.Year?, end: records.Year?) -> Bool {
+  if start is some(first) and end is some(last) { first <= last } else { true }
 }
 
 type Survival = percent.Written where 0 < it < 100, "must be above 0 and below 100"
@@ -130,7 +136,7 @@ fn run(options: Options) {
 
   // The summary, with its joined lines, is printed even if there's no forecast.
   claim after records.read(_, _, _) returned found {
-    any report.summary(shown, _, _) returned section { shown == found and print(section) called }
+    any report.summary(shown, _, _, _) returned section { shown == found and print(section) called }
   }
 
   // The incomplete families are printed, even if there's no forecast.
@@ -149,12 +155,13 @@ fn run(options: Options) {
       or any periods.group(_, _, _) returned all_periods { all_periods.is_empty() }
   }
 
-  // The other families are tallied by the user's periods, and that's printed before any gap is
-  // found.
+  // The other families, up to --end, are tallied by the user's periods, and that's printed before
+  // any gap is found.
   claim before periods.group(families, start, length) {
-    length == options.period_years
-      and start == (options.start else families.map(family => family.year).min() else 0)
-      and any records.read(_, _, _) returned found { families == found.families }
+    length == options.period_years and any records.read(_, _, _) returned found {
+      families == periods.no_later(found.families, options.end)
+        and start == (options.start else found.families.map(family => family.year).min() else 0)
+    }
   }
 
   claim before periods.generations(all_periods, count, _) {
@@ -173,7 +180,8 @@ fn run(options: Options) {
       and question.max_digits == options.digits
       and any records.read(_, _, _) returned found {
         start = options.start else found.families.map(family => family.year).min() else 0
-        periods.are_tallies_of(tallies, found.families, start, options.period_years, 0)
+        families = periods.no_later(found.families, options.end)
+        periods.are_tallies_of(tallies, families, start, options.period_years, 0)
       }
   }
 
@@ -184,13 +192,13 @@ fn run(options: Options) {
   }
 
   // That forecast is the one that's reported.
-  claim before report.chances(generations, outlooks, question) {
+  claim before report.chances(generations, outlooks, question, _) {
     forecast.forecast(generations.map(generation => generation.tally), question) returned outlooks
   }
 
   claim before report.fractions(outlooks, _) { forecast.forecast returned outlooks }
   claim if succeeds {
-    (any report.chances(_, _, _) returned section { print(section) called })
+    (any report.chances(_, _, _, _) returned section { print(section) called })
       and any report.fractions(_, _) returned section { print(section) called }
   }
 
@@ -212,10 +220,11 @@ fn run(options: Options) {
 
   // With no complete family, there are no periods from any year.
   start = options.start else found.families.map(family => family.year).min() else 0
-  print(report.summary(found, heir_columns, start))
+  print(report.summary(found, heir_columns, start, options.end))
   if not found.set_aside.is_empty() { print(report.set_aside(found.set_aside)) }
 
-  all_periods = periods.group(found.families, start, options.period_years)
+  families = periods.up_to(found.families, options.end)
+  all_periods = periods.group(families, start, options.period_years)
   if all_periods.is_empty() {
     fail Failure.unusable_records("there are no families to count")
   }
@@ -233,13 +242,13 @@ fn run(options: Options) {
   proof periods.generations_have_own_tallies(
     tallies,
     all_periods,
-    found.families,
+    families,
     start,
     options.period_years,
     0,
   )
   outlooks = forecast.forecast(tallies, question)
-  print(report.chances(generations, outlooks, question))
+  print(report.chances(generations, outlooks, question, options.end))
   print(report.fractions(outlooks, question.max_digits))
   if not spellings.is_empty() { follow_name(options, found, start, all_periods) }
 }
@@ -250,7 +259,8 @@ fn follow_name(
   start: records.Year,
   all_periods: [periods.Period],
 ) {
-  proved require periods.are_periods_of(all_periods, found.families, start, options.period_years)
+  spec families = periods.no_later(found.families, options.end)
+  proved require periods.are_periods_of(all_periods, families, start, options.period_years)
 
   claim before lineage.follow(namesakes, from, length, count) {
     namesakes == found.namesakes
@@ -268,13 +278,13 @@ fn follow_name(
           family => lineage.is_in(family, name.first_period, start, options.period_years)
         )
           and periods.are_tallies_of(
-            tallies, found.families, start, options.period_years, name.first_period,
+            tallies, families, start, options.period_years, name.first_period,
           )
       }
   }
 
   // That record and that forecast are the ones that are reported.
-  claim before report.surname(_, name, generations, outlooks, few) {
+  claim before report.surname(_, name, generations, outlooks, few, _) {
     lineage.follow returned some(name)
       and periods.generations(_, _, name.first_period) returned generations
       and forecast.joint_forecast(
@@ -285,10 +295,12 @@ fn follow_name(
   }
 
   claim if succeeds {
-    any report.surname(_, _, _, _, _) returned section { print(section) called }
+    any report.surname(_, _, _, _, _, _) returned section { print(section) called }
   }
 
   spellings = spellings_in(options.surname)
+
+  // --end only ends the tallies, so the name's later families are still in its record.
   name = lineage.follow(found.namesakes, start, options.period_years, options.generations)
     else fail in_no_period(spellings, lineage.undated_lines_of(found.namesakes))
   generations = periods.generations(all_periods, options.generations, name.first_period) catch gap {
@@ -297,10 +309,10 @@ fn follow_name(
 
   tallies = generations.map(generation => generation.tally)
   proof periods.generations_have_own_tallies(
-    tallies, all_periods, found.families, start, options.period_years, name.first_period,
+    tallies, all_periods, families, start, options.period_years, name.first_period,
   )
   outlooks = forecast.joint_forecast(tallies, options.few, name.founders())
-  print(report.surname(spellings, name, generations, outlooks, options.few))
+  print(report.surname(spellings, name, generations, outlooks, options.few, options.end))
 }
 
 fn in_gap(gap: periods.EmptyPeriod) -> Failure {

@@ -29,6 +29,20 @@ pub spec fn Period.is_right(
     and if @tally is some(tally) { tally.counts(sizes) } else { sizes.is_empty() }
 }
 
+// The families that aren't later than `end`, or all of them if there's none.
+pub spec fn no_later(families: [Family], end: Year?) -> List<Family> {
+  families.filter(family => if end is some(last_year) { family.year <= last_year } else { true })
+}
+
+// Leaves out the families that are later than `end`.
+pub fn up_to(families: [Family], end: Year?) -> List<Family> {
+  claim result == no_later(families, end)
+
+  families.filter(family => not is_too_late(family, end))
+}
+
+pub fn is_too_late(family: Family, end: Year?) -> Bool { end is some(year) and family.year > year }
+
 // Returns consecutive periods, from `start` until the last family. Earlier families aren't in any.
 pub fn group(families: [Family], start: Year, length: Length) -> List<Period> {
   claim every at, period in result { period.is_right(at, families, start, length) }

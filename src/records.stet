@@ -17,7 +17,8 @@ pub type Reason =
   | unknown_year(cell: Text)
   | unknown_heirs(column: Text, cell: Text)
 
-// A family that bears the surname which is being followed. An undated one is set aside too.
+// A family that bears the surname which is being followed. An undated one is set aside too. A
+// counted one is complete, and its heirs count for the name even if it's too late for the tallies.
 pub type Namesake = counted(Family) | set_aside(Year) | undated(line: Size)
 
 // The first and last line of a row that quotes have joined from several.

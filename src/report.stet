@@ -9,13 +9,18 @@ import ./percent
 import ./periods { Generation, Period }
 import ./records { Reason, Records, Year }
 
-pub fn summary(found: Records, heir_columns: [Text], start: Year) -> Text {
+pub fn summary(found: Records, heir_columns: [Text], start: Year, end: Year?) -> Text {
   too_early = found.families.count(family => family.year < start)
+  too_late = found.families.count(family => periods.is_too_late(family, end))
   total = found.families.size + found.set_aside.size
-  var counts = "{(found.families.size - too_early).with_commas()} counted, "
+  var counts = "{(found.families.size - too_early - too_late).with_commas()} counted, "
     + "{found.set_aside.size.with_commas()} set aside"
   if too_early > 0 {
     counts.add(", {too_early.with_commas()} left out as earlier than {start}")
+  }
+
+  if too_late > 0 and end is some(year) {
+    counts.add(", {too_late.with_commas()} left out as later than {year}")
   }
 
   "The name passes to: {printf.replace_control_chars(heir_columns.join(" + "))}\n"
@@ -77,7 +82,12 @@ fn frequency_row(period: Period, sizes: [Size]) -> List<Text> {
   cells
 }
 
-pub fn chances(generations: [Generation], outlooks: [Outlook], question: Question) -> Text {
+pub fn chances(
+  generations: [Generation],
+  outlooks: [Outlook],
+  question: Question,
+  end: Year?,
+) -> Text {
   var rows = List<List<Text>>()
   for at, outlook in outlooks {
     generation = generations[at]
@@ -100,16 +110,21 @@ pub fn chances(generations: [Generation], outlooks: [Outlook], question: Questio
     "Founders for {target}% survival",
   ]
   title = "One founder's line, if families are independent"
-  section(title, headings, rows, [:right, :left, :right, :right, :right]) + footnote(generations)
+  section(title, headings, rows, [:right, :left, :right, :right, :right])
+    + footnote(generations, end)
 }
 
 fn few_heading(few: Size) -> Text {
   if few == 1 { "1 bearer" } else { "1-{few} bearers" }
 }
 
-fn footnote(generations: [Generation]) -> Str {
+fn footnote(generations: [Generation], end: Year?) -> Str {
   if not generations.any(generation => generation.is_past_records) { return "" }
-  "* No complete family is this late, so the last period is used again.\n"
+  if end is none {
+    "* No complete family is this late, so the last period is used again.\n"
+  } else {
+    "* No family this late is in the tallies, so the last period is used again.\n"
+  }
 }
 
 fn founder_count(needed: Founders) -> Text {
@@ -145,6 +160,7 @@ pub fn surname(
   generations: [Generation],
   outlooks: [JointOutlook],
   few: Size,
+  end: Year?,
 ) -> Text {
   var rows = List<List<Text>>()
   for at, outlook in outlooks {
@@ -169,7 +185,7 @@ pub fn surname(
   title = "The name {printf.replace_control_chars(spellings.join(" / "))}, from {founding}"
   headings: List<Text> = ["Generation", "Period", "Families", "Heirs", "Died out", few_heading(few)]
   var text = section(title, headings, rows, [:right, :left, :right, :right, :right, :right])
-  text.add(footnote(generations))
+  text.add(footnote(generations, end))
   if not name.undated_lines.is_empty() { text.add("{undated(name.undated_lines)}\n") }
   text + "Last recorded in {name.last_years}, {ending_text(name.ending)}\n"
 }
