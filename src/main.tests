@@ -1258,6 +1258,7 @@ data Entry { offset: Offset, sons: Heirs, has_daughter: Bool, doubt: Doubt }
 data Choices {
   are_daughters_heirs: Bool,
   start: Offset?,
+  end: Offset?,
   length: OneToThree,
   generations: OneToThree,
   few: OneToThree,
@@ -1292,7 +1293,20 @@ fn Entry.heirs(self, choices: Choices) -> Heirs {
 fn Choices.arguments(self) -> Text {
   heirs = if @are_daughters_heirs { "sons,daughters" } else { "sons" }
   start = if @start is some(offset) { " --start {1700 + offset}" } else { "" }
-  "- --heirs {heirs} --period-years {@length} -g {@generations} --few {@few} --survival {@survival}{start}"
+  end = if @end is some(offset) { " --end {1700 + offset}" } else { "" }
+  "- --heirs {heirs} --period-years {@length} -g {@generations} --few {@few} --survival {@survival}{start}{end}"
+}
+
+fn Choices.is_too_late(self, entry: Entry) -> Bool { entry.offset > (@end else 5) }
+
+fn Choices.footnote(self) -> Text {
+  why = if @end is none {
+    "No complete family is this late"
+  } else {
+    "No family this late is in the tallies"
+  }
+
+  "* {why}, so the last period is used again."
 }
 
 fn nat(n: Int) -> Nat { Nat.from_u64(u64(n)) }
@@ -1379,9 +1393,7 @@ fn plain_forecast(found: [PlainPeriod], choices: Choices) -> List<Text>? {
     fractions.push("Generation {generation}: {quotient(ended, common)}{below}")
   }
 
-  if choices.generations > found.size {
-    lines.push("* No complete family is this late, so the last period is used again.")
-  }
+  if choices.generations > found.size { lines.push(choices.footnote()) }
 
   lines + fractions
 }
@@ -1390,6 +1402,10 @@ fn plain_forecast(found: [PlainPeriod], choices: Choices) -> List<Text>? {
 data PlainReport { lines: List<Text>, exit_code: Int }
 
 fn plain_report(entries: [Entry], choices: Choices) -> PlainReport {
+  if (choices.end else 5) < (choices.start else 0) {
+    return PlainReport { lines: [], exit_code: 2 }
+  }
+
   var listed = List<Text>()
   for at, entry in entries {
     if entry.complaint(choices) is some(why) { listed.push("{at + 2} F{at} {why}") }
@@ -1397,9 +1413,19 @@ fn plain_report(entries: [Entry], choices: Choices) -> PlainReport {
 
   complete = entries.filter(entry => entry.complaint(choices) is none)
   start = choices.start else complete.map(entry => entry.offset).min() else 0
-  counted = complete.filter(entry => entry.offset >= start)
-  early = complete.size - counted.size
-  left_out = if early > 0 { ", {early} left out as earlier than {1700 + start}" } else { "" }
+  counted = complete.filter(entry => entry.offset >= start and not choices.is_too_late(entry))
+  late = complete.count(entry => choices.is_too_late(entry))
+  early = complete.size - counted.size - late
+  var left_out: Text = if early > 0 {
+    ", {early} left out as earlier than {1700 + start}"
+  } else {
+    ""
+  }
+
+  if choices.end is some(end) and late > 0 {
+    left_out.add(", {late} left out as later than {1700 + end}")
+  }
+
   var lines: List<Text> = [
     "The name passes to: sons{if choices.are_daughters_heirs { " + daughters" } else { "" }}",
     "{entries.size.with_noun("family", "families")}: {counted.size} counted, {listed.size} set aside{left_out}",
@@ -1416,8 +1442,12 @@ fn plain_report(entries: [Entry], choices: Choices) -> PlainReport {
   PlainReport { lines: lines + chances, exit_code: 0 }
 }
 
-test "the report is the one that's worked out from the rows" (entries: Entries, choices: Choices)
+// A drawn --end often leaves nothing to forecast, so each parish is tried without it too.
+fn with_and_without_end(drawn: Choices) -> Choices { each(drawn, Choices { ..drawn, end: none }) }
+
+test "the report is the one that's worked out from the rows" (entries: Entries, drawn: Choices)
     with scenarios {
+  choices = with_and_without_end(drawn)
   var text = "daughters,complete,year,family,sons\n"
   for at, entry in entries { text.add(entry.row("F{at}")) }
   with_parish(() => {
@@ -1467,7 +1497,8 @@ fn plain_years(start: Int, period: Int, choices: Choices) -> Text {
 fn plain_surname(rows: [NamedEntry], choices: Choices) -> List<Text>? {
   complete = rows.map(row => row.entry).filter(entry => entry.complaint(choices) is none)
   start = choices.start else complete.map(entry => entry.offset).min() else 0
-  found = plain_periods(complete.filter(entry => entry.offset >= start), start, choices)
+  tallied = complete.filter(entry => entry.offset >= start and not choices.is_too_late(entry))
+  found = plain_periods(tallied, start, choices)
   var undated = List<Text>(), by_period = List.filled(10, List<Entry>())
   for at, row in rows {
     if not row.is_ash() { continue }
@@ -1508,9 +1539,7 @@ fn plain_surname(rows: [NamedEntry], choices: Choices) -> List<Text>? {
     lines.push("{so_far.size} {plain_years(start, period, choices)}{mark} {record} {chances}")
   }
 
-  if first + choices.generations > found.size {
-    lines.push("* No complete family is this late, so the last period is used again.")
-  }
+  if first + choices.generations > found.size { lines.push(choices.footnote()) }
 
   if not undated.is_empty() {
     lines.push("Undated, so in no period, at lines: {undated.join(", ")}")
@@ -1531,8 +1560,9 @@ fn plain_surname(rows: [NamedEntry], choices: Choices) -> List<Text>? {
 
 test "--surname adds the section that's worked out from the rows, and changes no other" (
   rows: NamedEntries,
-  choices: Choices,
+  drawn: Choices,
 ) with scenarios {
+  choices = with_and_without_end(drawn)
   text = "surname,daughters,complete,year,family,sons\n" + rows.map(row => row.row()).join("")
   with_parish(() => {
     without = run_command(choices.arguments(), input: text)
