@@ -164,6 +164,16 @@ fn run(options: Options) {
     }
   }
 
+  // No family later than --end is in a tally.
+  claim before periods.group(families, _, _) {
+    every family in families { family.year <= (options.end else 9999) }
+  }
+
+  // The summary goes by the same years as the tallies.
+  claim before periods.group(_, start, _) {
+    any report.summary(_, _, from, to) returned _ { from == start and to == options.end }
+  }
+
   claim before periods.generations(all_periods, count, _) {
     count == options.generations
       and periods.group returned all_periods

@@ -166,6 +166,13 @@ pub fn read(text: Str, heir_columns: [Text], spellings: [Text] = []) -> Records
 
     if hides_rows(reader.row, separator, width) { fail StrayQuote { line: reader.line } }
     records.add(header, reader.row, reader.line)
+    prove bytes_of(reader.row) == rows[done]
+    proof filter_join(
+      rows[1..done],
+      [rows[done]],
+      row => transcript.bears_name(rows[0], row, spellings),
+    )
+    prove rows[1..done + 1] == rows[1..done] + [rows[done]]
     if not keys.is_empty() and bears_name(header, reader.row, keys, proof_only(spellings)) {
       namesakes.push(read_namesake(header, reader.row, reader.line))
     }

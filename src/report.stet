@@ -9,22 +9,53 @@ import ./percent
 import ./periods { Generation, Period }
 import ./records { Reason, Records, Year }
 
-pub fn summary(found: Records, heir_columns: [Text], start: Year, end: Year?) -> Text {
+data Counts { total: Int, counted: Size, set_aside: Size, too_early: Size, too_late: Size }
+
+// Such a family would be left out twice.
+pub spec fn none_is_early_and_late(found: Records, start: Year, end: Year?) -> Bool {
+  last_year = end else return true
+  every family in found.families { family.year >= start or family.year <= last_year }
+}
+
+fn counts_of(found: Records, start: Year, end: Year?) -> Counts {
+  proved require none_is_early_and_late(found, start, end)
+
+  claim result.counted + result.set_aside + result.too_early + result.too_late == result.total
+  claim result.total == found.families.size + found.set_aside.size
+  claim result.set_aside == found.set_aside.size
+  claim result.too_early == found.families.count(family => family.year < start)
+  claim result.too_late == found.families.size - periods.no_later(found.families, end).size
+  claim result.counted
+    == periods.no_later(found.families, end).count(family => family.year >= start)
+
   too_early = found.families.count(family => family.year < start)
   too_late = found.families.count(family => periods.is_too_late(family, end))
-  total = found.families.size + found.set_aside.size
-  var counts = "{(found.families.size - too_early - too_late).with_commas()} counted, "
-    + "{found.set_aside.size.with_commas()} set aside"
-  if too_early > 0 {
-    counts.add(", {too_early.with_commas()} left out as earlier than {start}")
+  Counts {
+    total: found.families.size + found.set_aside.size,
+    counted: found.families.size - too_early - too_late,
+    set_aside: found.set_aside.size,
+    too_early,
+    too_late,
+  }
+}
+
+pub fn summary(found: Records, heir_columns: [Text], start: Year, end: Year?) -> Text {
+  proved require none_is_early_and_late(found, start, end)
+
+  claim counts_of(found, start, end) called
+
+  counts = counts_of(found, start, end)
+  var parts = "{counts.counted.with_commas()} counted, {counts.set_aside.with_commas()} set aside"
+  if counts.too_early > 0 {
+    parts.add(", {counts.too_early.with_commas()} left out as earlier than {start}")
   }
 
-  if too_late > 0 and end is some(year) {
-    counts.add(", {too_late.with_commas()} left out as later than {year}")
+  if counts.too_late > 0 and end is some(year) {
+    parts.add(", {counts.too_late.with_commas()} left out as later than {year}")
   }
 
   "The name passes to: {printf.replace_control_chars(heir_columns.join(" + "))}\n"
-    + "{total.with_noun("family", "families")}: {counts}\n"
+    + "{counts.total.with_noun("family", "families")}: {parts}\n"
     + joined_lines(found.joined)
 }
 

@@ -103,26 +103,22 @@ pub spec fn is_dated(header: [List<u8>], row: [List<u8>]) -> Bool {
 
 // Says that the family has the surname with these spellings.
 pub spec fn bears_name(header: [List<u8>], row: [List<u8>], spellings: [Text]) -> Bool {
-  is_named(header, row, spellings)
-    or (row.size != header.size and any written in row { ends_in_name(written, spellings) })
-}
+  opaque
 
-// Says that the cell is one of the spellings, or ends with a space and one.
-pub spec fn ends_in_name(written: [u8], spellings: [Text]) -> Bool {
-  any spelling in spellings {
-    is_last_name(key_of(spelling), key_of(unicode.trim(text_of(written))))
-  }
-}
+  claim if spellings.is_empty() { not result }
 
-// Says that the `surname` cell gives the name, or if that's blank, that the `family` cell does.
-pub spec fn is_named(header: [List<u8>], row: [List<u8>], spellings: [Text]) -> Bool {
   surname = cell(header, row, "surname")
   any spelling in spellings {
-    if is_filled([surname]) {
+    is_named = if is_filled([surname]) {
       key_of(surname) == key_of(spelling)
     } else {
       is_last_name(key_of(spelling), key_of(cell(header, row, "family")))
     }
+
+    is_named
+      or (row.size != header.size and any written in row {
+        is_last_name(key_of(spelling), key_of(unicode.trim(text_of(written))))
+      })
   }
 }
 
