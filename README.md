@@ -52,6 +52,7 @@ Generation 1 is the founder's own heirs. To let every child pass the name on, an
 |-|-|-|
 | `--heirs COLUMNS` | `sons` | The columns that count the children who pass the name on |
 | `--start YEAR` | the earliest complete family's | When the first period begins |
+| `--end YEAR` | none | The last year whose families are in the tallies, from 0 to 9999 |
 | `--period-years N` | 30 | The length of a period, which stands for one generation |
 | `-g`, `--generations N` | 5 | How many generations to follow, from 1 to 100 |
 | `--few N` | 3 | The most bearers that count as only a few, from 1 to 50 |
@@ -70,6 +71,27 @@ up to 12 heirs in a family, a run takes about 20 seconds. Fractions grow quickly
 heirs, the sixth generation's has a denominator of about 700,000 digits, and takes half a minute.
 
 It exits with 1 if the records can't be used, and with 2 for a wrong option or an unreadable file.
+
+## Ending the tallies early
+
+The last period stands for every later generation, so if a register stops partway through it, a
+family or two can decide the answer. To leave out the families after a year:
+
+    tmp/surname-odds examples/parish.csv --end 1759
+
+The year itself is still in. The summary says how many complete families are left out, and an
+incomplete one is still set aside and listed:
+
+    19 families: 12 counted, 3 set aside, 4 left out as later than 1759
+
+The tallies stop at the last period that still has a counted family, and that one repeats. A period
+keeps its full years, even if `--end` falls inside it. Every chance, a name's too, comes from these
+tallies, and the footnote for `*` reads:
+
+    * No family this late is in the tallies, so the last period is used again.
+
+An `--end` before a given `--start` is a wrong option. If it leaves no family to count, the run exits
+with 1.
 
 ## Following one surname
 
@@ -98,18 +120,19 @@ match too.
 
 A family that's set aside still bears the name. It's undated if its year isn't usable, or its row has
 too many or too few cells. Otherwise it's in its year's period, even one past the last complete
-family. Families before the first period play no part.
+family. Families before the first period play no part. Those after `--end` are left out of the tallies
+alone, so they're still in the name's record, and can be its founders.
 
-**The chances.** The founders are the name's families, counted or set aside, in the first period that
+**The chances.** The founders are the name's families, complete or set aside, in the first period that
 has any. That period is generation 1. Each founder starts an independent line, which is drawn from
 the whole parish's tallies, whatever his recorded heirs. "Died out" is the chance that all these lines
 have ended, and the next column is the chance that they have only a few bearers between them.
 
 **The record.** Period gives the generation's own years. Families is how many of the name it has, and
-Heirs is the total for those that are counted, with `+` if any is set aside. Both are `-` in a `*` row
+Heirs is the total for those that are complete, with `+` if any is set aside. Both are `-` in a `*` row
 with no family of the name. The last line gives the name's last period with a family, even beyond
 `--generations`. It ends:
-- `with heirs.` if a counted family of the name there has one;
+- `with heirs.` if a complete family of the name there has one;
 - otherwise, `but incomplete records may carry it on.` if one there is set aside, or any is undated;
 - otherwise, `with no heirs.`
 
@@ -152,16 +175,19 @@ The claims rest on two definitions: `src/transcript.stet` says what a file of re
 libraries, such as those for CSV, Unicode and big numbers.
 
 These are proved, for any run that finishes:
-- Every row after the header, unless it's empty, is counted or set aside, once. It's counted just
-  when it's complete, and then with its own year and the total of the columns that you chose. So an
-  unknown count is never taken as 0, and a complete family is never set aside.
+- Every row after the header, unless it's empty, is read as a family or set aside, once. It's read
+  just when it's complete, and then with its own year and the total of the columns that you chose. So
+  an unknown count is never taken as 0, and a complete family is never set aside.
 - No column of heirs is counted twice, and none is the `family`, `year` or `complete` column.
 - A heading that contains "complete" is never ignored, unless the file has the `complete` column.
 - Reading only refuses a file for such a heading, or if it isn't valid CSV, lacks or repeats a column
   that's needed, or has a cell of several lines.
-- Each counted family from the starting year on is in the tally of its own period, once. Each
-  generation uses its own period's tally, or the last one after the records end. The forecast is
-  refused just when there's no family to count, or a generation's period has none.
+- Each complete family from the starting year to `--end` is in the tally of its own period, once, and
+  no earlier or later one is in any. Each generation uses its own period's tally, or the last one after
+  the tallies end. The forecast is refused just when there's no family to count, or a generation's
+  period has none.
+- The counts that are worked out for the summary add up to its number of families, and the number
+  counted is the number in the tallies. Putting them into its line is only tested.
 - The forecast is made from those tallies and your options, and is the one that the report is given.
   The section on families set aside is made from all of them. It and the summary are printed even
   with no forecast. The section on the tallies is printed even if there's a gap.
@@ -180,7 +206,7 @@ These are proved, for any run that finishes:
   tallies from there on. Both of the name's percentages are the true chances for that many lines,
   rounded as above, and its chance of having died out never falls.
 - The ending that the report is given is "no heirs" just when no family of the name is undated, and
-  all of those in its last period are counted and have none. It's "with heirs" just when a counted
+  all of those in its last period are complete and have none. It's "with heirs" just when a complete
   one there has an heir.
 - The name's section is made from that record and those chances, after the others are printed.
 
@@ -194,8 +220,9 @@ These are only tested:
   undated one, and which heading a refusal quotes.
 - Which fractions are left out for their length, that the others are in lowest terms, and that the
   work finishes.
-- After the proofs stop: the report's totals, labels and wording, and that each value is in its row
-  and column. That includes the name's years, its `+`, `-` and `*`, and the words of its last line. For
-  generated small parishes, the whole report is compared with one that counts every possible history.
+- After the proofs stop: the report's labels and wording, and that each value is in its row and
+  column. That includes which footnote is shown, the name's years, its `+`, `-` and `*`, and the words
+  of its last line. For generated small parishes, the whole report is compared with one that counts
+  every possible history.
 
 That reducing a fraction leaves no remainder is checked on every call.

@@ -81,6 +81,15 @@ test "the example surname gives the section in README.md" with scenarios {
   })
 }
 
+test "the example --end gives the lines in README.md" with scenarios {
+  scenarios.run(main, autostart: false, files: [("parish.csv", example)], () => {
+    lines = run_command("parish.csv --end 1759").stdout.lines()
+    footnote = lines.first_where(line => line.starts_with("*")) else panic("a period repeats")
+    expect readme.contains("set aside and listed:\n\n    {lines[1]}\n\n")
+    expect readme.contains("for `*` reads:\n\n    {footnote}\n\n")
+  })
+}
+
 test "the user chooses the heirs and the periods" with scenarios {
   with_parish(() => {
     output = run_command("parish.csv --heirs Sons,daughters --start 1705 --period-years 20").stdout

@@ -166,6 +166,8 @@ pub fn read(text: Str, heir_columns: [Text], spellings: [Text] = []) -> Records
 
     if hides_rows(reader.row, separator, width) { fail StrayQuote { line: reader.line } }
     records.add(header, reader.row, reader.line)
+
+    // This row adds to those that bear the name just when it bears it.
     prove bytes_of(reader.row) == rows[done]
     proof filter_join(
       rows[1..done],
