@@ -174,6 +174,9 @@ The claims rest on two definitions: `src/transcript.stet` says what a file of re
 `src/model.stet` says what the true chances are. They take as given the claims of Stet's own
 libraries, such as those for CSV, Unicode and big numbers.
 
+The proofs cover the answers that are worked out, and that the report's sections are printed. What a
+section then shows of those answers is only tested.
+
 These are proved, for any run that finishes:
 - Every row after the header, unless it's empty, is read as a family or set aside, once. It's read
   just when it's complete, and then with its own year and the total of the columns that you chose. So
@@ -183,36 +186,38 @@ These are proved, for any run that finishes:
 - Reading only refuses a file for such a heading, or if it isn't valid CSV, lacks or repeats a column
   that's needed, or has a cell of several lines.
 - Each complete family from the starting year to `--end` is in the tally of its own period, once, and
-  no earlier or later one is in any. Each generation uses its own period's tally, or the last one after
-  the tallies end. The forecast is refused just when there's no family to count, or a generation's
-  period has none.
-- The counts that are worked out for the summary add up to its number of families, and the number
-  counted is the number in the tallies. Putting them into its line is only tested.
-- The forecast is made from those tallies and your options, and is the one that the report is given.
-  The section on families set aside is made from all of them. It and the summary are printed even
-  with no forecast. The section on the tallies is printed even if there's a gap.
+  no earlier or later one is in any.
+- The summary's counts add up to its number of families, and the number counted is the number in the
+  tallies.
+- The forecast follows your options. Each generation uses its own period's tally, or the last one after
+  the tallies end.
+- The forecast is refused just when there's no family to count, or a generation's period has none.
+  You still get the summary, and the sections for any families set aside and any tallies.
 - Each "Died out" percentage, and each for only a few bearers, is the true chance rounded to four
   places. It reads 0% or 100% only if that's exact, and otherwise <0.0001% or >99.9999% if it rounds
   to one of them. Each fraction equals the true chance.
-- In the model, dying out is the same as having no bearers, and the chances of all the numbers of
-  bearers add up to 1.
+- Dying out is the same as having no bearers, and the chances of all the numbers of bearers add up
+  to 1.
 - The chance of having died out never falls from one generation to the next, before or after rounding.
 - The founder count meets the requested chance, and no smaller count does. "No number is enough"
   only appears when the line is certain to end.
-- With `--surname`, the families that are found are just those that bear the name, each once. Each is
-  among the undated, or before the first period, or in just one period. Each generation's Families
-  and Heirs are those of its own period.
+- With `--surname`, the families that are found are just those that bear the name by the rule above,
+  each once. Each is undated, or before the first period, or in just one period. Each generation's
+  Families and Heirs are those of its own period.
 - The founders are the name's families in its first period. Their generations use the parish's
   tallies from there on. Both of the name's percentages are the true chances for that many lines,
   rounded as above, and its chance of having died out never falls.
-- The ending that the report is given is "no heirs" just when no family of the name is undated, and
-  all of those in its last period are complete and have none. It's "with heirs" just when a complete
-  one there has an heir.
-- The name's section is made from that record and those chances, after the others are printed.
+- The name is last recorded "with no heirs" just when no family of it is undated, and all of those in
+  its last period are complete and have none. It's "with heirs" just when a complete one there has an
+  heir.
+- The name's section is printed after the forecast.
+
+The proofs take the file to be UTF-8. In another encoding, such as Windows-1252, an accented letter is
+lost, so `--surname` misses the families with that spelling, and gives no warning.
 
 These are only tested:
-- Before the proofs start: reading the command line, gathering the names from each `--heirs` and
-  `--surname`, and finding the separator.
+- Reading the command line, gathering the names from each `--heirs` and `--surname`, and finding the
+  separator.
 - Telling rows between stray quotes from a note of several lines. To the proofs, either is one cell.
 - The list of joined lines. For generated files, it's compared with one that's made by counting the
   quotes on each line.
@@ -220,9 +225,9 @@ These are only tested:
   undated one, and which heading a refusal quotes.
 - Which fractions are left out for their length, that the others are in lowest terms, and that the
   work finishes.
-- After the proofs stop: the report's labels and wording, and that each value is in its row and
-  column. That includes which footnote is shown, the name's years, its `+`, `-` and `*`, and the words
-  of its last line. For generated small parishes, the whole report is compared with one that counts
-  every possible history.
+- Writing the report: that it lists every family that's set aside or undated, that each count and
+  chance is in its right place, and its labels and wording. That includes which footnote is shown, the
+  name's years, its `+`, `-` and `*`, and the words of its last line. For generated small parishes, the
+  whole report is compared with one that counts every possible history.
 
 That reducing a fraction leaves no remainder is checked on every call.
