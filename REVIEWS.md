@@ -52,3 +52,68 @@ Each of these follows a written rule, but could hurt a user. A `/` separates the
 I also tried the other gaps that README.md and NOTES.md name, and they're as described. A mark under
 `checked` isn't seen, and rows between stray quotes may only be listed as joined, both as the owner
 chose. A family after `--end` can still decide the name's last line, which is NOTES.md's open question.
+
+## 2027-01-08, at f6fc4f7
+
+The code is the same as above, so I looked where that review didn't.
+
+### What I tried
+- `--digits`, from 1 to 400, on 3,000 random parishes against a separate model. Each fraction, its
+  lowest terms and which ones are left out all agreed. So did one with 800,740 digits below the line.
+- 600 parishes at 30 to 100 generations, with dwindling lines, sure outcomes and round targets. The
+  last generation's chances and founders agreed with a numerical model, and none took a second.
+- Large `--digits` with many generations, 100 periods, one-year periods, 3,000 family sizes, and a
+  family with 2^56 heirs.
+- Lone CRs, a `sep=;` line, a Markdown table, odd forms of numbers in cells and options, years such as
+  170 and 9999, an accent typed as two characters, couples' names, and arguments that aren't UTF-8.
+
+### Bugs
+**1. With `--digits` raised, generations whose fractions aren't printed add minutes to the run.**
+The report itself says `Raise --digits to see them`, so a user is led to this:
+
+    tmp/main examples/parish.csv -g 100 --digits 1000000
+
+Only the first 19 generations' fractions fit in that many digits. Those take 8 s, and the rest of the
+report takes under a second, so the whole should take seconds. I stopped it after 500 s, when it had
+written nothing to its output file.
+
+| Options | Fractions printed | Time |
+|-|-|-|
+| `-g 100` | 1-6 | 0.03 s |
+| `-g 19 --digits 1000000` | 1-19 | 8 s |
+| `-g 30 --digits 1000000` | the same 19 | 181 s |
+| `-g 100 --digits 1000000` | none yet | stopped at 500 s |
+
+With larger families it takes fewer generations. Given 1,000 families of 1700 with 0 to 12 sons in turn,
+and the same `--digits`, `-g 6` takes 51 s and `-g 10` takes 232 s for the same six fractions. `-g 20`
+was stopped at 500 s. All of these are processor time. README.md only warns of the time for a
+fraction that's printed.
+
+I found no wrong count, chance or founder count.
+
+### For the owner to decide
+As above, each follows a written rule, and a `/` separates lines. The header is `family,year,sons`
+unless another is given.
+
+1. **A couple who are written with both surnames bear the wife's.** With `--surname Ash`,
+   `Jo Ash,1700,0` / `Tom Ash & Mary Elm,1730,3` ends `1700-1729, with no heirs.` With
+   `Tom Elm & Mary Ash` there instead, it ends `1730-1759, with heirs.`, though those sons are Elms.
+   `Ann Elm née Ash` is an Ash too. Marriage registers are often written so. Should README.md say that
+   these need a `surname` column, or the report warn of them?
+2. **A heading that's nearly `surname` is ignored in silence.** `family,Surname:,year,sons` /
+   `Jo Ash,Ash,1700,0` / `Al & Ann,Ash,1730,3`, with `--surname Ash`, ends `1700-1729, with no heirs.`
+   Should it be read or refused, as a heading like `complete` is?
+3. **A missing comma after the name defeats the guess for slipped rows.** `Jo Ash,1700,0` /
+   `Al Ash 1730,3`, with `--surname Ash`, sets Al aside, but doesn't list him as undated, and ends
+   `with no heirs.` Should the name count anywhere in such a row?
+4. **A thin period in the middle makes dying out "certain".** `Jo Ash,1700,1` / `Al Elm,1730,0` /
+   `Ed Ash,1730,?` / `Tom Ash,1760,3`, with `--surname Ash`, shows 100% died out beside the 3 heirs of
+   1760-1789. It's the trouble that `--end` mends for the last period. Should the report warn of it?
+5. **A fraction that's just 1 can be left out as too long.** `A,1700,0` / `B,1730,0` / `C,1730,5` /
+   `D,1730,3`, with `-g 6`, shows 100% for generation 6, but asks for more than 100 digits to give it
+   as a fraction. Should a sure outcome always be printed?
+6. **`--digits` has no practical limit.** `tmp/main examples/parish.csv -g 30 --digits 1000000000` asks
+   for fractions of hundreds of millions of digits. It gave no warning and no percentages in the
+   minute that I let it run. Should it have a limit, as `--generations` and `--few` do?
+7. **A file whose lines end in CR alone is refused,** as older Mac spreadsheets save them. The message,
+   `line 1: a CR isn't followed by an LF`, doesn't tell a volunteer what to do. Should it be read?
