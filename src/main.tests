@@ -613,6 +613,7 @@ test "the name's section comes last, with its record and its chances" with scena
              2  1730-1759          1      0  31.6406%     42.1875%
              3  1760-1789*         -      -  43.5806%     26.8188%
     * No complete family is this late, so the last period is used again.
+    Mentioned, but not taken as the name, at lines: 5
     Last recorded in 1730-1759, with no heirs.
 
     """
@@ -792,6 +793,7 @@ test "each --surname adds spellings, and a surname column comes before the famil
     Generation  Period     Families  Heirs  Died out  1-2 bearers
              1  1700-1729         3      4   1.5625%     32.8125%
              2  1730-1759         0      0   1.5625%     32.8125%
+    Mentioned, but not taken as the name, at lines: 4
     Last recorded in 1760-1789, with heirs.
 
     """
@@ -1250,6 +1252,65 @@ test "a name's families after --end are in its record, but not in the tallies" w
       Last recorded in 1760-1789, with heirs.
 
       """)
+  })
+}
+
+test "families that mention the name without bearing it are listed" with scenarios {
+  rows = """
+    family,year,sons
+    Jo Ash,1700,0
+    Al Elm,1710,2
+    Jo Ash jun.,1730,3
+    Tom Ash & Mary Elm,1735,1
+    Ned Nash,1740,0
+    Sam Ashby,1741,1
+    "ASH, Will",1745,?
+    Hugh Ash 1750,2
+    """
+  expected = """
+    The name passes to: sons
+    8 families: 6 counted, 2 set aside
+
+    Set aside as incomplete
+    Line  Family         Why
+       8  ASH, Will      sons is "?", not a count
+       9  Hugh Ash 1750  the row has 2 cells, and the header has 3
+
+    Families by number of heirs
+    Period     Families  0  1  2  3
+    1700-1729         2  1  0  1  0
+    1730-1759         4  1  2  0  1
+
+    One founder's line, if families are independent
+    Generation  Period     Died out  1-3 bearers  Founders for 95% survival
+             1  1700-1729  50.0000%     50.0000%                          5
+             2  1730-1759  53.1250%     31.2500%                          5
+
+    Exact chance of having died out
+    Generation 1: 1/2
+    Generation 2: 17/32
+
+    The name Ash, from 1 founding family
+    Generation  Period     Families  Heirs  Died out  1-3 bearers
+             1  1700-1729         1      0  50.0000%     50.0000%
+             2  1730-1759         0      0  53.1250%     31.2500%
+    Mentioned, but not taken as the name, at lines: 4, 5, 8, 9
+    Last recorded in 1700-1729, with no heirs.
+
+    """
+  with_parish(() => {
+    expect run_command("- --surname Ash -g 2", input: rows) == CommandResult { stdout: expected }
+  })
+}
+
+test "they're listed even if no family bears it" with scenarios {
+  rows = "family,year,sons\nJo Ash jun.,1700,1\nAl Ash,?,2\n"
+  with_parish(() => {
+    expect run_command("- --surname Ash", input: rows) == CommandResult {
+      exit_code: 1,
+      stdout: run_command("-", input: rows).stdout,
+      stderr: "surname-odds: no period has a family of the name Ash. Undated, so in no period, at lines: 3. Mentioned, but not taken as the name, at lines: 2\n",
+    }
   })
 }
 
