@@ -1314,6 +1314,57 @@ test "they're listed even if no family bears it" with scenarios {
   })
 }
 
+// Two words are the same if they have the same `key`.
+table Word     | text: Str     | key: Str {
+  ash          | "Ash"         | "a"
+  shouted      | "ASH"         | "a"
+  nash         | "Nash"        | "x"
+  ashby        | "Ashby"       | "x"
+  accented     | "ASHÉ"        | "e"
+  loose_accent | "ashe\u{301}" | "e"
+  o            | "O"           | "o"
+  neil         | "neil"        | "n"
+}
+
+table Gap    | text: Str {
+  space      | " "
+  comma      | ", "
+  apostrophe | "’"
+  digit      | "2"
+}
+
+type Phrase = List<(Word, Gap)> where it.size <= 4
+type PhraseRows = List<PhraseRow> where it.size <= 6
+
+data PhraseRow { family: Phrase, surname: Phrase, notes: Phrase }
+
+// With a full stop at its end, no cell bears a name.
+fn cell_of(phrase: Phrase) -> Text {
+  "\"{phrase.map(((word, gap)) => "{word.text}{gap.text}").join("")}.\""
+}
+
+fn keys_of(phrase: Phrase) -> Text { phrase.map(((word, _)) => word.key).join("") }
+
+test "a family is listed just when its family or surname cell has a spelling's words" (
+  rows: PhraseRows,
+) with scenarios {
+  (spelling, keys) = each(("Ash", "a"), ("Ashé", "e"), ("O'Neil", "on"), ("Ash-Ash O", "aao"))
+  var text = "family,surname,notes,year,sons\nYew,,,1700,1\n", lines = List<Text>()
+  for at, row in rows {
+    text.add("{cell_of(row.family)},{cell_of(row.surname)},{cell_of(row.notes)},1700,0\n")
+    if keys_of(row.family).contains(keys) or keys_of(row.surname).contains(keys) {
+      lines.push("{at + 3}")
+    }
+  }
+
+  with_parish(() => {
+    outcome = run_command("- -g 1 --surname \"Yew,2,{spelling}\"", input: text)
+    listed = outcome.stdout.lines()
+      .filter_map(line => line.strip_prefix("Mentioned, but not taken as the name, at lines: "))
+    expect outcome.exit_code == 0 and listed.join("\n") == lines.join(", ")
+  })
+}
+
 // The rest of this file compares the whole report with one that's worked out from the rows alone.
 // Years and counts are few, so that families often share a period or sit on its edge.
 
@@ -1530,13 +1581,15 @@ test "the report is the one that's worked out from the rows" (entries: Entries, 
 }
 
 // How a family is named, in its `family` and `surname` cells. `has_ash` says that either ends in
-// the name.
-table Naming   | family: Str | surname: Str | is_ash: Bool | has_ash: Bool {
-  alone        | "ash"       | ""           | true         | true
-  last_name    | "John Ashe" | " "          | true         | true
-  in_column    | "Birch"     | "ASH"        | true         | true
-  longer       | "Tom Nash"  | ""           | false        | false
-  married_name | "Ann Ash"   | "Birch"      | false        | true
+// the name, and `says_ash` that either has it as a word.
+table Naming   | family: Str   | surname: Str | is_ash: Bool | has_ash: Bool | says_ash: Bool {
+  alone        | "ash"         | ""           | true         | true          | true
+  last_name    | "John Ashe"   | " "          | true         | true          | true
+  in_column    | "Birch"       | "ASH"        | true         | true          | true
+  longer       | "Tom Nash"    | ""           | false        | false         | false
+  married_name | "Ann Ash"     | "Birch"      | false        | true          | true
+  junior       | "Jo Ash jun." | ""           | false        | false         | true
+  queried      | "Al"          | "Ashe?"      | false        | false         | true
 }
 
 type NamedEntries = List<NamedEntry> where it.size <= 5
@@ -1569,10 +1622,12 @@ fn plain_surname(rows: [NamedEntry], choices: Choices) -> List<Text>? {
   start = choices.start else complete.map(entry => entry.offset).min() else 0
   tallied = complete.filter(entry => entry.offset >= start and not choices.is_too_late(entry))
   found = plain_periods(tallied, start, choices)
-  var undated = List<Text>(), by_period = List.filled(10, List<Entry>())
+  var undated = List<Text>(), mentioned = List<Text>()
+  var by_period = List.filled(10, List<Entry>())
   for at, row in rows {
-    if not row.is_ash() { continue }
-    if row.is_undated() {
+    if not row.is_ash() {
+      if row.naming.says_ash { mentioned.push("{at + 2}") }
+    } else if row.is_undated() {
       undated.push("{at + 2}")
     } else if row.entry.offset >= start {
       by_period[(row.entry.offset - start) / choices.length].push(row.entry)
@@ -1613,6 +1668,10 @@ fn plain_surname(rows: [NamedEntry], choices: Choices) -> List<Text>? {
 
   if not undated.is_empty() {
     lines.push("Undated, so in no period, at lines: {undated.join(", ")}")
+  }
+
+  if not mentioned.is_empty() {
+    lines.push("Mentioned, but not taken as the name, at lines: {mentioned.join(", ")}")
   }
 
   last_known = by_period[last].filter(entry => entry.complaint(choices) is none)
