@@ -25,6 +25,8 @@
 11. The name's chances are exact, and its chance of having died out never falls.
 12. No family later than `--end` is in a tally.
 13. The summary's counts add up to its number of families.
+14. If I get the name's section, each family that mentions the name either bears it or is listed as
+    mentioned, never both.
 
 ## Other rules
 - A record is incomplete if there's a doubt about anything that the answer uses: the year, a column
@@ -58,4 +60,7 @@
 - A row with the wrong number of cells bears the name if any of its cells is a spelling, or ends with
   a space and one, even if the cell under `surname` has another name.
 - A spelling that's given twice is shown twice in the title, and counts no family twice.
-- If no period has a family of the name, the refusal also gives the lines of any that are undated.
+- In a mention, the letters may be of any alphabet, and accents have to match, however they're typed.
+  Anything else ends a word, even a digit, or an accent that Unicode can't join to its letter.
+- A row with the wrong number of cells only mentions the name in the cells that fall under `family`
+  and `surname`.

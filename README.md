@@ -111,8 +111,8 @@ That changes no other section, and adds a last one:
 
 **Who bears the name.** A family does if its `surname` cell is one of the spellings. Where that's
 blank or missing, its `family` cell must be a spelling, or end with a space and one. So `John Ash`
-bears the name Ash, and `John Nash` doesn't. `Ash, John` needs a `surname` column. Case and outer
-spaces are ignored.
+bears the name Ash, and `John Nash` doesn't. `Ash, John` needs a `surname` column. So do couples with
+two surnames, since `Tom Ash & Mary Elm` would bear the name Elm. Case and outer spaces are ignored.
 
 A row with too many or too few cells also bears the name if any of its cells is a spelling, or ends
 with a space and one. That's a guess, since its cells may have slipped: a witness called `Jo Ash` would
@@ -122,6 +122,15 @@ A family that's set aside still bears the name. It's undated if its year isn't u
 too many or too few cells. Otherwise it's in its year's period, even one past the last complete
 family. Families before the first period play no part. Those after `--end` are left out of the tallies
 alone, so they're still in the name's record, and can be its founders.
+
+**Who only mentions it.** Each other family, of any year, complete or not, is listed if its `family`
+or `surname` cell has a spelling's words one after another. A word is a whole run of letters, in any
+case, and a spelling without letters lists nothing. So for Ash, `Jo Ash jun.` and `Tom Ash & Mary Elm`
+are listed, and so is `Al Ash` with `do.` under `surname`, but `Sam Ashby` isn't:
+
+    Mentioned, but not taken as the name, at lines: 4, 5
+
+They change neither the name's figures nor its last line. To count one, put the name under `surname`.
 
 **The chances.** The founders are the name's families, complete or set aside, in the first period that
 has any. That period is generation 1. Each founder starts an independent line, which is drawn from
@@ -137,9 +146,12 @@ with no family of the name. The last line gives the name's last period with a fa
 - otherwise, `with no heirs.`
 
 If no period has a family of the name, or one of its generations falls in a gap in the records, the
-other sections are printed and it exits with 1. With this option, a file with two `surname` columns is
-refused. Ten thousand founders take well under a second with the default options. At the limits of
-`--generations` and `--few`, following a name can about double the time of a run.
+other sections are printed and it exits with 1. In the first case, the refusal gives the lists of lines
+too.
+
+With this option, a file with two `surname` columns is refused. Ten thousand founders take well under a
+second with the default options. At the limits of `--generations` and `--few`, following a name can
+about double the time of a run.
 
 ## The records
 
@@ -204,6 +216,8 @@ These are proved, for any run that finishes:
 - With `--surname`, the families that are found are just those that bear the name by the rule above,
   each once. Each is undated, or before the first period, or in just one period. Each generation's
   Families and Heirs are those of its own period.
+- As many lines are found for the list of mentions as there are families that mention the name and
+  don't bear it. Splitting a name into words, and the numbers of those lines, are only tested.
 - The founders are the name's families in its first period. Their generations use the parish's
   tallies from there on. Both of the name's percentages are the true chances for that many lines,
   rounded as above, and its chance of having died out never falls.

@@ -294,8 +294,9 @@ fn follow_name(
   }
 
   // That record and that forecast are the ones that are reported.
-  claim before report.surname(_, name, generations, outlooks, few, _) {
+  claim before report.surname(_, name, mentioned_lines, generations, outlooks, few, _) {
     lineage.follow returned some(name)
+      and mentioned_lines == found.mentioned_lines
       and periods.generations(_, _, name.first_period) returned generations
       and forecast.joint_forecast(
         generations.map(generation => generation.tally),
@@ -305,14 +306,14 @@ fn follow_name(
   }
 
   claim if succeeds {
-    any report.surname(_, _, _, _, _, _) returned section { print(section) called }
+    any report.surname(_, _, _, _, _, _, _) returned section { print(section) called }
   }
 
   spellings = spellings_in(options.surname)
 
   // --end only ends the tallies, so the name's later families are still in its record.
   name = lineage.follow(found.namesakes, start, options.period_years, options.generations)
-    else fail in_no_period(spellings, lineage.undated_lines_of(found.namesakes))
+    else fail in_no_period(spellings, found)
   generations = periods.generations(all_periods, options.generations, name.first_period) catch gap {
     fail in_gap(gap)
   }
@@ -322,7 +323,11 @@ fn follow_name(
     tallies, all_periods, families, start, options.period_years, name.first_period,
   )
   outlooks = forecast.joint_forecast(tallies, options.few, name.founders())
-  print(report.surname(spellings, name, generations, outlooks, options.few, options.end))
+  print(
+    report.surname(
+      spellings, name, found.mentioned_lines, generations, outlooks, options.few, options.end,
+    )
+  )
 }
 
 fn in_gap(gap: periods.EmptyPeriod) -> Failure {
@@ -331,9 +336,13 @@ fn in_gap(gap: periods.EmptyPeriod) -> Failure {
   )
 }
 
-fn in_no_period(spellings: [Text], undated_lines: [Size]) -> Failure {
+fn in_no_period(spellings: [Text], found: records.Records) -> Failure {
+  undated_lines = lineage.undated_lines_of(found.namesakes)
   var message = "no period has a family of the name {spellings.join(" / ")}"
-  if not undated_lines.is_empty() { message.add(". {report.undated(undated_lines)}") }
+  for list in report.lines_to_check(undated_lines, found.mentioned_lines) {
+    message.add(". {list}")
+  }
+
   :unusable_records(system.unquoted_line(message))
 }
 

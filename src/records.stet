@@ -3,6 +3,7 @@
 import csv
 import unicode
 import ./transcript
+import ./words
 
 pub type Year = Int where 0 <= it <= 9999
 
@@ -29,6 +30,7 @@ pub data Records {
   set_aside: List<SetAside> = [],
   joined: List<JoinedLines> = [],
   namesakes: List<Namesake> = [],
+  mentioned_lines: List<Size> = [],  // These families mention the name, but don't bear it.
 }
 
 pub type HeaderError = missing_column(Text) | repeated_column(Text) | unclear_mark(heading: Text)
@@ -124,6 +126,11 @@ pub fn read(text: Str, heir_columns: [Text], spellings: [Text] = []) -> Records
     are_namesakes_in(result.namesakes, rows[0], rows[1..], heir_columns, spellings)
   }
 
+  // There's a line for each family that mentions the name, unless it bears it.
+  claim if succeeds {
+    result.mentioned_lines.size == transcript.times_only_mentioned(rows[0], rows[1..], spellings)
+  }
+
   // No row is lost, or taken twice.
   claim if succeeds {
     result.families.size + result.set_aside.size == rows.size - 1
@@ -155,14 +162,17 @@ pub fn read(text: Str, heir_columns: [Text], spellings: [Text] = []) -> Records
   if hides_rows(reader.row, separator, width) { fail StrayQuote { line: reader.line } }
   header = read_header(reader.row, heir_columns, spellings)
   keys = spellings.map(spelling => unicode.name_key(spelling))
+  phrases = spellings.map(spelling => words.of(spelling))
 
-  var records = Records {}, namesakes = List<Namesake>()
+  var records = Records {}, namesakes = List<Namesake>(), mentioned_lines = List<Size>()
   spec var done = 1
   while next_filled_row(edit reader, edit joined) {
     invariant is_valid(reader) == is_valid(csv.reader(text, separator))
     invariant 1 <= done <= rows.size and unread(reader) == rows[done..]
     invariant records.account_for(rows[0], rows[1..done], heir_columns)
     invariant are_namesakes_in(namesakes, rows[0], rows[1..done], heir_columns, spellings)
+    invariant mentioned_lines.size
+      == transcript.times_only_mentioned(rows[0], rows[1..done], spellings)
 
     if hides_rows(reader.row, separator, width) { fail StrayQuote { line: reader.line } }
     records.add(header, reader.row, reader.line)
@@ -177,12 +187,15 @@ pub fn read(text: Str, heir_columns: [Text], spellings: [Text] = []) -> Records
     prove rows[1..done + 1] == rows[1..done] + [rows[done]]
     if not keys.is_empty() and bears_name(header, reader.row, keys, proof_only(spellings)) {
       namesakes.push(read_namesake(header, reader.row, reader.line))
+    } else if not keys.is_empty()
+        and mentions_name(header, reader.row, phrases, proof_only(spellings)) {
+      mentioned_lines.push(reader.line)
     }
 
     spec done += 1
   }
 
-  Records { ..records, joined, namesakes }
+  Records { ..records, joined, namesakes, mentioned_lines }
 }
 
 const separators: [csv.Separator] = [',', ';', '\t', '|']
@@ -413,11 +426,16 @@ fn bears_name(header: Header, row: [Text], keys: [Text], spellings: ProofOnly<Li
   // With a cell too many or too few, the name may have slipped under any heading.
   if row.size != header.names.size and row.any(cell => ends_in_name(cell, keys)) { return true }
 
-  surname = if header.surname is some(at) { unicode.trim(row.get(at) else "") } else { "" }
-  prove surname == transcript.cell(header.headings, bytes_of(row), "surname")
+  surname = surname_in(header, row)
   prove surname.is_blank() == not transcript.is_filled([surname.bytes])
   if not surname.is_blank() { return keys.has(unicode.name_key(surname)) }
   ends_in_name(row.get(header.family) else "", keys)
+}
+
+fn surname_in(header: Header, row: [Text]) -> Str {
+  claim result == transcript.cell(header.headings, bytes_of(row), "surname")
+
+  if header.surname is some(at) { unicode.trim(row.get(at) else "") } else { "" }
 }
 
 fn ends_in_name(cell: Str, keys: [Text]) -> Bool {
@@ -433,6 +451,37 @@ fn is_last_name(name: Str, full_name: Str) -> Bool {
   first_names = full_name.strip_suffix(name) else return false
   last = first_names.chars.list().last() else return true
   last.is_space()
+}
+
+// `phrases` are the words of each spelling.
+fn mentions_name(
+  header: Header,
+  row: [Text],
+  phrases: [List<Text>],
+  spellings: ProofOnly<List<Text>>,
+) -> Bool {
+  proved require phrases.size == spellings.size
+  proved require every at, phrase in phrases { phrase == transcript.words_of(spellings[at]) }
+
+  proved require not transcript.bears_name(header.headings, bytes_of(row), spellings)
+  claim result == transcript.only_mentions_name(header.headings, bytes_of(row), spellings)
+
+  family = words.of(unicode.trim(row.get(header.family) else ""))
+  surname = words.of(surname_in(header, row))
+  prove family == transcript.words_of(transcript.cell(header.headings, bytes_of(row), "family"))
+  prove surname == transcript.words_of(transcript.cell(header.headings, bytes_of(row), "surname"))
+  phrases.any(phrase => has_phrase(family, phrase) or has_phrase(surname, phrase))
+}
+
+fn has_phrase(written: [Text], phrase: [Text]) -> Bool {
+  claim result == transcript.has_phrase(written, phrase)
+
+  if phrase.is_empty() { return false }
+  for at in 0..written.size {
+    if written[at..].starts_with(phrase) { return true }
+  }
+
+  false
 }
 
 fn read_namesake(header: Header, row: [Text], line: Size) -> Namesake {

@@ -188,6 +188,7 @@ pub fn fractions(outlooks: [Outlook], max_digits: Size) -> Text {
 pub fn surname(
   spellings: [Text],
   name: Lineage,
+  mentioned_lines: [Size],
   generations: [Generation],
   outlooks: [JointOutlook],
   few: Size,
@@ -217,12 +218,19 @@ pub fn surname(
   headings: List<Text> = ["Generation", "Period", "Families", "Heirs", "Died out", few_heading(few)]
   var text = section(title, headings, rows, [:right, :left, :right, :right, :right, :right])
   text.add(footnote(generations, end))
-  if not name.undated_lines.is_empty() { text.add("{undated(name.undated_lines)}\n") }
+  for list in lines_to_check(name.undated_lines, mentioned_lines) { text.add("{list}\n") }
   text + "Last recorded in {name.last_years}, {ending_text(name.ending)}\n"
 }
 
-pub fn undated(lines: [Size]) -> Text {
-  "Undated, so in no period, at lines: {lines.map(line => "{line}").join(", ")}"
+// Lists the families that may belong to the name, but aren't in any of its periods.
+pub fn lines_to_check(undated: [Size], mentioned: [Size]) -> List<Text> {
+  listed("Undated, so in no period", undated)
+    + listed("Mentioned, but not taken as the name", mentioned)
+}
+
+fn listed(label: Str, lines: [Size]) -> List<Text> {
+  if lines.is_empty() { return [] }
+  ["{label}, at lines: {lines.map(line => "{line}").join(", ")}"]
 }
 
 table ending_text(ending: Ending) -> Str {

@@ -1,10 +1,11 @@
 // Defines what a file of records says, for the claims in other modules. None of this is run.
 //
-// A row is a list of cells, and a cell is found by its heading. This shares no code with the reader
-// that it checks.
+// A row is a list of cells, and a cell is found by its heading. Apart from `words.of`, this shares
+// no code with the reader that it checks.
 
 import csv
 import unicode
+import ./words
 
 // The header, and then a row for each family.
 pub spec fn rows_of(text: [u8], separator: u8) -> List<List<List<u8>>> {
@@ -119,6 +120,36 @@ pub spec fn bears_name(header: [List<u8>], row: [List<u8>], spellings: [Text]) -
       or (row.size != header.size and any written in row {
         is_last_name(key_of(spelling), key_of(unicode.trim(text_of(written))))
       })
+  }
+}
+
+// Says that the family mentions the name, and doesn't bear it.
+pub spec fn only_mentions_name(header: [List<u8>], row: [List<u8>], spellings: [Text]) -> Bool {
+  opaque
+
+  claim if spellings.is_empty() or bears_name(header, row, spellings) { not result }
+
+  family = words_of(cell(header, row, "family"))
+  surname = words_of(cell(header, row, "surname"))
+  not bears_name(header, row, spellings) and any spelling in spellings {
+    has_phrase(family, words_of(spelling)) or has_phrase(surname, words_of(spelling))
+  }
+}
+
+pub spec fn times_only_mentioned(
+  header: [List<u8>],
+  rows: [List<List<u8>>],
+  spellings: [Text],
+) -> Int {
+  rows.count(row => only_mentions_name(header, row, spellings))
+}
+
+pub spec fn words_of(name: [u8]) -> List<Text> { words.of(text_of(name)) }
+
+// Says that the phrase's words are there, one after another.
+pub spec fn has_phrase(written: [Text], phrase: [Text]) -> Bool {
+  not phrase.is_empty() and any at in 0..written.size {
+    at + phrase.size <= written.size and written[at..at + phrase.size] == phrase
   }
 }
 
