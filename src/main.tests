@@ -1365,6 +1365,47 @@ test "a family is listed just when its family or surname cell has a spelling's w
   })
 }
 
+const not_utf8 = "surname-odds: some letters in the file can't be read, so families of the name may be missed. Save the file as UTF-8, and retype any letter that shows as \u{fffd}\n"
+
+test "an accented name is refused in a file that has lost letters" with scenarios {
+  rows = """
+    family,year,sons
+    Hugh Bronte,1700,0
+    Amos Bront\u{fffd},1705,2
+    Patrick Bront\u{fffd},1735,3
+    """
+  expected = """
+    The name passes to: sons
+    3 families: 3 counted, 0 set aside
+
+    Families by number of heirs
+    Period     Families  0  2  3
+    1700-1729         2  1  1  0
+    1730-1759         1  0  0  1
+
+    One founder's line, if families are independent
+    Generation  Period     Died out  1-3 bearers  Founders for 95% survival
+             1  1700-1729  50.0000%     50.0000%                          5
+             2  1730-1759  50.0000%           0%                          5
+
+    Exact chance of having died out
+    Generation 1: 1/2
+    Generation 2: 1/2
+
+    """
+  with_parish(() => {
+    expect run_command("- --surname Bronte,Brontë -g 2", input: rows)
+      == CommandResult { exit_code: 1, stdout: expected, stderr: not_utf8 }
+  })
+}
+
+test "so it is in a file that isn't UTF-8, and isn't said to have no families" with scenarios {
+  with_parish(() => {
+    expect run_command("latin1.csv --surname Müller")
+      == CommandResult { exit_code: 1, stdout: run_command("latin1.csv").stdout, stderr: not_utf8 }
+  })
+}
+
 // The rest of this file compares the whole report with one that's worked out from the rows alone.
 // Years and counts are few, so that families often share a period or sit on its edge.
 
