@@ -1406,6 +1406,42 @@ test "so it is in a file that isn't UTF-8, and isn't said to have no families" w
   })
 }
 
+table Letter   | bytes: [u8]        | is_lost: Bool {
+  plain        | [0x65]             | false
+  utf8         | [0xc3, 0xab]       | false
+  windows_1252 | [0xeb]             | true
+  cut_short    | [0xe2, 0x80]       | true
+  replaced     | [0xef, 0xbf, 0xbd] | true
+}
+
+test "a name is refused for lost letters just when they could be in it, wherever they are" (
+  heading: Letter,
+  name: Letter,
+  note: Letter,
+) with scenarios {
+  // Ash has a section, Elm runs into a gap, and Yew is in no period.
+  known = each("Ash", "Elm", "Yew")
+  (other, is_ascii) =
+    each(("Bronte", true), ("Bronte\u{a0}", true), ("Brontë", false), ("O’Neil", false))
+  rows = concat([
+    "family,year,sons,not",
+    heading.bytes,
+    "\nAsh,1700,1,\nElm,1730,1,\nZo",
+    name.bytes,
+    ",1790,1,",
+    note.bytes,
+  ])
+  scenarios.run(main, autostart: false, files: [("parish.csv", rows)], () => {
+    outcome = run_command("parish.csv -g 2 --surname '{known},{other}'")
+    if not is_ascii and (heading.is_lost or name.is_lost or note.is_lost) {
+      others = run_command("parish.csv -g 2").stdout
+      expect outcome == CommandResult { exit_code: 1, stdout: others, stderr: not_utf8 }
+    } else {
+      expect outcome.exit_code == Int(known != "Ash") and outcome.stderr != not_utf8
+    }
+  })
+}
+
 // The rest of this file compares the whole report with one that's worked out from the rows alone.
 // Years and counts are few, so that families often share a period or sit on its edge.
 
