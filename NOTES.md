@@ -60,6 +60,8 @@
 - A row with the wrong number of cells bears the name if any of its cells is a spelling, or ends with
   a space and one, even if the cell under `surname` has another name.
 - A spelling that's given twice is shown twice in the title, and counts no family twice.
+- A refusal of the file or of the forecast comes before any of the name's, even that for lost letters.
+  Two `surname` columns are a refusal of the file.
 - In a mention, the letters may be of any alphabet, and accents have to match, however they're typed.
   Anything else ends a word, even a digit, or an accent that Unicode can't join to its letter.
 - A row with the wrong number of cells only mentions the name in the cells that fall under `family`

@@ -145,9 +145,12 @@ with no family of the name. The last line gives the name's last period with a fa
 - otherwise, `but incomplete records may carry it on.` if one there is set aside, or any is undated;
 - otherwise, `with no heirs.`
 
-If no period has a family of the name, or one of its generations falls in a gap in the records, the
-other sections are printed and it exits with 1. In the first case, the refusal gives the lists of lines
-too.
+**Refusals.** The name's section is refused for the first of these that applies. The other sections are
+still printed, and it exits with 1.
+- A spelling has a character outside ASCII, as `Brontë` does, and the file has bytes that aren't UTF-8,
+  or the replacement mark U+FFFD. Save the file as UTF-8, and retype any letter that's been lost.
+- No period has a family of the name. The refusal gives the lists of lines too.
+- One of the name's generations falls in a gap in the records.
 
 With this option, a file with two `surname` columns is refused. Ten thousand founders take well under a
 second with the default options. At the limits of `--generations` and `--few`, following a name can
@@ -225,9 +228,8 @@ These are proved, for any run that finishes:
   its last period are complete and have none. It's "with heirs" just when a complete one there has an
   heir.
 - The name's section is printed after the forecast.
-
-The proofs take the file to be UTF-8. In another encoding, such as Windows-1252, an accented letter is
-lost, so `--surname` misses the families with that spelling, and gives no warning.
+- No name is followed if a spelling has a character outside ASCII and the file's text has U+FFFD. That
+  bytes which aren't UTF-8 are read as that mark is only tested.
 
 These are only tested:
 - Reading the command line, gathering the names from each `--heirs` and `--surname`, and finding the

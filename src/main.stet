@@ -147,9 +147,10 @@ fn run(options: Options) {
   }
 
   // Once the records are read, the only reasons to stop are having no families, or none of the
-  // name, and a gap.
+  // name, a gap, and lost letters.
   claim if fails {
     load failed _
+      or (any records.read(_, _, _) returned found { found.may_hide_name })
       or periods.generations failed _
       or lineage.follow returned none
       or any periods.group(_, _, _) returned all_periods { all_periods.is_empty() }
@@ -272,6 +273,12 @@ fn follow_name(
   spec families = periods.no_later(found.families, options.end)
   proved require periods.are_periods_of(all_periods, families, start, options.period_years)
 
+  // A name is never followed through a file that may have lost its letters.
+  claim if found.may_hide_name { fails and lineage.follow never called }
+  claim if fails {
+    found.may_hide_name or lineage.follow returned none or periods.generations failed _
+  }
+
   claim before lineage.follow(namesakes, from, length, count) {
     namesakes == found.namesakes
       and from == start
@@ -307,6 +314,12 @@ fn follow_name(
 
   claim if succeeds {
     any report.surname(_, _, _, _, _, _, _) returned section { print(section) called }
+  }
+
+  if found.may_hide_name {
+    fail Failure.unusable_records(
+      "some letters in the file can't be read, so families of the name may be missed. Save the file as UTF-8, and retype any letter that shows as \u{fffd}"
+    )
   }
 
   spellings = spellings_in(options.surname)

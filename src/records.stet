@@ -31,6 +31,7 @@ pub data Records {
   joined: List<JoinedLines> = [],
   namesakes: List<Namesake> = [],
   mentioned_lines: List<Size> = [],  // These families mention the name, but don't bear it.
+  may_hide_name: Bool = false,  // The file has lost letters, which could be some of the name's.
 }
 
 pub type HeaderError = missing_column(Text) | repeated_column(Text) | unclear_mark(heading: Text)
@@ -131,6 +132,12 @@ pub fn read(text: Str, heir_columns: [Text], spellings: [Text] = []) -> Records
     result.mentioned_lines.size == transcript.times_only_mentioned(rows[0], rows[1..], spellings)
   }
 
+  // The name is only taken to be safe if it's all ASCII, or if no letter of the file is lost.
+  claim if succeeds {
+    (not result.may_hide_name)
+      == (not text.contains("\u{fffd}") or every spelling in spellings { spelling.is_ascii() })
+  }
+
   // No row is lost, or taken twice.
   claim if succeeds {
     result.families.size + result.set_aside.size == rows.size - 1
@@ -195,7 +202,13 @@ pub fn read(text: Str, heir_columns: [Text], spellings: [Text] = []) -> Records
     spec done += 1
   }
 
-  Records { ..records, joined, namesakes, mentioned_lines }
+  may_hide_name = may_hide(text, spellings)
+  Records { ..records, joined, namesakes, mentioned_lines, may_hide_name }
+}
+
+// Bytes that aren't UTF-8 are read as U+FFFD, but those of ASCII always come through.
+fn may_hide(text: Str, spellings: [Text]) -> Bool {
+  spellings.any(spelling => not spelling.is_ascii()) and text.contains("\u{fffd}")
 }
 
 const separators: [csv.Separator] = [',', ';', '\t', '|']
