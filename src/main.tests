@@ -1442,6 +1442,184 @@ test "a name is refused for lost letters just when they could be in it, wherever
   })
 }
 
+test "an incomplete family before the first period is listed, and may carry the name on"
+    with scenarios {
+  rows = """
+    family,year,sons
+    John Ash,1700,?
+    Al Ash,1701,0
+    Zo\u{fffd} Elm,1702,2
+    """
+  expected = """
+    The name passes to: sons
+    3 families: 2 counted, 1 set aside
+
+    Set aside as incomplete
+    Line  Family    Why
+       2  John Ash  sons is "?", not a count
+
+    Families by number of heirs
+    Period     Families  0  2
+    1701-1730         2  1  1
+
+    One founder's line, if families are independent
+    Generation  Period      Died out  1-3 bearers  Founders for 95% survival
+             1  1701-1730   50.0000%     50.0000%                          5
+             2  1701-1730*  62.5000%     25.0000%                          7
+    * No complete family is this late, so the last period is used again.
+
+    Exact chance of having died out
+    Generation 1: 1/2
+    Generation 2: 5/8
+
+    The name Ash, from 1 founding family
+    Generation  Period      Families  Heirs  Died out  1-3 bearers
+             1  1701-1730          1      0  50.0000%     50.0000%
+             2  1731-1760*         -      -  62.5000%     25.0000%
+    * No complete family is this late, so the last period is used again.
+    Incomplete, and before the first period, at lines: 2
+    Last recorded in 1701-1730, but incomplete records may carry it on.
+
+    """
+  with_parish(() => {
+    expect run_command("- --surname Ash -g 2", input: rows) == CommandResult { stdout: expected }
+  })
+}
+
+test "it doesn't change the last line if the name is recorded after the first period"
+    with scenarios {
+  rows = """
+    family,year,sons
+    John Ash,1700,?
+    Al Ash,1701,1
+    Tom Elm,1702,0
+    Ed Ash,1735,0
+    Ned Elm,1740,2
+    """
+  expected = """
+    The name passes to: sons
+    5 families: 4 counted, 1 set aside
+
+    Set aside as incomplete
+    Line  Family    Why
+       2  John Ash  sons is "?", not a count
+
+    Families by number of heirs
+    Period     Families  0  1  2
+    1701-1730         2  1  1  0
+    1731-1760         2  1  0  1
+
+    One founder's line, if families are independent
+    Generation  Period     Died out  1-3 bearers  Founders for 95% survival
+             1  1701-1730  50.0000%     50.0000%                          5
+             2  1731-1760  75.0000%     25.0000%                         11
+
+    Exact chance of having died out
+    Generation 1: 1/2
+    Generation 2: 3/4
+
+    The name Ash, from 1 founding family
+    Generation  Period     Families  Heirs  Died out  1-3 bearers
+             1  1701-1730         1      1  50.0000%     50.0000%
+             2  1731-1760         1      0  75.0000%     25.0000%
+    Incomplete, and before the first period, at lines: 2
+    Last recorded in 1731-1760, with no heirs.
+
+    """
+  with_parish(() => {
+    expect run_command("- --surname Ash -g 2", input: rows) == CommandResult { stdout: expected }
+  })
+}
+
+test "the undated come first, then the early, and then the mentioned" with scenarios {
+  rows = """
+    family,surname,year,sons
+    Pat O'Neil,,1698,?
+    Jo O'Neil,O'Neil,1700,0
+    Al Elm,Elm,1705,2
+    Con O'Neil,,c.1720,1
+    Al O’Neil,,1730,2
+    Ed O'Neil,do.,1735,0
+    Tim Neil,,1740,1
+    """
+  expected = """
+    The name passes to: sons
+    7 families: 5 counted, 2 set aside
+
+    Set aside as incomplete
+    Line  Family      Why
+       2  Pat O'Neil  sons is "?", not a count
+       5  Con O'Neil  year is "c.1720", not a year
+
+    Families by number of heirs
+    Period     Families  0  1  2
+    1700-1729         2  1  0  1
+    1730-1759         3  1  1  1
+
+    One founder's line, if families are independent
+    Generation  Period     Died out  1-3 bearers  Founders for 95% survival
+             1  1700-1729  50.0000%     50.0000%                          5
+             2  1730-1759  55.5556%     38.8889%                          6
+
+    Exact chance of having died out
+    Generation 1: 1/2
+    Generation 2: 5/9
+
+    The name O'Neil, from 1 founding family
+    Generation  Period     Families  Heirs  Died out  1-3 bearers
+             1  1700-1729         1      0  50.0000%     50.0000%
+             2  1730-1759         0      0  55.5556%     38.8889%
+    Undated, so in no period, at lines: 5
+    Incomplete, and before the first period, at lines: 2
+    Mentioned, but not taken as the name, at lines: 6, 7
+    Last recorded in 1700-1729, but incomplete records may carry it on.
+
+    """
+  with_parish(() => {
+    expect run_command("- --surname \"O'Neil\" -g 2", input: rows)
+      == CommandResult { stdout: expected }
+  })
+}
+
+test "a name that's only before the first period is refused, with a hint of --start"
+    with scenarios {
+  rows = """
+    family,year,sons
+    Jo Ash,1699,?
+    Al Elm,1700,3
+    """
+  expected = """
+    The name passes to: sons
+    2 families: 1 counted, 1 set aside
+
+    Set aside as incomplete
+    Line  Family  Why
+       2  Jo Ash  sons is "?", not a count
+
+    Families by number of heirs
+    Period     Families  3
+    1700-1729         1  1
+
+    One founder's line, if families are independent
+    Generation  Period      Died out  1-3 bearers  Founders for 95% survival
+             1  1700-1729         0%         100%                          1
+             2  1700-1729*        0%           0%                          1
+    * No complete family is this late, so the last period is used again.
+
+    Exact chance of having died out
+    Generation 1: 0
+    Generation 2: 0
+
+    """
+  with_parish(() => {
+    expect run_command("- --surname Ash -g 2", input: rows) == CommandResult {
+      exit_code: 1,
+      stdout: expected,
+      stderr: "surname-odds: no period has a family of the name Ash. Incomplete, and before the first period, at lines: 2. Try --start, to begin the first period earlier\n",
+    }
+  })
+}
+
 // The rest of this file compares the whole report with one that's worked out from the rows alone.
 // Years and counts are few, so that families often share a period or sit on its edge.
 
