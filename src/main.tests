@@ -1871,13 +1871,19 @@ fn plain_years(start: Int, period: Int, choices: Choices) -> Text {
   if choices.length == 1 { "{first}" } else { "{first}-{first + choices.length - 1}" }
 }
 
-// Takes rows that have the other sections. Returns none if the name's is refused.
-fn plain_surname(rows: [NamedEntry], choices: Choices) -> List<Text>? {
+type PlainRefusal = in_no_period(lists: List<Text>) | in_gap
+
+fn plain_list(label: Str, lines: [Text]) -> List<Text> {
+  if lines.is_empty() { [] } else { ["{label}, at lines: {lines.join(", ")}"] }
+}
+
+// Takes rows that have the other sections.
+fn plain_surname(rows: [NamedEntry], choices: Choices) -> List<Text> {
   complete = rows.map(row => row.entry).filter(entry => entry.complaint(choices) is none)
   start = choices.start else complete.map(entry => entry.offset).min() else 0
   tallied = complete.filter(entry => entry.offset >= start and not choices.is_too_late(entry))
   found = plain_periods(tallied, start, choices)
-  var undated = List<Text>(), mentioned = List<Text>()
+  var undated = List<Text>(), early = List<Text>(), mentioned = List<Text>()
   var by_period = List.filled(10, List<Entry>())
   for at, row in rows {
     if not row.is_ash() {
@@ -1886,11 +1892,18 @@ fn plain_surname(rows: [NamedEntry], choices: Choices) -> List<Text>? {
       undated.push("{at + 2}")
     } else if row.entry.offset >= start {
       by_period[(row.entry.offset - start) / choices.length].push(row.entry)
+    } else if choices.start is none {
+      early.push("{at + 2}")
     }
   }
 
-  first = try by_period.find_where(families => not families.is_empty())
-  last = try by_period.find_last_where(families => not families.is_empty())
+  lists = plain_list("Undated, so in no period", undated)
+    + plain_list("Incomplete, and before the first period", early)
+    + plain_list("Mentioned, but not taken as the name", mentioned)
+  first = by_period.find_where(families => not families.is_empty())
+    else fail PlainRefusal.in_no_period(lists)
+  last =
+    by_period.find_last_where(families => not families.is_empty()) else panic("there's a first")
   founders = by_period[first].size
   few = if choices.few == 1 { "1 bearer" } else { "1-{choices.few} bearers" }
   var so_far = List<Families>()
@@ -1899,8 +1912,8 @@ fn plain_surname(rows: [NamedEntry], choices: Choices) -> List<Text>? {
     "Generation Period Families Heirs Died out {few}",
   ]
   for period in first..first + choices.generations {
-    drawn_from = try found.first_items(period + 1).last()
-    so_far.push(try Families.of(drawn_from.sizes))
+    drawn_from = found.first_items(period + 1).last() else panic("there's a forecast")
+    so_far.push(Families.of(drawn_from.sizes) else fail PlainRefusal.in_gap)
     counted = histories(Parish(so_far), founders)
     var with_few = nat(0)
     for ways in counted.ways[1..=choices.few] { with_few = with_few.add(ways) }
@@ -1921,18 +1934,13 @@ fn plain_surname(rows: [NamedEntry], choices: Choices) -> List<Text>? {
 
   if first + choices.generations > found.size { lines.push(choices.footnote()) }
 
-  if not undated.is_empty() {
-    lines.push("Undated, so in no period, at lines: {undated.join(", ")}")
-  }
-
-  if not mentioned.is_empty() {
-    lines.push("Mentioned, but not taken as the name, at lines: {mentioned.join(", ")}")
-  }
-
+  lines += lists
   last_known = by_period[last].filter(entry => entry.complaint(choices) is none)
   ending = if last_known.any(entry => entry.heirs(choices) > 0) {
     "with heirs."
-  } else if last_known.size < by_period[last].size or not undated.is_empty() {
+  } else if last_known.size < by_period[last].size
+      or not undated.is_empty()
+      or (last == 0 and not early.is_empty()) {
     "but incomplete records may carry it on."
   } else {
     "with no heirs."
@@ -1942,23 +1950,46 @@ fn plain_surname(rows: [NamedEntry], choices: Choices) -> List<Text>? {
   lines
 }
 
+fn expect_plain_surname(rows: [NamedEntry], choices: Choices) {
+  text = "surname,daughters,complete,year,family,sons\n" + rows.map(row => row.row()).join("")
+  without = run_command(choices.arguments(), input: text)
+  outcome = run_command("{choices.arguments()} --surname Ash,Ashe", input: text)
+  if without.exit_code != 0 {
+    expect outcome == without
+    return
+  }
+
+  expected = plain_surname(rows, choices) catch refusal {
+    expect outcome.exit_code == 1 and outcome.stdout == without.stdout
+    if refusal is :in_no_period(lists) {
+      (message, hint) = outcome.stderr.trim_end().cut_text(". Try --start")
+      expect message
+        == (["surname-odds: no period has a family of the name Ash / Ashe"] + lists).join(". ")
+      expect (hint is not none) == lists.any(list => list.starts_with("Incomplete"))
+    }
+
+    return
+  }
+
+  added = outcome.stdout.strip_prefix("{without.stdout}\n") else panic("a section has changed")
+  expect outcome.exit_code == 0
+  expect added.lines().map(line => line.words().list().join(" ")) == expected
+}
+
 test "--surname adds the section that's worked out from the rows, and changes no other" (
   rows: NamedEntries,
   drawn: Choices,
 ) with scenarios {
   choices = with_and_without_end(drawn)
-  text = "surname,daughters,complete,year,family,sons\n" + rows.map(row => row.row()).join("")
-  with_parish(() => {
-    without = run_command(choices.arguments(), input: text)
-    outcome = run_command("{choices.arguments()} --surname Ash,Ashe", input: text)
-    if without.exit_code != 0 {
-      expect outcome == without
-    } else if plain_surname(rows, choices) is some(expected) {
-      added = outcome.stdout.strip_prefix("{without.stdout}\n") else panic("a section has changed")
-      expect outcome.exit_code == 0
-      expect added.lines().map(line => line.words().list().join(" ")) == expected
-    } else {
-      expect outcome.exit_code == 1 and outcome.stdout == without.stdout
-    }
-  })
+  with_parish(() => expect_plain_surname(rows, choices))
+}
+
+test "so it does when the earliest family is in doubt" (
+  earliest: NamedEntry,
+  rows: NamedEntries,
+  drawn: Choices,
+) with scenarios {
+  choices = Choices { ..drawn, start: each(drawn.start, none), end: none }
+  doubtful = NamedEntry { ..earliest, entry: Entry { ..earliest.entry, offset: 0, doubt: :mark } }
+  with_parish(() => expect_plain_surname(rows + [doubtful], choices))
 }
