@@ -20,8 +20,8 @@
 8. Every column that I name as heirs is counted once, or the run is refused.
 9. I'm never told that the name was last recorded with no heirs while an incomplete family of it is
    undated or in that period.
-10. Each family of the name, unless it's before the first period, is in just one period or listed as
-    undated.
+10. Each family of the name, unless it's before a `--start` that I gave, is in just one period, or
+    listed as undated or as before the first period.
 11. The name's chances are exact, and its chance of having died out never falls.
 12. No family later than `--end` is in a tally.
 13. The summary's counts add up to its number of families.

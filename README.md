@@ -120,8 +120,13 @@ match too.
 
 A family that's set aside still bears the name. It's undated if its year isn't usable, or its row has
 too many or too few cells. Otherwise it's in its year's period, even one past the last complete
-family. Families before the first period play no part. Those after `--end` are left out of the tallies
+family. Families before a given `--start` play no part. Those after `--end` are left out of the tallies
 alone, so they're still in the name's record, and can be its founders.
+
+With no `--start`, the first period begins with the earliest complete family. Any incomplete families
+of the name before that aren't founders, but are listed:
+
+    Incomplete, and before the first period, at lines: 2
 
 **Who only mentions it.** Each other family, of any year, complete or not, is listed if its `family`
 or `surname` cell has a spelling's words one after another. A word is a whole run of letters, in any
@@ -139,17 +144,20 @@ have ended, and the next column is the chance that they have only a few bearers 
 
 **The record.** Period gives the generation's own years. Families is how many of the name it has, and
 Heirs is the total for those that are complete, with `+` if any is set aside. Both are `-` in a `*` row
-with no family of the name. The last line gives the name's last period with a family, even beyond
-`--generations`. It ends:
+with no family of the name. Then come the lists, each in file order and only if it has a line: the
+undated families, those before the first period, and those that only mention the name. The last line
+gives the name's last period with a family, even beyond `--generations`. It ends:
 - `with heirs.` if a complete family of the name there has one;
-- otherwise, `but incomplete records may carry it on.` if one there is set aside, or any is undated;
+- otherwise, `but incomplete records may carry it on.` if one there is set aside, or any is undated, or
+  that's the parish's first period and any is listed as before it;
 - otherwise, `with no heirs.`
 
 **Refusals.** The name's section is refused for the first of these that applies. The other sections are
 still printed, and it exits with 1.
 - A spelling has a character outside ASCII, as `Brontë` does, and the file has bytes that aren't UTF-8,
   or the replacement mark U+FFFD. Save the file as UTF-8, and retype any letter that's been lost.
-- No period has a family of the name. The refusal gives the lists of lines too.
+- No period has a family of the name. The refusal gives the three lists too, and suggests `--start` if
+  a family is listed as before the first period.
 - One of the name's generations falls in a gap in the records.
 
 With this option, a file with two `surname` columns is refused. Ten thousand founders take well under a
@@ -217,16 +225,17 @@ These are proved, for any run that finishes:
 - The founder count meets the requested chance, and no smaller count does. "No number is enough"
   only appears when the line is certain to end.
 - With `--surname`, the families that are found are just those that bear the name by the rule above,
-  each once. Each is undated, or before the first period, or in just one period. Each generation's
-  Families and Heirs are those of its own period.
+  each once. Each is undated, or before the first period, or in just one period. With no `--start`,
+  each that's before the first period is found for that list. Each generation's Families and Heirs are
+  those of its own period.
 - As many lines are found for the list of mentions as there are families that mention the name and
   don't bear it. Splitting a name into words, and the numbers of those lines, are only tested.
 - The founders are the name's families in its first period. Their generations use the parish's
   tallies from there on. Both of the name's percentages are the true chances for that many lines,
   rounded as above, and its chance of having died out never falls.
-- The name is last recorded "with no heirs" just when no family of it is undated, and all of those in
-  its last period are complete and have none. It's "with heirs" just when a complete one there has an
-  heir.
+- The name is last recorded "with no heirs" just when no family of it is undated, all of those in its
+  last period are complete and have none, and, if that's the parish's first and there's no `--start`,
+  none is before it. It's "with heirs" just when a complete one in its last period has an heir.
 - The name's section is printed after the forecast.
 - No name is followed if a spelling has a character outside ASCII and the file's text has U+FFFD. That
   bytes which aren't UTF-8 are read as that mark is only tested.
@@ -238,12 +247,13 @@ These are only tested:
 - The list of joined lines. For generated files, it's compared with one that's made by counting the
   quotes on each line.
 - The line number and the reason that are given for a family that's set aside, the line number of an
-  undated one, and which heading a refusal quotes.
+  undated or early one, and which heading a refusal quotes.
 - Which fractions are left out for their length, that the others are in lowest terms, and that the
   work finishes.
-- Writing the report: that it lists every family that's set aside or undated, that each count and
-  chance is in its right place, and its labels and wording. That includes which footnote is shown, the
-  name's years, its `+`, `-` and `*`, and the words of its last line. For generated small parishes, the
-  whole report is compared with one that counts every possible history.
+- Writing the report: that it lists every family that's set aside, undated, early or only mentioned,
+  that each count and chance is in its right place, and its labels and wording. That includes which
+  footnote is shown, the name's years, its `+`, `-` and `*`, the words of its last line, and the lists in
+  a refusal. For generated small parishes, the whole report is compared with one that counts every
+  possible history.
 
 That reducing a fraction leaves no remainder is checked on every call.

@@ -13,6 +13,7 @@ pub data Lineage {
   first_period: Size,
   by_generation: List<Presence>,
   undated_lines: List<Size>,
+  early_lines: List<Size>,
   last_period: Size,
   last_years: Text,
   ending: Ending,
@@ -24,7 +25,7 @@ pub fn Lineage.founders(self) -> Size { @by_generation[0].families }
 spec fn year_of(family: Namesake) -> Int? {
   match family {
     :counted(whole) => whole.year
-    :set_aside(year) => year
+    :set_aside(year, _) => year
     :undated(_) => none
   }
 }
@@ -40,6 +41,10 @@ pub spec fn is_in_no_period(family: Namesake, start: Year) -> Bool {
   year < start
 }
 
+pub spec fn is_before(family: Namesake, start: Year) -> Bool {
+  year_of(family) is some(year) and year < start
+}
+
 pub spec fn Presence.is_right(
   self,
   period: Int,
@@ -50,11 +55,21 @@ pub spec fn Presence.is_right(
   within = namesakes.filter(family => is_in(family, period, start, length))
   @families == within.size
     and @heirs == within.sum(family => if family is :counted(whole) { whole.heirs } else { 0 })
-    and @has_set_aside == within.any(family => family is :set_aside(_))
+    and @has_set_aside == within.any(family => family is :set_aside(_, _))
 }
 
 // Returns none if no period has a family of the name.
-pub fn follow(namesakes: [Namesake], start: Year, length: Length, generations: Size) -> Lineage? {
+pub fn follow(
+  namesakes: [Namesake],
+  start: Year,
+  length: Length,
+  generations: Size,
+  is_start_given: Bool,
+) -> Lineage? {
+  // Unless the user chose it, the start is the year of the earliest complete family.
+  proved require is_start_given
+    or every family in namesakes { not (family is :counted(_) and is_before(family, start)) }
+
   claim (result is none) == every family in namesakes { is_in_no_period(family, start) }
 
   // The name's first and last periods each have a family of it.
@@ -73,6 +88,17 @@ pub fn follow(namesakes: [Namesake], start: Year, length: Length, generations: S
           own = ((year_of(family) else 0) - start) / length
           name.first_period <= own <= name.last_period
             and every period: Int { is_in(family, period, start, length) == (period == own) }
+        }
+      }
+  }
+
+  // Each one that's before the start is listed too, unless the user chose to leave it out.
+  claim if result is some(name) {
+    name.early_lines.size
+        == namesakes.count(family => not is_start_given and is_before(family, start))
+      and every family in namesakes {
+        if not is_start_given and is_before(family, start) {
+          family is :set_aside(_, line) and name.early_lines.has(line)
         }
       }
   }
@@ -98,7 +124,7 @@ pub fn follow(namesakes: [Namesake], start: Year, length: Length, generations: S
         and if is_in(family, name.last_period, start, length) {
           family is :counted(whole) and whole.heirs == 0
         } else {
-          true
+          is_start_given or name.last_period > 0 or not is_before(family, start)
         }
     }
   }
@@ -108,6 +134,11 @@ pub fn follow(namesakes: [Namesake], start: Year, length: Length, generations: S
   last_period = try numbers.max()
   last = presence_in(last_period, namesakes, start, length)
   undated_lines = undated_lines_of(namesakes)
+  early_lines = early_lines_of(namesakes, start, is_start_given)
+
+  // An early family's sons could be of the first period, and an undated one's of any.
+  may_have_others =
+    not undated_lines.is_empty() or (last_period == 0 and not early_lines.is_empty())
   Lineage {
     first_period,
     by_generation: List.filled_by(
@@ -116,8 +147,9 @@ pub fn follow(namesakes: [Namesake], start: Year, length: Length, generations: S
     ),
     last_period,
     last_years: last.years,
-    ending: ending_of(last, not undated_lines.is_empty()),
+    ending: ending_of(last, may_have_others),
     undated_lines,
+    early_lines,
   }
 }
 
@@ -125,10 +157,20 @@ pub fn undated_lines_of(namesakes: [Namesake]) -> List<Size> {
   namesakes.filter_map(family => if family is :undated(line) { line } else { none })
 }
 
+// With `--start`, the user has chosen to leave out the families before it, so none is listed.
+pub fn early_lines_of(namesakes: [Namesake], start: Year, is_start_given: Bool) -> List<Size> {
+  if is_start_given { return [] }
+  namesakes.filter_map(family => if family is :set_aside(year, line) and year < start {
+    line
+  } else {
+    none
+  })
+}
+
 fn period_of(family: Namesake, start: Year, length: Length) -> Size? {
   year = match family {
     :counted(whole) => whole.year
-    :set_aside(known) => known
+    :set_aside(known, _) => known
     :undated(_) => return none
   }
 
@@ -143,11 +185,11 @@ fn presence_in(period: Size, namesakes: [Namesake], start: Year, length: Length)
     years: periods.years_from(start + period * length, start + (period + 1) * length - 1),
     families: within.size,
     heirs: within.sum(family => if family is :counted(whole) { i128(whole.heirs) } else { 0 }),
-    has_set_aside: within.any(family => family is :set_aside(_)),
+    has_set_aside: within.any(family => family is :set_aside(_, _)),
   }
 }
 
-fn ending_of(last: Presence, is_any_undated: Bool) -> Ending {
+fn ending_of(last: Presence, may_have_others: Bool) -> Ending {
   if last.heirs > 0 { return :with_heirs }
-  if last.has_set_aside or is_any_undated { :may_carry_on } else { :no_heirs }
+  if last.has_set_aside or may_have_others { :may_carry_on } else { :no_heirs }
 }

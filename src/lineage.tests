@@ -1,7 +1,7 @@
 fn counted(year: Year, heirs: Size) -> Namesake { :counted(records.Family { year, heirs }) }
 
-fn followed(namesakes: [Namesake], generations: Size = 1) -> Lineage {
-  follow(namesakes, 1700, 30, generations) else panic("a period has a family")
+fn followed(namesakes: [Namesake], generations: Size = 1, is_start_given: Bool = true) -> Lineage {
+  follow(namesakes, 1700, 30, generations, is_start_given) else panic("a period has a family")
 }
 
 test "the name starts in its first period, whatever order the families come in" {
@@ -10,8 +10,8 @@ test "the name starts in its first period, whatever order the families come in" 
     :undated(3),
     counted(1759, 2),
     counted(1699, 9),
-    :set_aside(1730),
-    :set_aside(1699),
+    :set_aside(1730, 2),
+    :set_aside(1699, 2),
     counted(1740, 1),
     :undated(9),
   ]
@@ -23,6 +23,7 @@ test "the name starts in its first period, whatever order the families come in" 
       Presence { years: "1790-1819", families: 1, heirs: 4, has_set_aside: false },
     ],
     undated_lines: [3, 9],
+    early_lines: [],
     last_period: 3,
     last_years: "1790-1819",
     ending: :with_heirs,
@@ -30,25 +31,37 @@ test "the name starts in its first period, whatever order the families come in" 
 }
 
 test "there's nothing to follow if every family is undated or too early" {
-  expect follow([], 1700, 30, 1) is none
-  expect follow([counted(1699, 1), :set_aside(1671), :undated(4)], 1700, 30, 1) is none
+  expect follow([], 1700, 30, 1, is_start_given: true) is none
+  expect follow(
+    [counted(1699, 1), :set_aside(1671, 2), :undated(4)],
+    1700,
+    30,
+    1,
+    is_start_given: true,
+  ) is none
 }
 
 test "the last period may be far beyond the generations" {
-  expect followed([counted(1700, 1), :set_aside(9999)]).last_years == "9980-10009"
+  expect followed([counted(1700, 1), :set_aside(9999, 2)]).last_years == "9980-10009"
 }
 
 test "heirs in the last period come before any doubt" {
-  expect followed([counted(1700, 1), :set_aside(1700), :undated(4)]).ending == :with_heirs
+  expect followed([counted(1700, 1), :set_aside(1700, 2), :undated(4)]).ending == :with_heirs
 }
 
 test "a family that's set aside there, or undated, may carry the name on" {
-  doubt = each(Namesake.set_aside(1759), Namesake.undated(4))
+  doubt = each(Namesake.set_aside(1759, 2), Namesake.undated(4))
   expect followed([counted(1700, 2), counted(1730, 0), doubt]).ending == :may_carry_on
 }
 
 test "one that's set aside in an earlier period doesn't" {
-  expect followed([:set_aside(1699), :set_aside(1729), counted(1730, 0)]).ending == :no_heirs
+  expect followed([:set_aside(1699, 2), :set_aside(1729, 2), counted(1730, 0)]).ending == :no_heirs
+}
+
+test "unless it's before a start that wasn't given, and the name ends in the first period" {
+  (year, ending) = each((1729, Ending.may_carry_on), (1730, Ending.no_heirs))
+  name = followed([:set_aside(1699, 2), counted(year, 0), :set_aside(0, 4)], is_start_given: false)
+  expect name.early_lines == [2, 4] and name.founders() == 1 and name.ending == ending
 }
 
 test "the largest families add up" {

@@ -272,6 +272,9 @@ fn follow_name(
 ) {
   spec families = periods.no_later(found.families, options.end)
   proved require periods.are_periods_of(all_periods, families, start, options.period_years)
+  proved require records.are_among(found.namesakes, found.families)
+  proved require options.start is not none
+    or every family in found.families { family.year >= start }
 
   // A name is never followed through a file that may have lost its letters.
   claim if found.may_hide_name { fails and lineage.follow never called }
@@ -279,18 +282,19 @@ fn follow_name(
     found.may_hide_name or lineage.follow returned none or periods.generations failed _
   }
 
-  claim before lineage.follow(namesakes, from, length, count) {
+  claim before lineage.follow(namesakes, from, length, count, is_start_given) {
     namesakes == found.namesakes
       and from == start
       and length == options.period_years
       and count == options.generations
+      and is_start_given == (options.start is not none)
   }
 
   // Each founder starts a line, which draws on the whole parish's tallies from his own period on.
   claim before forecast.joint_forecast(tallies, few, lines) {
     tallies.size == options.generations
       and few == options.few
-      and any lineage.follow(_, _, _, _) returned some(name) {
+      and any lineage.follow(_, _, _, _, _) returned some(name) {
         lines == found.namesakes.count(
           family => lineage.is_in(family, name.first_period, start, options.period_years)
         )
@@ -323,10 +327,12 @@ fn follow_name(
   }
 
   spellings = spellings_in(options.surname)
+  is_start_given = options.start is not none
 
   // --end only ends the tallies, so the name's later families are still in its record.
-  name = lineage.follow(found.namesakes, start, options.period_years, options.generations)
-    else fail in_no_period(spellings, found)
+  name = lineage.follow(
+    found.namesakes, start, options.period_years, options.generations, is_start_given,
+  ) else fail in_no_period(spellings, found, start, is_start_given)
   generations = periods.generations(all_periods, options.generations, name.first_period) catch gap {
     fail in_gap(gap)
   }
@@ -349,11 +355,21 @@ fn in_gap(gap: periods.EmptyPeriod) -> Failure {
   )
 }
 
-fn in_no_period(spellings: [Text], found: records.Records) -> Failure {
+fn in_no_period(
+  spellings: [Text],
+  found: records.Records,
+  start: records.Year,
+  is_start_given: Bool,
+) -> Failure {
   undated_lines = lineage.undated_lines_of(found.namesakes)
+  early_lines = lineage.early_lines_of(found.namesakes, start, is_start_given)
   var message = "no period has a family of the name {spellings.join(" / ")}"
-  for list in report.lines_to_check(undated_lines, found.mentioned_lines) {
+  for list in report.lines_to_check(undated_lines, early_lines, found.mentioned_lines) {
     message.add(". {list}")
+  }
+
+  if not early_lines.is_empty() {
+    message.add(". Try --start, to begin the first period earlier")
   }
 
   :unusable_records(system.unquoted_line(message))

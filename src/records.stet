@@ -20,7 +20,7 @@ pub type Reason =
 
 // A family that bears the surname which is being followed. An undated one is set aside too. A
 // counted one is complete, and its heirs count for the name even if it's too late for the tallies.
-pub type Namesake = counted(Family) | set_aside(Year) | undated(line: Size)
+pub type Namesake = counted(Family) | set_aside(Year, line: Size) | undated(line: Size)
 
 // The first and last line of a row that quotes have joined from several.
 pub data JoinedLines { first: Size, last: Size }
@@ -108,9 +108,16 @@ pub spec fn Namesake.is_read_from(
   is_complete = transcript.is_complete(header, row, heir_columns)
   match self {
     :counted(family) => is_complete and family.is_read_from(row, header, heir_columns)
-    :set_aside(year) =>
+    :set_aside(year, _) =>
       not is_complete and transcript.is_dated(header, row) and year == transcript.year(header, row)
     :undated(_) => not transcript.is_dated(header, row)
+  }
+}
+
+// Says that each complete family of the name is one of these.
+pub spec fn are_among(namesakes: [Namesake], families: [Family]) -> Bool {
+  every namesake in namesakes {
+    if namesake is :counted(family) { families.has(family) }
   }
 }
 
@@ -126,6 +133,8 @@ pub fn read(text: Str, heir_columns: [Text], spellings: [Text] = []) -> Records
   claim if succeeds {
     are_namesakes_in(result.namesakes, rows[0], rows[1..], heir_columns, spellings)
   }
+
+  claim if succeeds { are_among(result.namesakes, result.families) }
 
   // There's a line for each family that mentions the name, unless it bears it.
   claim if succeeds {
@@ -178,6 +187,7 @@ pub fn read(text: Str, heir_columns: [Text], spellings: [Text] = []) -> Records
     invariant 1 <= done <= rows.size and unread(reader) == rows[done..]
     invariant records.account_for(rows[0], rows[1..done], heir_columns)
     invariant are_namesakes_in(namesakes, rows[0], rows[1..done], heir_columns, spellings)
+    invariant are_among(namesakes, records.families)
     invariant mentioned_lines.size
       == transcript.times_only_mentioned(rows[0], rows[1..done], spellings)
 
@@ -499,13 +509,13 @@ fn has_phrase(written: [Text], phrase: [Text]) -> Bool {
 
 fn read_namesake(header: Header, row: [Text], line: Size) -> Namesake {
   claim result.is_read_from(bytes_of(row), header.headings, header.heir_columns)
-  claim if result is :undated(listed) { listed == line }
+  claim if result is :undated(listed) | :set_aside(_, listed) { listed == line }
 
   // The reason is only the first doubt, so it doesn't tell whether the year is usable.
   family = read_family(header, row) catch _ {
     if row.size != header.names.size { return :undated(line) }
     year = year_in(row[header.year]) else return :undated(line)
-    return :set_aside(year)
+    return :set_aside(year, line)
   }
 
   :counted(family)

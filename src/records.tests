@@ -344,8 +344,8 @@ test "a family that's set aside still bears the name, and has a year if that's u
     """
   expect read(text, ["sons"], ["Ash", "ash"]).namesakes == [
     :counted(Family { year: 1700, heirs: 2 }),
-    :set_aside(1701),
-    :set_aside(1702),
+    :set_aside(1701, 3),
+    :set_aside(1702, 4),
     :undated(6),
     :undated(7),
     :undated(8),

@@ -218,13 +218,17 @@ pub fn surname(
   headings: List<Text> = ["Generation", "Period", "Families", "Heirs", "Died out", few_heading(few)]
   var text = section(title, headings, rows, [:right, :left, :right, :right, :right, :right])
   text.add(footnote(generations, end))
-  for list in lines_to_check(name.undated_lines, mentioned_lines) { text.add("{list}\n") }
+  for list in lines_to_check(name.undated_lines, name.early_lines, mentioned_lines) {
+    text.add("{list}\n")
+  }
+
   text + "Last recorded in {name.last_years}, {ending_text(name.ending)}\n"
 }
 
 // Lists the families that may belong to the name, but aren't in any of its periods.
-pub fn lines_to_check(undated: [Size], mentioned: [Size]) -> List<Text> {
+pub fn lines_to_check(undated: [Size], early: [Size], mentioned: [Size]) -> List<Text> {
   listed("Undated, so in no period", undated)
+    + listed("Incomplete, and before the first period", early)
     + listed("Mentioned, but not taken as the name", mentioned)
 }
 
