@@ -1620,6 +1620,58 @@ test "a name that's only before the first period is refused, with a hint of --st
   })
 }
 
+fn other_header(line: Int) -> Text {
+  "surname-odds: line {line}: this header isn't the same as the first. Put every family under the same columns, in the same order\n"
+}
+
+test "a second header in another order stops the run" with scenarios {
+  rows = """
+    family,year,sons,daughters
+    Jo Ash,1700,2,0
+    Family,Year,Daughters,Sons
+    Al Elm,1700,0,2
+    """
+  with_parish(() => {
+    expect run_command("- -g 2", input: rows)
+      == CommandResult { exit_code: 1, stderr: other_header(3) }
+  })
+}
+
+test "one that's the same as the first is set aside" with scenarios {
+  rows = """
+    family,year,sons,daughters
+    Jo Ash,1700,2,0
+    Family,Year,Sons,Daughters
+    Al Elm,1700,0,2
+    """
+  expected = """
+    The name passes to: sons
+    3 families: 2 counted, 1 set aside
+
+    Set aside as incomplete
+    Line  Family  Why
+       3  Family  year is "Year", not a year
+
+    Families by number of heirs
+    Period     Families  0  2
+    1700-1729         2  1  1
+
+    One founder's line, if families are independent
+    Generation  Period      Died out  1-3 bearers  Founders for 95% survival
+             1  1700-1729   50.0000%     50.0000%                          5
+             2  1700-1729*  62.5000%     25.0000%                          7
+    * No complete family is this late, so the last period is used again.
+
+    Exact chance of having died out
+    Generation 1: 1/2
+    Generation 2: 5/8
+
+    """
+  with_parish(() => {
+    expect run_command("- -g 2", input: rows) == CommandResult { stdout: expected }
+  })
+}
+
 // The rest of this file compares the whole report with one that's worked out from the rows alone.
 // Years and counts are few, so that families often share a period or sit on its edge.
 
