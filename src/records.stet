@@ -158,6 +158,11 @@ pub fn read(text: Str, heir_columns: [Text], spellings: [Text] = []) -> Records
       or every heading in rows[0] { not transcript.may_be_mark(heading, heir_columns) }
   }
 
+  // No family is read from below a header that differs from the first.
+  claim if succeeds {
+    every row in rows[1..] { not transcript.is_other_header(rows[0], row) }
+  }
+
   // A file is only refused for its columns, for a cell of several lines, or if it isn't CSV.
   spec has_columns = rows.size >= 1 and transcript.has_columns(rows[0], heir_columns, spellings)
   claim if succeeds { has_columns }

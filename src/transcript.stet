@@ -63,6 +63,21 @@ pub spec fn may_be_mark(heading: [u8], heir_columns: [Text]) -> Bool {
     and every name in heir_columns { name != name_of(heading) }
 }
 
+// Says that a later row is a header too, and doesn't have the first one's cells in their order.
+pub spec fn is_other_header(header: [List<u8>], row: [List<u8>]) -> Bool {
+  opaque
+
+  (any written in row { bare(written).equals_no_case_ascii("family") })
+    and (any written in row { bare(written).equals_no_case_ascii("year") })
+    and (row.size != header.size
+      or any at in 0..row.size { key_of(bare(row[at])) != key_of(bare(header[at])) })
+}
+
+// Leaves out a cell's outer spaces, and a leading byte-order mark.
+pub spec fn bare(written: [u8]) -> [u8] {
+  unicode.trim(unicode.trim(text_of(written)).trim_prefix("\u{feff}"))
+}
+
 // Is empty if there's no such cell.
 pub spec fn cell(header: [List<u8>], row: [List<u8>], name: [u8]) -> [u8] {
   at = column(header, name) else return []
