@@ -27,6 +27,7 @@
 13. The summary's counts add up to its number of families.
 14. If I get the name's section, each family that mentions the name either bears it or is listed as
     mentioned, never both.
+15. No family is counted from below a header that differs from the first.
 
 ## Other rules
 - A record is incomplete if there's a doubt about anything that the answer uses: the year, a column
@@ -48,6 +49,9 @@
 - A file is refused if it isn't valid CSV, or if a stray `"` seems to hide rows. That's so if it's
   a ditto mark, or if two lines of one row are each as wide as the header and it doesn't read as a
   note, with a space after each separator in it.
+- A later header differs even by an empty cell at its end, or by `complete` for `Complete?`. One with
+  another separator is a single cell, so it's set aside like its rows. One with a byte-order mark before
+  a quote isn't valid CSV.
 - An empty row is listed as joined too, if quotes spread it over several lines.
 - A half in the fifth decimal place rounds up. A chance that only rounds to 0% or 100% is shown as
   `<0.0001%` or `>99.9999%`.

@@ -184,6 +184,10 @@ in any case, the file is refused. So it is with `completed`, `Complete (Y/N)` or
 you name that column in `--heirs`. Rename it to `complete`, or to something else if it isn't that
 mark. All other columns are ignored, so a mark under any other heading, such as `checked`, isn't seen.
 
+A later row is a header too if one cell is `family` and another is `year`, as when you paste in a second
+transcript. If its cells are the first header's, in order, it's set aside. Otherwise the file is refused,
+and you're given the first such line. Case, outer spaces and a leading byte-order mark are ignored.
+
 A cell in quotes may have several lines, as a note often does. But two stray quotes look much the
 same, and hide the families between them. The plainest cases are refused. Otherwise, the first and
 last line of every row that spans several are listed under the count of families, even if there's no
@@ -206,8 +210,9 @@ These are proved, for any run that finishes:
   an unknown count is never taken as 0, and a complete family is never set aside.
 - No column of heirs is counted twice, and none is the `family`, `year` or `complete` column.
 - A heading that contains "complete" is never ignored, unless the file has the `complete` column.
-- Reading only refuses a file for such a heading, or if it isn't valid CSV, lacks or repeats a column
-  that's needed, or has a cell of several lines.
+- No family is counted from below a header that differs from the first.
+- Reading only refuses a file for such a heading or header, or if it isn't valid CSV, lacks or repeats a
+  column that's needed, or has a cell of several lines.
 - Each complete family from the starting year to `--end` is in the tally of its own period, once, and
   no earlier or later one is in any.
 - The summary's counts add up to its number of families, and the number counted is the number in the
@@ -247,7 +252,7 @@ These are only tested:
 - The list of joined lines. For generated files, it's compared with one that's made by counting the
   quotes on each line.
 - The line number and the reason that are given for a family that's set aside, the line number of an
-  undated or early one, and which heading a refusal quotes.
+  undated or early one, and which heading or line a refusal gives.
 - Which fractions are left out for their length, that the others are in lowest terms, and that the
   work finishes.
 - Writing the report: that it lists every family that's set aside, undated, early or only mentioned,

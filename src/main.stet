@@ -102,6 +102,7 @@ fn load(file: cli.FileOrDash, heir_columns: [Text], spellings: [Text]) -> record
     fail Failure.unusable_records(match e {
       csv.ParseError(problem) => "line {problem.line}: {problem.kind.message()}"
       records.StrayQuote(quote) => "line {quote.line}: a quote runs on into the next rows. Remove it, or close it on the same line"
+      records.OtherHeader(header) => "line {header.line}: this header isn't the same as the first. Put every family under the same columns, in the same order"
       records.HeaderError(:missing_column(name)) => "the first row has no column called {name}"
       records.HeaderError(:repeated_column(name)) => "the first row has two columns called {name}"
       records.HeaderError(:unclear_mark(heading)) => "the column {quoted_line(heading)} may mark which families are complete. Rename it to complete, or to something else if it isn't that mark"

@@ -40,6 +40,9 @@ pub type HeaderError = missing_column(Text) | repeated_column(Text) | unclear_ma
 // vanish into it.
 pub data StrayQuote { line: Size }
 
+// A pasted transcript's own header, whose rows would be read under the wrong headings.
+pub data OtherHeader { line: Size }
+
 // `names` are the headings as `column_name` gives them.
 type Header {
   names: List<Text>,
@@ -124,7 +127,7 @@ pub spec fn are_among(namesakes: [Namesake], families: [Family]) -> Bool {
 // Reads CSV text. A family's heirs are the total of its cells in `heir_columns`. With no
 // `spellings`, no surname is followed.
 pub fn read(text: Str, heir_columns: [Text], spellings: [Text] = []) -> Records
-    fails csv.ParseError | HeaderError | StrayQuote {
+    fails csv.ParseError | HeaderError | StrayQuote | OtherHeader {
   spec rows = transcript.rows_of(text, separator_of(text))
   claim if succeeds {
     rows.size >= 1 and result.account_for(rows[0], rows[1..], heir_columns)
@@ -163,10 +166,15 @@ pub fn read(text: Str, heir_columns: [Text], spellings: [Text] = []) -> Records
     every row in rows[1..] { not transcript.is_other_header(rows[0], row) }
   }
 
-  // A file is only refused for its columns, for a cell of several lines, or if it isn't CSV.
+  // A file is only refused for its columns, for another header, for a cell of several lines, or if
+  // it isn't CSV.
   spec has_columns = rows.size >= 1 and transcript.has_columns(rows[0], heir_columns, spellings)
   claim if succeeds { has_columns }
   claim if fails HeaderError(_) { not has_columns }
+  claim if fails OtherHeader(_) {
+    any row in rows[1..] { transcript.is_other_header(rows[0], row) }
+  }
+
   claim if fails StrayQuote(_) {
     any row in rows {
       any cell in row { cell.has('\n') }
@@ -182,6 +190,7 @@ pub fn read(text: Str, heir_columns: [Text], spellings: [Text] = []) -> Records
   width = reader.row.size
   if hides_rows(reader.row, separator, width) { fail StrayQuote { line: reader.line } }
   header = read_header(reader.row, heir_columns, spellings)
+  first_row = copy reader.row
   keys = spellings.map(spelling => unicode.name_key(spelling))
   phrases = spellings.map(spelling => words.of(spelling))
 
@@ -190,6 +199,7 @@ pub fn read(text: Str, heir_columns: [Text], spellings: [Text] = []) -> Records
   while next_filled_row(edit reader, edit joined) {
     invariant is_valid(reader) == is_valid(csv.reader(text, separator))
     invariant 1 <= done <= rows.size and unread(reader) == rows[done..]
+    invariant every row in rows[1..done] { not transcript.is_other_header(rows[0], row) }
     invariant records.account_for(rows[0], rows[1..done], heir_columns)
     invariant are_namesakes_in(namesakes, rows[0], rows[1..done], heir_columns, spellings)
     invariant are_among(namesakes, records.families)
@@ -197,10 +207,11 @@ pub fn read(text: Str, heir_columns: [Text], spellings: [Text] = []) -> Records
       == transcript.times_only_mentioned(rows[0], rows[1..done], spellings)
 
     if hides_rows(reader.row, separator, width) { fail StrayQuote { line: reader.line } }
+    prove bytes_of(reader.row) == rows[done]
+    if is_other_header(first_row, reader.row) { fail OtherHeader { line: reader.line } }
     records.add(header, reader.row, reader.line)
 
     // This row adds to those that bear the name just when it bears it.
-    prove bytes_of(reader.row) == rows[done]
     proof filter_join(
       rows[1..done],
       [rows[done]],
@@ -362,6 +373,21 @@ fn read_header(row: [Text], heir_columns: [Text], spellings: [Text]) -> Header {
 
   header
 }
+
+fn is_other_header(first_row: [Text], row: [Text]) -> Bool {
+  claim result == transcript.is_other_header(bytes_of(first_row), bytes_of(row))
+
+  has_heading(row, "family") and has_heading(row, "year") and keys_of(row) != keys_of(first_row)
+}
+
+fn has_heading(row: [Text], name: Str) -> Bool {
+  row.any(cell => bare(cell).equals_no_case_ascii(name))
+}
+
+fn keys_of(row: [Text]) -> List<Text> { row.map(cell => unicode.name_key(bare(cell))) }
+
+// A file that's joined to another brings its byte-order mark along.
+fn bare(cell: Str) -> Str { unicode.trim(unicode.trim(cell).trim_prefix("\u{feff}")) }
 
 // A heading such as `completed` or `incomplete` may be meant as the mark, or as its opposite.
 fn refuse_unclear_marks(row: [Text], heir_columns: [Text]) {

@@ -263,6 +263,34 @@ test "each column that's used has to be there, once" {
   expect read("family,year,sons,Sons\n", ["sons"]) fails HeaderError.repeated_column("sons")
 }
 
+const wide_header = "family,year,söhne,Complete?,notes\n"
+
+test "the first header that differs is refused, by its line" {
+  other = each(
+    "\u{feff}Year, FAMILY\u{a0},söhne,Complete?,notes",
+    "family,year",
+    "family,year,söhne,Complete?,notes,",
+    "family,year,söhne,complete,notes",
+    "family,1700,2,yes,year",
+  )
+  text = "{wide_header}Ash,1700,1,y,\"a\nb\"\n\n{wide_header}{other}\nyear,family\n"
+  expect read(text, ["söhne"]) fails OtherHeader { line: 6 }
+}
+
+test "case, outer spaces and a byte-order mark don't make it differ" {
+  first = each("", "\u{feff}")
+  second = each("", "\u{feff}", "\u{feff} ", " \u{feff}")
+  text = "{first}{wide_header}{second}Family, YEAR\u{a0},SÖHNE,\"complete?\",notes\nAsh,1700,1,y,\n"
+  records = read(text, ["söhne"])
+  expect records.families.size == 1 and records.set_aside.map(family => family.line) == [2]
+}
+
+test "a row isn't a header unless it has both cells" {
+  row = each("family,1700,1,y,", "Ash,1700,1,y,year", "Ash family,1700,1,y,year")
+  expect read(wide_header + row, ["söhne"])
+    == Records { families: [Family { year: 1700, heirs: 1 }] }
+}
+
 test "known families are counted and the rest are listed" (rows: List<(Year, u8?)>) {
   var text = "family,year,sons\n", families = List<Family>(), lines = List<Int>()
   for at, (year, sons) in rows {
