@@ -1,4 +1,4 @@
-import ./helpers { Parish, histories, tallies_of, tally_of }
+import ./helpers { Heirs, Parish, histories, tallies_of, tally_of }
 
 fn shown(tallies: [Tally], max_digits: Size = 100) -> Text? {
   extinction(tallies, max_digits).map(chance => chance.text())
@@ -52,4 +52,50 @@ test "a fraction is given if no denominator on the way can be too long" (
     some(chance) => expect chance.bottom.decimal().size <= max_digits
     none => expect unreduced.decimal().size > max_digits
   }
+}
+
+// Each period has from 1 to 16 families of each of its sizes, so that factors often cancel.
+type Copies = Int where 1 <= it <= 16
+type Period = List<(Heirs, Copies)> where 1 <= it.size <= 3
+type Periods = List<Period> where 1 <= it.size <= 6
+
+fn sizes_in(period: Period) -> List<Size> {
+  period.flat_map(((heirs, copies)) => List.filled(copies, Size(heirs)))
+}
+
+// Works out every step in full. A power on the way may have up to four bits for each digit.
+fn digits_needed(periods: Periods) -> Size {
+  var top = Nat.zero(), bottom = Nat.from_u64(1), needed = 1
+  for period in reverse periods {
+    sizes = sizes_in(period)
+    most = sizes.max() else panic("there are families")
+    needed = max(needed, ((bottom.bit_length() - 1) * most).ceil_div(4))
+
+    var ways = Nat.zero()
+    for heirs in sizes {
+      ways = ways.add(top.pow(heirs).mul(bottom.pow(most - heirs)))
+    }
+
+    total = bottom.pow(most).mul(Nat.from_u64(u64(sizes.size)))
+    common = ways.gcd(total)
+    (top, bottom) = (divide_exactly(ways, common), divide_exactly(total, common))
+    needed = max(needed, bottom.decimal().size)
+  }
+
+  needed
+}
+
+test "a fraction is given with just enough digits, and not with one fewer" (periods: Periods) {
+  tallies = periods.map(period => tally_of(sizes_in(period)))
+  needed = digits_needed(periods)
+  expect extinction(tallies, needed) is not none
+  expect extinction(tallies, needed - 1) is none
+}
+
+test "one that will be too long is given up at once, however many digits are allowed" (
+  periods: Periods,
+) {
+  // With these families added, each generation about doubles the length, or more.
+  tallies = List.filled_by(100, at => tally_of(sizes_in(periods[at % periods.size]) + [0, 2]))
+  expect extinction(tallies, each(1_000_000, 1 << 56)) is none
 }
