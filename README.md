@@ -70,6 +70,10 @@ families. A hundred generations of a dwindling line take a few seconds. With `--
 up to 12 heirs in a family, a run takes about 20 seconds. Fractions grow quickly: with that many
 heirs, the sixth generation's has a denominator of about 700,000 digits, and takes half a minute.
 
+**`--digits` has no limit** that protects you, so raise it a little at a time. Twice the digits take about
+four times as long, and many millions can take hours. A fraction that's left out adds next to no time,
+unless it only just misses fitting.
+
 It exits with 1 if the records can't be used, and with 2 for a wrong option or an unreadable file.
 
 ## Ending the tallies early
@@ -254,7 +258,7 @@ These are only tested:
 - The line number and the reason that are given for a family that's set aside, the line number of an
   undated or early one, and which heading or line a refusal gives.
 - Which fractions are left out for their length, that the others are in lowest terms, and that the
-  work finishes.
+  work finishes, without delay for those that are left out.
 - Writing the report: that it lists every family that's set aside, undated, early or only mentioned,
   that each count and chance is in its right place, and its labels and wording. That includes which
   footnote is shown, the name's years, its `+`, `-` and `*`, the words of its last line, and the lists in

@@ -30,6 +30,7 @@ pub fn extinction(tallies: [Tally], max_digits: Size) -> Fraction? {
   for at, tally in reverse tallies {
     invariant chance.exact == model.extinction(tallies[at..])
 
+    if will_be_too_long(chance.bottom, tallies[..at + 1], max_digits) { return none }
     if tally.rows.any(row => is_power_too_long(chance.bottom, row.heirs, max_digits)) {
       return none
     }
@@ -39,6 +40,26 @@ pub fn extinction(tallies: [Tally], max_digits: Size) -> Fraction? {
   }
 
   chance
+}
+
+// Looks ahead for a denominator that's sure to be too long, so that the costly steps up to it are
+// never taken. `bottom` is that of a chance in lowest terms, for the generations after `tallies`.
+//
+// Say that a tally's largest families have n heirs, and that there are c of them. Their term is the
+// only one with bottom^n below the line, so no more than c^n of that can cancel. The next
+// denominator is therefore at least (bottom / c)^n.
+fn will_be_too_long(bottom: Nat, tallies: [Tally], max_digits: Size) -> Bool {
+  // A digit holds just under 3.321928095 bits.
+  max_bits = i128(max_digits) * 3_321_928_095 / 1_000_000_000
+
+  var bits = i128(bottom.bit_length() - 1)  // The denominator is at least 2^bits.
+  for tally in reverse tallies {
+    largest = tally.rows.last() else panic("a tally has a family")
+    bits = max(bits - u64(largest.families).bit_width(), 0) * largest.heirs
+    if bits > max_bits { return true }
+  }
+
+  false
 }
 
 // Spots a power that's far too long without working it out. A digit holds less than four bits.
