@@ -1,9 +1,7 @@
 # Notes
 
 ## Open questions about the spec
-- Should `--end` also cut short what `--surname` shows of the records? Today it only ends the tallies,
-  and rule 10 stands. So a later family of the name is still in Families, Heirs and the last line, and
-  can be a founder. Otherwise I could be told that a name ended with no heirs when my file has some.
+None.
 
 ## Rules that must always hold
 1. A family whose record is incomplete is set aside and listed. It's never counted as childless.
