@@ -23,3 +23,13 @@ awk 'BEGIN {
 timeout 120 "$PROGRAM" county.csv --surname Ash --generations 100 > report
 grep -q '^The name Ash, from 100,020 founding families$' report
 grep -q '^ *100  4520-4549\*  *-  *-  <0.0001%  *<0.0001%$' report
+
+# Half a million are before the first period, and the rest only mention the name. All are listed.
+awk 'BEGIN {
+  print "family,year,sons\nEd Ash,1700,0"
+  for (n = 0; n < 500000; n++) print "Al Ash,1690,?\nJo Ash jun.,1700," n % 5
+}' > county.csv
+
+timeout 120 "$PROGRAM" county.csv --surname Ash > report
+[ "$(grep '^Incomplete, and before' report | cut -d : -f 2 | wc -w)" -eq 500000 ]
+[ "$(grep '^Mentioned, but not' report | cut -d : -f 2 | wc -w)" -eq 500000 ]
