@@ -70,9 +70,9 @@ families. A hundred generations of a dwindling line take a few seconds. With `--
 up to 12 heirs in a family, a run takes about 20 seconds. Fractions grow quickly: with that many
 heirs, the sixth generation's has a denominator of about 700,000 digits, and takes half a minute.
 
-**`--digits` has no limit** that protects you, so raise it a little at a time. Twice the digits take about
-four times as long, and many millions can take hours. A fraction that's left out adds next to no time,
-unless it only just misses fitting.
+**`--digits` has no limit,** so raise it a little at a time. Twice the digits take about four times as
+long, and many millions can take hours. A fraction that's left out adds next to no time, unless it only
+just misses fitting.
 
 It exits with 1 if the records can't be used, and with 2 for a wrong option or an unreadable file.
 
@@ -205,8 +205,8 @@ The claims rest on two definitions: `src/transcript.stet` says what a file of re
 `src/model.stet` says what the true chances are. They take as given the claims of Stet's own
 libraries, such as those for CSV, Unicode and big numbers.
 
-The proofs cover the answers that are worked out, and that the report's sections are printed. What a
-section then shows of those answers is only tested.
+The proofs begin once the file's bytes are read as text. They cover the answers that are worked out, and
+that the report's sections are printed. What a section then shows of those answers is only tested.
 
 These are proved, for any run that finishes:
 - Every row after the header, unless it's empty, is read as a family or set aside, once. It's read
