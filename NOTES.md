@@ -1,31 +1,26 @@
 # Notes
 
-## Open questions about the spec
-None.
-
 ## Rules that must always hold
 1. A family whose record is incomplete is set aside and listed. It's never counted as childless.
 2. Every other family from `--start` to `--end` is counted once, in its own period, with the heirs
-   that I chose.
-3. The chances are exact. A fraction is the true chance, a percentage is the true chance rounded
-   once, and 0% and 100% mean impossible and certain.
-4. The chance of having died out never falls from one generation to the next.
-5. The founder count meets the survival chance that I asked for, and no smaller count does.
-6. A heading that contains "complete" is never ignored, unless the file has the `complete` column
+   that I chose. No earlier or later one is in a tally.
+3. Every column that I name as heirs is counted once, or the run is refused.
+4. If I get a report, each filled line of my file is the header, or a family that's counted, set
+   aside or left out, or lies in a range that the report lists as joined. The summary's counts add up
+   to its number of families.
+5. A heading that contains "complete" is never ignored, unless the file has the `complete` column
    itself.
-7. If I get a report, each filled line of my file is the header, or a family that's counted, set
-   aside or left out, or lies in a range that the report lists as joined.
-8. Every column that I name as heirs is counted once, or the run is refused.
-9. I'm never told that the name was last recorded with no heirs while an incomplete family of it is
-   undated or in that period.
+6. No family is counted from below a header that differs from the first.
+7. The chances are exact, for one founder and for a name. A fraction is the true chance, a percentage
+   is the true chance rounded once, and 0% and 100% mean impossible and certain.
+8. The chance of having died out, for one founder or for a name, never falls from one generation to
+   the next.
+9. The founder count meets the survival chance that I asked for, and no smaller count does.
 10. Each family of the name, unless it's before a `--start` that I gave, is in just one period, or
-    listed as undated or as before the first period.
-11. The name's chances are exact, and its chance of having died out never falls.
-12. No family later than `--end` is in a tally.
-13. The summary's counts add up to its number of families.
-14. If I get the name's section, each family that mentions the name either bears it or is listed as
-    mentioned, never both.
-15. No family is counted from below a header that differs from the first.
+    listed as undated or as before the first period. If I get the name's section, each family that
+    mentions the name either bears it or is listed as mentioned, never both.
+11. I'm never told that the name was last recorded with no heirs while an incomplete family of it is
+    undated or in that period.
 
 ## Other rules
 - A record is incomplete if there's a doubt about anything that the answer uses: the year, a column
