@@ -14,12 +14,25 @@ const parish = """
   Gale,1759,2,?
   """
 
-fn with_parish(scene: fn()) {
-  files: [(Str, [u8])] = [
-    ("parish.csv", parish),
-    ("latin1.csv", concat(["family,year,sons\nM", [0xfc], "ller,1700,?\nAsh,1700,1\n"])),
-  ]
-  scenarios.run(main, autostart: false, files: files, scene)
+const latin1: List<u8> = concat(["family,year,sons\nM", [0xfc], "ller,1700,?\nAsh,1700,1\n"])
+
+// Takes the whole command line. Each run gets a new machine, which has just these files.
+fn run_line(arguments: Str, input: [u8] = [], files: [(Str, [u8])] = []) -> CommandResult {
+  var outcome: CommandResult? = none
+  scenarios.run(main, autostart: false, files: files, () => {
+    outcome = run_command(arguments, input: input)
+  })
+
+  outcome else panic("the scene has run")
+}
+
+// Gives the records as standard input.
+fn run_on(rows: [u8], arguments: Str = "") -> CommandResult {
+  run_line("- {arguments}", input: rows)
+}
+
+fn run_on_file(rows: [u8], arguments: Str = "") -> CommandResult {
+  run_line("parish.csv {arguments}", files: [("parish.csv", rows)])
 }
 
 test "the whole report" with scenarios {
@@ -53,62 +66,52 @@ test "the whole report" with scenarios {
     Generation 5: 1525817057/2147483648
 
     """
-  with_parish(() => {
-    expect run_command("parish.csv") == CommandResult { stdout: expected }
-    expect run_command("-", input: parish) == CommandResult { stdout: expected }
-  })
+  expect run_on_file(parish) == CommandResult { stdout: expected }
+  expect run_on(parish) == CommandResult { stdout: expected }
 }
 
 const example: [u8] = embed "../examples/parish.csv"
 const readme: [u8] = embed "../README.md"
 
 test "the example parish gives the report in README.md" with scenarios {
-  scenarios.run(main, autostart: false, files: [("parish.csv", example)], () => {
-    outcome = run_command("parish.csv")
-    indented = outcome.stdout.lines().map(line => if line.is_empty() { "" } else { "    {line}" })
-    expect outcome.exit_code == 0
-    expect readme.contains("an invented parish:\n\n{indented.join("\n")}\n\nGeneration 1 is")
-  })
+  outcome = run_on_file(example)
+  indented = outcome.stdout.lines().map(line => if line.is_empty() { "" } else { "    {line}" })
+  expect outcome.exit_code == 0
+  expect readme.contains("an invented parish:\n\n{indented.join("\n")}\n\nGeneration 1 is")
 }
 
 test "the example surname gives the section in README.md" with scenarios {
-  scenarios.run(main, autostart: false, files: [("parish.csv", example)], () => {
-    outcome = run_command("parish.csv --surname Marsh,Marshe --generations 4")
-    added = outcome.stdout.split_text("\n\n").last() else panic("there are sections")
-    indented = added.lines().map(line => "    {line}")
-    expect outcome.exit_code == 0
-    expect readme.contains("adds a last one:\n\n{indented.join("\n")}\n\n")
-  })
+  outcome = run_on_file(example, "--surname Marsh,Marshe --generations 4")
+  added = outcome.stdout.split_text("\n\n").last() else panic("there are sections")
+  indented = added.lines().map(line => "    {line}")
+  expect outcome.exit_code == 0
+  expect readme.contains("adds a last one:\n\n{indented.join("\n")}\n\n")
 }
 
 test "the example --end gives the lines in README.md" with scenarios {
-  scenarios.run(main, autostart: false, files: [("parish.csv", example)], () => {
-    lines = run_command("parish.csv --end 1759").stdout.lines()
-    footnote = lines.first_where(line => line.starts_with("*")) else panic("a period repeats")
-    expect readme.contains("set aside and listed:\n\n    {lines[1]}\n\n")
-    expect readme.contains("for `*` reads:\n\n    {footnote}\n\n")
-  })
+  lines = run_on_file(example, "--end 1759").stdout.lines()
+  footnote = lines.first_where(line => line.starts_with("*")) else panic("a period repeats")
+  expect readme.contains("set aside and listed:\n\n    {lines[1]}\n\n")
+  expect readme.contains("for `*` reads:\n\n    {footnote}\n\n")
 }
 
 test "the user chooses the heirs and the periods" with scenarios {
-  with_parish(() => {
-    output = run_command("parish.csv --heirs Sons,daughters --start 1705 --period-years 20").stdout
-    expect output.starts_with("""
-      The name passes to: sons + daughters
-      7 families: 4 counted, 2 set aside, 1 left out as earlier than 1705
+  output = run_on_file(parish, "--heirs Sons,daughters --start 1705 --period-years 20").stdout
+  expect output.starts_with("""
+    The name passes to: sons + daughters
+    7 families: 4 counted, 2 set aside, 1 left out as earlier than 1705
 
-      Set aside as incomplete
-      Line  Family  Why
-         6  Elm     sons is blank
-         8  Gale    daughters is "?", not a count
+    Set aside as incomplete
+    Line  Family  Why
+       6  Elm     sons is blank
+       8  Gale    daughters is "?", not a count
 
-      Families by number of heirs
-      Period     Families  1  3  5
-      1705-1724         2  1  1  0
-      1725-1744         2  1  0  1
+    Families by number of heirs
+    Period     Families  1  3  5
+    1705-1724         2  1  1  0
+    1725-1744         2  1  0  1
 
-      """)
-  })
+    """)
 }
 
 const children = """
@@ -144,20 +147,16 @@ test "each --heirs adds to the one before" with scenarios {
     Generation 2: 11/32
 
     """
-  with_parish(() => {
-    expect run_command("- --heirs sons -g 2 --heirs daughters", input: children)
-      == CommandResult { stdout: expected }
-  })
+  expect run_on(children, "--heirs sons -g 2 --heirs daughters")
+    == CommandResult { stdout: expected }
 }
 
 test "a column that's named twice is refused, in one --heirs or in two" with scenarios {
   arguments = each("--heirs sons,daughters,Sons", "--heirs sons --heirs daughters,Sons")
-  with_parish(() => {
-    expect run_command("- {arguments}", input: children) == CommandResult {
-      exit_code: 2,
-      stderr: "surname-odds: --heirs: must name each column once, with commas between them (see --help)\n",
-    }
-  })
+  expect run_on(children, arguments) == CommandResult {
+    exit_code: 2,
+    stderr: "surname-odds: --heirs: must name each column once, with commas between them (see --help)\n",
+  }
 }
 
 test "the family, year and complete columns can't be heirs" with scenarios {
@@ -168,12 +167,10 @@ test "the family, year and complete columns can't be heirs" with scenarios {
     ("--heirs Family", "family"),
     ("--heirs 'sons,Complete?'", "complete"),
   )
-  with_parish(() => {
-    expect run_command("- {arguments}", input: children) == CommandResult {
-      exit_code: 2,
-      stderr: "surname-odds: --heirs: the {column} column doesn't count children (see --help)\n",
-    }
-  })
+  expect run_on(children, arguments) == CommandResult {
+    exit_code: 2,
+    stderr: "surname-odds: --heirs: the {column} column doesn't count children (see --help)\n",
+  }
 }
 
 // Each set of children has a different total, so the tally shows which columns were counted.
@@ -202,117 +199,96 @@ test "every column that's named as heirs is counted once, or the run is refused"
   columns = options.flat_map(option => option.map(named => named.column))
   counts = columns.filter_map(column => column.children)
   rows = "family,year,complete,sons,daughters,wards\n8,16,yes,1,2,4\n"
-  with_parish(() => {
-    outcome = run_command("- -g 1 {arguments.join(" ")}", input: rows)
-    if Set.of(counts).size == columns.size {
-      expect outcome.exit_code == 0 and outcome.stdout.contains("Families  {counts.sum()}\n")
-    } else {
-      expect outcome.exit_code == 2 and outcome.stdout == ""
-    }
-  })
+  outcome = run_on(rows, "-g 1 {arguments.join(" ")}")
+  if Set.of(counts).size == columns.size {
+    expect outcome.exit_code == 0 and outcome.stdout.contains("Families  {counts.sum()}\n")
+  } else {
+    expect outcome.exit_code == 2 and outcome.stdout == ""
+  }
 }
 
 test "for any other option, the last one counts" with scenarios {
   last = "-g 2 --few 1 --start 1705 --period-years 20 --survival 50 --digits 1"
-  with_parish(() => {
-    expect run_command(
-      "parish.csv -g 3 --few 2 --start 1600 --period-years 5 --survival 99 --digits 9 {last}"
-    ) == run_command("parish.csv {last}")
-  })
+  expect run_on_file(
+    parish,
+    "-g 3 --few 2 --start 1600 --period-years 5 --survival 99 --digits 9 {last}",
+  ) == run_on_file(parish, last)
 }
 
 test "a heading's case doesn't matter, in any alphabet" with scenarios {
   (heading, option) = each(("SÖHNE", "söhne"), ("söhne", "SÖHNE"), ("Сыновья", "сыновья"))
-  with_parish(() => {
-    expect run_command("- --heirs {option}", input: "family,year,{heading}\nAsh,1700,2\n").stdout
-      .contains("1 family: 1 counted")
-  })
+  expect run_on("family,year,{heading}\nAsh,1700,2\n", "--heirs {option}").stdout
+    .contains("1 family: 1 counted")
 }
 
 test "the user chooses how many generations, and how long a fraction" with scenarios {
-  with_parish(() => {
-    expect run_command("parish.csv -g 1").stdout.ends_with("died out\nGeneration 1: 1/4\n")
-    expect run_command("parish.csv --digits 3").stdout.ends_with("""
-      Generation 3: 77/128
-      Working out the rest takes more than 3 digits below the line. Raise --digits to see them.
+  expect run_on_file(parish, "-g 1").stdout.ends_with("died out\nGeneration 1: 1/4\n")
+  expect run_on_file(parish, "--digits 3").stdout.ends_with("""
+    Generation 3: 77/128
+    Working out the rest takes more than 3 digits below the line. Raise --digits to see them.
 
-      """)
-  })
+    """)
 }
 
 test "a fraction keeps its generation when an earlier one is left out" with scenarios {
   // The second generation's is 13/27, and the third period is all childless.
   rows = "family,year,sons\nA,1700,0\nB,1700,1\nC,1700,2\nD,1730,0\nE,1730,2\nF,1730,3\nG,1760,0\n"
-  with_parish(() => {
-    expect run_command("- -g 4 --digits 1", input: rows).stdout.ends_with("""
-      Exact chance of having died out
-      Generation 1: 1/3
-      Generation 3: 1
-      Generation 4: 1
-      Working out the rest takes more than 1 digit below the line. Raise --digits to see them.
+  expect run_on(rows, "-g 4 --digits 1").stdout.ends_with("""
+    Exact chance of having died out
+    Generation 1: 1/3
+    Generation 3: 1
+    Generation 4: 1
+    Working out the rest takes more than 1 digit below the line. Raise --digits to see them.
 
-      """)
-    expect run_command("- -g 4 --digits 2", input: rows).stdout
-      .ends_with("Generation 1: 1/3\nGeneration 2: 13/27\nGeneration 3: 1\nGeneration 4: 1\n")
-  })
+    """)
+  expect run_on(rows, "-g 4 --digits 2").stdout
+    .ends_with("Generation 1: 1/3\nGeneration 2: 13/27\nGeneration 3: 1\nGeneration 4: 1\n")
 }
 
 test "a short fraction that's left out for a long step isn't called long itself" with scenarios {
   // The second generation's is 1/4, which is 1/6 + 5/6 of 1/10.
   rows =
     "family,year,sons\nA,1700,0\n" + "B,1700,1\n".repeat(5) + "C,1730,0\n" + "D,1730,1\n".repeat(9)
-  with_parish(() => {
-    expect run_command("- -g 2 --digits 2", input: rows).stdout.ends_with("Generation 2: 1/4\n")
-    expect run_command("- -g 2 --digits 1", input: rows).stdout.ends_with("""
-      Generation 1: 1/6
-      Working out the rest takes more than 1 digit below the line. Raise --digits to see them.
+  expect run_on(rows, "-g 2 --digits 2").stdout.ends_with("Generation 2: 1/4\n")
+  expect run_on(rows, "-g 2 --digits 1").stdout.ends_with("""
+    Generation 1: 1/6
+    Working out the rest takes more than 1 digit below the line. Raise --digits to see them.
 
-      """)
-  })
+    """)
 }
 
 test "the user chooses the chance of survival" with scenarios {
-  with_parish(() => {
-    expect run_command("parish.csv -g 1 --survival 93.75").stdout.contains(
-      "93.75% survival\n         1  1700-1729  25.0000%     75.0000%                             2\n"
-    )
-    expect run_command("-", input: "family,year,sons\nAsh,1700,0\n").stdout
-      .contains("100%           0%        no number is enough\n")
-  })
+  expect run_on_file(parish, "-g 1 --survival 93.75").stdout.contains(
+    "93.75% survival\n         1  1700-1729  25.0000%     75.0000%                             2\n"
+  )
+  expect run_on("family,year,sons\nAsh,1700,0\n").stdout
+    .contains("100%           0%        no number is enough\n")
 }
 
 test "the user chooses how many bearers are a few" with scenarios {
-  with_parish(() => {
-    expect run_command("parish.csv -g 1 --few 1").stdout.contains("""
-      Generation  Period     Died out  1 bearer  Founders for 95% survival
-               1  1700-1729  25.0000%  25.0000%                          3
-      """)
-  })
+  expect run_on_file(parish, "-g 1 --few 1").stdout.contains("""
+    Generation  Period     Died out  1 bearer  Founders for 95% survival
+             1  1700-1729  25.0000%  25.0000%                          3
+    """)
 }
 
 test "a gap in the records stops the forecast" with scenarios {
-  with_parish(() => {
-    outcome = run_command("parish.csv --period-years 10")
-    expect outcome.exit_code == 1
-    expect outcome.stdout.ends_with("1740-1749      none\n1750-1759         1  0  0  1\n")
-    expect outcome.stderr.starts_with("surname-odds: no complete family is in 1740-1749.")
-  })
+  outcome = run_on_file(parish, "--period-years 10")
+  expect outcome.exit_code == 1
+  expect outcome.stdout.ends_with("1740-1749      none\n1750-1759         1  0  0  1\n")
+  expect outcome.stderr.starts_with("surname-odds: no complete family is in 1740-1749.")
 }
 
 test "incomplete families are listed even when there are no others" with scenarios {
-  with_parish(() => {
-    outcome = run_command("-", input: "family,year,sons\nAsh,1700,?\n")
-    expect outcome.exit_code == 1
-    expect outcome.stdout.ends_with("   2  Ash     sons is \"?\", not a count\n")
-    expect outcome.stderr == "surname-odds: there are no families to count\n"
-  })
+  outcome = run_on("family,year,sons\nAsh,1700,?\n")
+  expect outcome.exit_code == 1
+  expect outcome.stdout.ends_with("   2  Ash     sons is \"?\", not a count\n")
+  expect outcome.stderr == "surname-odds: there are no families to count\n"
 }
 
 test "a row that's too short to have a name is still listed" with scenarios {
-  with_parish(() => {
-    expect run_command("-", input: "year,sons,family\n1700,1,Ash\n1700\n").stdout
-      .contains("   3          the row has 1 cell, and the header has 3\n")
-  })
+  expect run_on("year,sons,family\n1700,1,Ash\n1700\n").stdout
+    .contains("   3          the row has 1 cell, and the header has 3\n")
 }
 
 test "lines that quotes have joined are listed under the count of families" with scenarios {
@@ -334,9 +310,7 @@ test "lines that quotes have joined are listed under the count of families" with
     Generation 1: 0
 
     """
-  with_parish(() => {
-    expect run_command("- -g 1", input: rows) == CommandResult { stdout: expected }
-  })
+  expect run_on(rows, "-g 1") == CommandResult { stdout: expected }
 }
 
 test "every kind of row is listed as joined, even with no forecast" with scenarios {
@@ -368,11 +342,9 @@ test "every kind of row is listed as joined, even with no forecast" with scenari
     1760-1789         1  0  1
 
     """
-  with_parish(() => {
-    outcome = run_command("- --start 1700", input: rows)
-    expect outcome.exit_code == 1 and outcome.stderr.contains("1730-1759")
-    expect outcome.stdout == expected
-  })
+  outcome = run_on(rows, "--start 1700")
+  expect outcome.exit_code == 1 and outcome.stderr.contains("1730-1759")
+  expect outcome.stdout == expected
 }
 
 table Piece  | text: Str {
@@ -431,63 +403,54 @@ test "each filled line is the header or a family, or is listed as joined" (
   var text = "family,year,sons,{in_quotes(heading)}\n"
   for row in rows { text.add(row.text()) }
   ranges = plain_joined(text)
-  with_parish(() => {
-    outcome = run_command("- --start 1700 -g 1", input: text)
-    if outcome.stderr.contains("a quote runs on") {
-      expect outcome.exit_code == 1 and outcome.stdout == "" and not ranges.is_empty()
-      return
-    }
+  outcome = run_on(text, "--start 1700 -g 1")
+  if outcome.stderr.contains("a quote runs on") {
+    expect outcome.exit_code == 1 and outcome.stdout == "" and not ranges.is_empty()
+    return
+  }
 
-    summary = outcome.stdout.cut_text("\n\n").0.lines()
-    expect summary[1].starts_with("{rows.count(row => row.is_filled())} famil")
-    expect summary[2..].join("\n")
-      == if ranges.is_empty() {
-        ""
-      } else {
-        "Quotes join these lines into one row: {ranges.join(", ")}"
-      }
-  })
+  summary = outcome.stdout.cut_text("\n\n").0.lines()
+  expect summary[1].starts_with("{rows.count(row => row.is_filled())} famil")
+  expect summary[2..].join("\n")
+    == if ranges.is_empty() {
+      ""
+    } else {
+      "Quotes join these lines into one row: {ranges.join(", ")}"
+    }
 }
 
 test "a name can't stop the report or control the terminal" with scenarios {
-  with_parish(() => {
-    expect run_command("latin1.csv").stdout.contains("M\u{fffd}ller")
-    expect run_command("-", input: "family,year,sons\nA\u{1b}[2J,1700,?\n").stdout
-      .contains("A\u{fffd}[2J")
-  })
+  expect run_on_file(latin1).stdout.contains("M\u{fffd}ller")
+  expect run_on("family,year,sons\nA\u{1b}[2J,1700,?\n").stdout.contains("A\u{fffd}[2J")
 }
 
 test "records that can't be used exit with 1" with scenarios {
-  with_parish(() => {
-    expect run_command("parish.csv --heirs boys") == CommandResult {
-      exit_code: 1,
-      stderr: "surname-odds: the first row has no column called boys\n",
-    }
+  expect run_on_file(parish, "--heirs boys") == CommandResult {
+    exit_code: 1,
+    stderr: "surname-odds: the first row has no column called boys\n",
+  }
 
-    expect run_command("-", input: "family,year,sons,Year\n") == CommandResult {
-      exit_code: 1,
-      stderr: "surname-odds: the first row has two columns called year\n",
-    }
+  expect run_on("family,year,sons,Year\n") == CommandResult {
+    exit_code: 1,
+    stderr: "surname-odds: the first row has two columns called year\n",
+  }
 
-    expect run_command("-", input: "family,year,sons\nAsh,\",1\nElm,\",0\n") == CommandResult {
-      exit_code: 1,
-      stderr: "surname-odds: line 2: a quote runs on into the next rows. Remove it, or close it on the same line\n",
-    }
+  expect run_on("family,year,sons\nAsh,\",1\nElm,\",0\n") == CommandResult {
+    exit_code: 1,
+    stderr: "surname-odds: line 2: a quote runs on into the next rows. Remove it, or close it on the same line\n",
+  }
 
-    unclosed = run_command("-", input: "family,year,sons\n\"Ash,1700,1\n")
-    expect unclosed.exit_code == 1 and unclosed.stderr.contains("line 2")
-  })
+  unclosed = run_on("family,year,sons\n\"Ash,1700,1\n")
+  expect unclosed.exit_code == 1 and unclosed.stderr.contains("line 2")
 }
 
 test "a heading that may be the complete mark stops the run, and is quoted" with scenarios {
   heading = each("completed", "Complete (Y/N)", "incomplete")
-  with_parish(() => {
-    rows = "family,year,sons,{heading}\nAsh,1700,0,no\nDunn,1700,2,yes\n"
-    expect run_command("-", input: rows) == CommandResult {
-      exit_code: 1,
-      stderr: "surname-odds: the column \"{heading}\" may mark which families are complete. Rename it to complete, or to something else if it isn't that mark\n",
-    }
-  })
+  rows = "family,year,sons,{heading}\nAsh,1700,0,no\nDunn,1700,2,yes\n"
+  expect run_on(rows) == CommandResult {
+    exit_code: 1,
+    stderr: "surname-odds: the column \"{heading}\" may mark which families are complete. Rename it to complete, or to something else if it isn't that mark\n",
+  }
 }
 
 test "beside the complete column, such a heading is ignored" with scenarios {
@@ -518,9 +481,7 @@ test "beside the complete column, such a heading is ignored" with scenarios {
     Generation 1: 1/3
 
     """
-  with_parish(() => {
-    expect run_command("- -g 1", input: rows) == CommandResult { stdout: expected }
-  })
+  expect run_on(rows, "-g 1") == CommandResult { stdout: expected }
 }
 
 fn past_limit(option: Str, limit: Int) -> CommandResult {
@@ -531,26 +492,20 @@ fn past_limit(option: Str, limit: Int) -> CommandResult {
 }
 
 test "too many generations or bearers are refused, with the limit" with scenarios {
-  with_parish(() => {
-    expect run_command("parish.csv -g 101") == past_limit("--generations", 100)
-    expect run_command("parish.csv --few 51") == past_limit("--few", 50)
-    expect run_command("parish.csv -g 1900") == past_limit("--generations", 100)
-  })
+  expect run_on_file(parish, "-g 101") == past_limit("--generations", 100)
+  expect run_on_file(parish, "--few 51") == past_limit("--few", 50)
+  expect run_on_file(parish, "-g 1900") == past_limit("--generations", 100)
 }
 
 test "so is any other value that they don't allow" with scenarios {
   value = each("0", "-1", "10000000000", "99999999999999999999", "1.5", "five", "''")
-  with_parish(() => {
-    expect run_command("- --generations {value}") == past_limit("--generations", 100)
-    expect run_command("- --few {value}") == past_limit("--few", 50)
-  })
+  expect run_line("- --generations {value}") == past_limit("--generations", 100)
+  expect run_line("- --few {value}") == past_limit("--few", 50)
 }
 
 test "the limits themselves are allowed" with scenarios {
-  with_parish(() => {
-    expect run_command("parish.csv -g 100").stdout.contains("\n       100  1730-1759*  ")
-    expect run_command("parish.csv --few 50").stdout.contains("  1-50 bearers  ")
-  })
+  expect run_on_file(parish, "-g 100").stdout.contains("\n       100  1730-1759*  ")
+  expect run_on_file(parish, "--few 50").stdout.contains("  1-50 bearers  ")
 }
 
 test "a wrong command line exits with 2" with scenarios {
@@ -570,10 +525,8 @@ test "a wrong command line exits with 2" with scenarios {
     "parish.csv --survival 100",
     "parish.csv --survival 95.00001",
   )
-  with_parish(() => {
-    outcome = run_command(arguments)
-    expect outcome.exit_code == 2 and outcome.stdout == ""
-  })
+  outcome = run_line(arguments, files: [("parish.csv", parish)])
+  expect outcome.exit_code == 2 and outcome.stdout == ""
 }
 
 test "the name's section comes last, with its record and its chances" with scenarios {
@@ -617,10 +570,7 @@ test "the name's section comes last, with its record and its chances" with scena
     Last recorded in 1730-1759, with no heirs.
 
     """
-  with_parish(() => {
-    expect run_command("- --surname Ash,Ashe -g 3", input: rows)
-      == CommandResult { stdout: expected }
-  })
+  expect run_on(rows, "--surname Ash,Ashe -g 3") == CommandResult { stdout: expected }
 }
 
 test "the founders are in the name's first period, even those that are set aside" with scenarios {
@@ -666,9 +616,7 @@ test "the founders are in the name's first period, even those that are set aside
     Last recorded in 1760-1789, but incomplete records may carry it on.
 
     """
-  with_parish(() => {
-    expect run_command("- --surname Cole -g 2", input: rows) == CommandResult { stdout: expected }
-  })
+  expect run_on(rows, "--surname Cole -g 2") == CommandResult { stdout: expected }
 }
 
 test "undated families of the name are listed, and may carry it on" with scenarios {
@@ -713,10 +661,7 @@ test "undated families of the name are listed, and may carry it on" with scenari
     Last recorded in 1700-1729, but incomplete records may carry it on.
 
     """
-  with_parish(() => {
-    expect run_command("- --surname ash -g 2 --few 1", input: rows)
-      == CommandResult { stdout: expected }
-  })
+  expect run_on(rows, "--surname ash -g 2 --few 1") == CommandResult { stdout: expected }
 }
 
 test "a name that has slipped to another cell may carry it on too" with scenarios {
@@ -754,9 +699,7 @@ test "a name that has slipped to another cell may carry it on too" with scenario
     Last recorded in 1700-1729, but incomplete records may carry it on.
 
     """
-  with_parish(() => {
-    expect run_command("- --surname Ash -g 1", input: rows) == CommandResult { stdout: expected }
-  })
+  expect run_on(rows, "--surname Ash -g 1") == CommandResult { stdout: expected }
 }
 
 test "each --surname adds spellings, and a surname column comes before the family's"
@@ -797,12 +740,10 @@ test "each --surname adds spellings, and a surname column comes before the famil
     Last recorded in 1760-1789, with heirs.
 
     """
-  with_parish(() => {
-    expect run_command(
-      "- --surname 'de la Mare' --surname ' Delamare' --heirs sons,daughters -g 2 --few 2",
-      input: rows,
-    ) == CommandResult { stdout: expected }
-  })
+  expect run_on(
+    rows,
+    "--surname 'de la Mare' --surname ' Delamare' --heirs sons,daughters -g 2 --few 2",
+  ) == CommandResult { stdout: expected }
 }
 
 test "a family that's set aside is in its period past the records, and an early one is in none"
@@ -848,10 +789,7 @@ test "a family that's set aside is in its period past the records, and an early 
     Last recorded in 1760-1789, but incomplete records may carry it on.
 
     """
-  with_parish(() => {
-    expect run_command("- --surname Ash --start 1700 -g 3", input: rows)
-      == CommandResult { stdout: expected }
-  })
+  expect run_on(rows, "--surname Ash --start 1700 -g 3") == CommandResult { stdout: expected }
 }
 
 test "a name that's in no period is refused after the other sections" with scenarios {
@@ -882,13 +820,11 @@ test "a name that's in no period is refused after the other sections" with scena
     Generation 1: 1/2
 
     """
-  with_parish(() => {
-    expect run_command("- --surname Ash --start 1700 -g 1", input: rows) == CommandResult {
-      exit_code: 1,
-      stdout: expected,
-      stderr: "surname-odds: no period has a family of the name Ash. Undated, so in no period, at lines: 5\n",
-    }
-  })
+  expect run_on(rows, "--surname Ash --start 1700 -g 1") == CommandResult {
+    exit_code: 1,
+    stdout: expected,
+    stderr: "surname-odds: no period has a family of the name Ash. Undated, so in no period, at lines: 5\n",
+  }
 }
 
 test "so is one with a generation in a gap" with scenarios {
@@ -920,52 +856,40 @@ test "so is one with a generation in a gap" with scenarios {
     Generation 2: 1/2
 
     """
-  with_parish(() => {
-    expect run_command("- --surname Ash -g 2", input: rows) == CommandResult {
-      exit_code: 1,
-      stdout: expected,
-      stderr: "surname-odds: no complete family is in 1760-1789. Try a longer --period-years, a later --start or fewer --generations\n",
-    }
-  })
+  expect run_on(rows, "--surname Ash -g 2") == CommandResult {
+    exit_code: 1,
+    stdout: expected,
+    stderr: "surname-odds: no complete family is in 1760-1789. Try a longer --period-years, a later --start or fewer --generations\n",
+  }
 }
 
 test "an empty spelling is a wrong option" with scenarios {
   names = each("Ash,", "''", "'Ash, ,Ashe'", "Ash --surname '\u{a0}'")
-  with_parish(() => {
-    expect run_command("- --surname {names}", input: "family,year,sons\nAsh,1700,1\n")
-      == CommandResult {
-        exit_code: 2,
-        stderr: "surname-odds: --surname: a spelling can't be empty (see --help)\n",
-      }
-  })
+  expect run_on("family,year,sons\nAsh,1700,1\n", "--surname {names}") == CommandResult {
+    exit_code: 2,
+    stderr: "surname-odds: --surname: a spelling can't be empty (see --help)\n",
+  }
 }
 
 test "two surname columns stop a run that follows a name" with scenarios {
   rows = "family,year,sons,surname,Surname\nAsh,1700,1,,\n"
-  with_parish(() => {
-    expect run_command("-", input: rows).exit_code == 0
-    expect run_command("- --surname Ash", input: rows) == CommandResult {
-      exit_code: 1,
-      stderr: "surname-odds: the first row has two columns called surname\n",
-    }
-  })
+  expect run_on(rows).exit_code == 0
+  expect run_on(rows, "--surname Ash") == CommandResult {
+    exit_code: 1,
+    stderr: "surname-odds: the first row has two columns called surname\n",
+  }
 }
 
 test "the other refusals come before the name's" with scenarios {
   arguments = each("--period-years 10", "--start 1800", "--heirs boys")
-  with_parish(() => {
-    expect run_command("parish.csv {arguments} --surname Yew")
-      == run_command("parish.csv {arguments}")
-  })
+  expect run_on_file(parish, "{arguments} --surname Yew") == run_on_file(parish, arguments)
 }
 
 test "a spelling is shown as it was typed, but can't control the terminal" with scenarios {
-  with_parish(() => {
-    expect run_command("parish.csv --surname 'ASH, Ash,A\u{1b}[2J'").stdout
-      .contains("\nThe name ASH / Ash / A\u{fffd}[2J, from 1 founding family\n")
-    expect run_command("parish.csv --surname 'Müller, A\u{1b}[2J'").stderr
-      == "surname-odds: no period has a family of the name Müller / A\\x1b[2J\n"
-  })
+  expect run_on_file(parish, "--surname 'ASH, Ash,A\u{1b}[2J'").stdout
+    .contains("\nThe name ASH / Ash / A\u{fffd}[2J, from 1 founding family\n")
+  expect run_on_file(parish, "--surname 'Müller, A\u{1b}[2J'").stderr
+    == "surname-odds: no period has a family of the name Müller / A\\x1b[2J\n"
 }
 
 test "--end leaves later families out of the tallies, and keeps its own year" with scenarios {
@@ -1004,9 +928,7 @@ test "--end leaves later families out of the tallies, and keeps its own year" wi
     Generation 4: 20609/32768
 
     """
-  with_parish(() => {
-    expect run_command("- --end 1789 -g 4", input: rows) == CommandResult { stdout: expected }
-  })
+  expect run_on(rows, "--end 1789 -g 4") == CommandResult { stdout: expected }
 }
 
 test "the summary ends with those that are too late, after those that are too early"
@@ -1049,10 +971,7 @@ test "the summary ends with those that are too late, after those that are too ea
     Generation 3: 5/8
 
     """
-  with_parish(() => {
-    expect run_command("- --start 1700 --end 1789 -g 3", input: rows)
-      == CommandResult { stdout: expected }
-  })
+  expect run_on(rows, "--start 1700 --end 1789 -g 3") == CommandResult { stdout: expected }
 }
 
 test "the last --end counts, may fall inside a period, and holds for a name's chances"
@@ -1095,10 +1014,8 @@ test "the last --end counts, may fall inside a period, and holds for a name's ch
     Last recorded in 1730-1759, with heirs.
 
     """
-  with_parish(() => {
-    expect run_command("- --end 1800 --end 1745 -g 3 --surname Ash", input: rows)
-      == CommandResult { stdout: expected }
-  })
+  expect run_on(rows, "--end 1800 --end 1745 -g 3 --surname Ash")
+    == CommandResult { stdout: expected }
 }
 
 test "the tallies stop at the last period with a counted family, even before --end" with scenarios {
@@ -1127,9 +1044,7 @@ test "the tallies stop at the last period with a counted family, even before --e
     Generation 2: 5/8
 
     """
-  with_parish(() => {
-    expect run_command("- --end 1770 -g 2", input: rows) == CommandResult { stdout: expected }
-  })
+  expect run_on(rows, "--end 1770 -g 2") == CommandResult { stdout: expected }
 }
 
 test "an --end that leaves nobody out changes only the footnote" with scenarios {
@@ -1163,9 +1078,7 @@ test "an --end that leaves nobody out changes only the footnote" with scenarios 
     Generation 3: 3965/6561
 
     """
-  with_parish(() => {
-    expect run_command("- --end 1746 -g 3", input: rows) == CommandResult { stdout: expected }
-  })
+  expect run_on(rows, "--end 1746 -g 3") == CommandResult { stdout: expected }
 }
 
 test "an --end that leaves no family to count is refused" with scenarios {
@@ -1180,24 +1093,20 @@ test "an --end that leaves no family to count is refused" with scenarios {
     3 families: 0 counted, 0 set aside, 3 left out as later than 1699
 
     """
-  with_parish(() => {
-    expect run_command("- --end 1699", input: rows) == CommandResult {
-      exit_code: 1,
-      stdout: expected,
-      stderr: "surname-odds: there are no families to count\n",
-    }
-  })
+  expect run_on(rows, "--end 1699") == CommandResult {
+    exit_code: 1,
+    stdout: expected,
+    stderr: "surname-odds: there are no families to count\n",
+  }
 }
 
 test "an --end before --start is a wrong option" with scenarios {
   rows = "family,year,sons\nJohn Ash,1700,2\nTom Oak,1712,0\nKit Elm,1795,1\n"
   arguments = each("--start 1701 --end 1700", "--end 1800 --end 1700 --start 1701")
-  with_parish(() => {
-    expect run_command("- {arguments}", input: rows) == CommandResult {
-      exit_code: 2,
-      stderr: "surname-odds: --end is before --start (see --help)\n",
-    }
-  })
+  expect run_on(rows, arguments) == CommandResult {
+    exit_code: 2,
+    stderr: "surname-odds: --end is before --start (see --help)\n",
+  }
 }
 
 test "--end may be any year, even that of --start" with scenarios {
@@ -1207,52 +1116,44 @@ test "--end may be any year, even that of --start" with scenarios {
     ("--end 9999", "2 counted, 0 set aside"),
     ("--end 0 --start 9999 --end 9999", "1 counted, 0 set aside, 1 left out as earlier than 9999"),
   )
-  with_parish(() => {
-    outcome = run_command("- -g 1 {arguments}", input: rows)
-    expect outcome.exit_code == 0 and outcome.stdout.lines()[1] == "2 families: {counts}"
-  })
+  outcome = run_on(rows, "-g 1 {arguments}")
+  expect outcome.exit_code == 0 and outcome.stdout.lines()[1] == "2 families: {counts}"
 }
 
 test "--help shows --end" with scenarios {
-  with_parish(() => {
-    expect run_command("--help").stdout.contains("\n  --end YEAR  ")
-  })
+  expect run_line("--help").stdout.contains("\n  --end YEAR  ")
 }
 
 test "an incomplete family is set aside and listed, even after --end" with scenarios {
-  with_parish(() => {
-    expect run_command("parish.csv --end 1720").stdout.contains("""
-      7 families: 3 counted, 1 set aside, 3 left out as later than 1720
+  expect run_on_file(parish, "--end 1720").stdout.contains("""
+    7 families: 3 counted, 1 set aside, 3 left out as later than 1720
 
-      Set aside as incomplete
-      Line  Family  Why
-         6  Elm     sons is blank
-      """)
-  })
+    Set aside as incomplete
+    Line  Family  Why
+       6  Elm     sons is blank
+    """)
 }
 
 test "a name's families after --end are in its record, but not in the tallies" with scenarios {
   rows = "family,year,sons\nAsh,1700,0\nOak,1705,2\nAsh,1765,3\nElm,1770,1\n"
-  with_parish(() => {
-    expect run_command("- --end 1710 -g 3 --surname Ash", input: rows).stdout.ends_with("""
-      The name Ash, from 1 founding family
-      Generation  Period      Families  Heirs  Died out  1-3 bearers
-               1  1700-1729          1      0  50.0000%     50.0000%
-               2  1730-1759*         -      -  62.5000%     25.0000%
-               3  1760-1789*         1      3  69.5313%     15.6250%
-      * No family this late is in the tallies, so the last period is used again.
-      Last recorded in 1760-1789, with heirs.
+  expect run_on(rows, "--end 1710 -g 3 --surname Ash").stdout.ends_with("""
+    The name Ash, from 1 founding family
+    Generation  Period      Families  Heirs  Died out  1-3 bearers
+             1  1700-1729          1      0  50.0000%     50.0000%
+             2  1730-1759*         -      -  62.5000%     25.0000%
+             3  1760-1789*         1      3  69.5313%     15.6250%
+    * No family this late is in the tallies, so the last period is used again.
+    Last recorded in 1760-1789, with heirs.
 
-      """)
-    expect run_command("- --end 1710 -g 1 --surname Elm", input: rows).stdout.ends_with("""
-      The name Elm, from 1 founding family
-      Generation  Period      Families  Heirs  Died out  1-3 bearers
-               1  1760-1789*         1      1  50.0000%     50.0000%
-      * No family this late is in the tallies, so the last period is used again.
-      Last recorded in 1760-1789, with heirs.
+    """)
+  expect run_on(rows, "--end 1710 -g 1 --surname Elm").stdout.ends_with("""
+    The name Elm, from 1 founding family
+    Generation  Period      Families  Heirs  Died out  1-3 bearers
+             1  1760-1789*         1      1  50.0000%     50.0000%
+    * No family this late is in the tallies, so the last period is used again.
+    Last recorded in 1760-1789, with heirs.
 
-      """)
-  })
+    """)
 }
 
 test "families that mention the name without bearing it are listed" with scenarios {
@@ -1298,20 +1199,16 @@ test "families that mention the name without bearing it are listed" with scenari
     Last recorded in 1700-1729, with no heirs.
 
     """
-  with_parish(() => {
-    expect run_command("- --surname Ash -g 2", input: rows) == CommandResult { stdout: expected }
-  })
+  expect run_on(rows, "--surname Ash -g 2") == CommandResult { stdout: expected }
 }
 
 test "they're listed even if no family bears it" with scenarios {
   rows = "family,year,sons\nJo Ash jun.,1700,1\nAl Ash,?,2\n"
-  with_parish(() => {
-    expect run_command("- --surname Ash", input: rows) == CommandResult {
-      exit_code: 1,
-      stdout: run_command("-", input: rows).stdout,
-      stderr: "surname-odds: no period has a family of the name Ash. Undated, so in no period, at lines: 3. Mentioned, but not taken as the name, at lines: 2\n",
-    }
-  })
+  expect run_on(rows, "--surname Ash") == CommandResult {
+    exit_code: 1,
+    stdout: run_on(rows).stdout,
+    stderr: "surname-odds: no period has a family of the name Ash. Undated, so in no period, at lines: 3. Mentioned, but not taken as the name, at lines: 2\n",
+  }
 }
 
 // Two words are the same if they have the same `key`.
@@ -1357,12 +1254,10 @@ test "a family is listed just when its family or surname cell has a spelling's w
     }
   }
 
-  with_parish(() => {
-    outcome = run_command("- -g 1 --surname \"Yew,2,{spelling}\"", input: text)
-    listed = outcome.stdout.lines()
-      .filter_map(line => line.strip_prefix("Mentioned, but not taken as the name, at lines: "))
-    expect outcome.exit_code == 0 and listed.join("\n") == lines.join(", ")
-  })
+  outcome = run_on(text, "-g 1 --surname \"Yew,2,{spelling}\"")
+  listed = outcome.stdout.lines()
+    .filter_map(line => line.strip_prefix("Mentioned, but not taken as the name, at lines: "))
+  expect outcome.exit_code == 0 and listed.join("\n") == lines.join(", ")
 }
 
 const not_utf8 = "surname-odds: some letters in the file can't be read, so families of the name may be missed. Save the file as UTF-8, and retype any letter that shows as \u{fffd}\n"
@@ -1393,17 +1288,13 @@ test "an accented name is refused in a file that has lost letters" with scenario
     Generation 2: 1/2
 
     """
-  with_parish(() => {
-    expect run_command("- --surname Bronte,Brontë -g 2", input: rows)
-      == CommandResult { exit_code: 1, stdout: expected, stderr: not_utf8 }
-  })
+  expect run_on(rows, "--surname Bronte,Brontë -g 2")
+    == CommandResult { exit_code: 1, stdout: expected, stderr: not_utf8 }
 }
 
 test "so it is in a file that isn't UTF-8, and isn't said to have no families" with scenarios {
-  with_parish(() => {
-    expect run_command("latin1.csv --surname Müller")
-      == CommandResult { exit_code: 1, stdout: run_command("latin1.csv").stdout, stderr: not_utf8 }
-  })
+  expect run_on_file(latin1, "--surname Müller")
+    == CommandResult { exit_code: 1, stdout: run_on_file(latin1).stdout, stderr: not_utf8 }
 }
 
 table Letter   | bytes: [u8]        | is_lost: Bool {
@@ -1431,15 +1322,13 @@ test "a name is refused for lost letters just when they could be in it, wherever
     ",1790,1,",
     note.bytes,
   ])
-  scenarios.run(main, autostart: false, files: [("parish.csv", rows)], () => {
-    outcome = run_command("parish.csv -g 2 --surname '{known},{other}'")
-    if not is_ascii and (heading.is_lost or name.is_lost or note.is_lost) {
-      others = run_command("parish.csv -g 2").stdout
-      expect outcome == CommandResult { exit_code: 1, stdout: others, stderr: not_utf8 }
-    } else {
-      expect outcome.exit_code == Int(known != "Ash") and outcome.stderr != not_utf8
-    }
-  })
+  outcome = run_on_file(rows, "-g 2 --surname '{known},{other}'")
+  if not is_ascii and (heading.is_lost or name.is_lost or note.is_lost) {
+    others = run_on_file(rows, "-g 2").stdout
+    expect outcome == CommandResult { exit_code: 1, stdout: others, stderr: not_utf8 }
+  } else {
+    expect outcome.exit_code == Int(known != "Ash") and outcome.stderr != not_utf8
+  }
 }
 
 test "an incomplete family before the first period is listed, and may carry the name on"
@@ -1481,9 +1370,7 @@ test "an incomplete family before the first period is listed, and may carry the 
     Last recorded in 1701-1730, but incomplete records may carry it on.
 
     """
-  with_parish(() => {
-    expect run_command("- --surname Ash -g 2", input: rows) == CommandResult { stdout: expected }
-  })
+  expect run_on(rows, "--surname Ash -g 2") == CommandResult { stdout: expected }
 }
 
 test "it doesn't change the last line if the name is recorded after the first period"
@@ -1526,9 +1413,7 @@ test "it doesn't change the last line if the name is recorded after the first pe
     Last recorded in 1731-1760, with no heirs.
 
     """
-  with_parish(() => {
-    expect run_command("- --surname Ash -g 2", input: rows) == CommandResult { stdout: expected }
-  })
+  expect run_on(rows, "--surname Ash -g 2") == CommandResult { stdout: expected }
 }
 
 test "the undated come first, then the early, and then the mentioned" with scenarios {
@@ -1575,10 +1460,7 @@ test "the undated come first, then the early, and then the mentioned" with scena
     Last recorded in 1700-1729, but incomplete records may carry it on.
 
     """
-  with_parish(() => {
-    expect run_command("- --surname \"O'Neil\" -g 2", input: rows)
-      == CommandResult { stdout: expected }
-  })
+  expect run_on(rows, "--surname \"O'Neil\" -g 2") == CommandResult { stdout: expected }
 }
 
 test "a name that's only before the first period is refused, with a hint of --start"
@@ -1611,13 +1493,11 @@ test "a name that's only before the first period is refused, with a hint of --st
     Generation 2: 0
 
     """
-  with_parish(() => {
-    expect run_command("- --surname Ash -g 2", input: rows) == CommandResult {
-      exit_code: 1,
-      stdout: expected,
-      stderr: "surname-odds: no period has a family of the name Ash. Incomplete, and before the first period, at lines: 2. Try --start, to begin the first period earlier\n",
-    }
-  })
+  expect run_on(rows, "--surname Ash -g 2") == CommandResult {
+    exit_code: 1,
+    stdout: expected,
+    stderr: "surname-odds: no period has a family of the name Ash. Incomplete, and before the first period, at lines: 2. Try --start, to begin the first period earlier\n",
+  }
 }
 
 fn other_header(line: Int) -> Text {
@@ -1631,10 +1511,7 @@ test "a second header in another order stops the run" with scenarios {
     Family,Year,Daughters,Sons
     Al Elm,1700,0,2
     """
-  with_parish(() => {
-    expect run_command("- -g 2", input: rows)
-      == CommandResult { exit_code: 1, stderr: other_header(3) }
-  })
+  expect run_on(rows, "-g 2") == CommandResult { exit_code: 1, stderr: other_header(3) }
 }
 
 test "one that's the same as the first is set aside" with scenarios {
@@ -1667,9 +1544,7 @@ test "one that's the same as the first is set aside" with scenarios {
     Generation 2: 5/8
 
     """
-  with_parish(() => {
-    expect run_command("- -g 2", input: rows) == CommandResult { stdout: expected }
-  })
+  expect run_on(rows, "-g 2") == CommandResult { stdout: expected }
 }
 
 // The rest of this file compares the whole report with one that's worked out from the rows alone.
@@ -1722,7 +1597,7 @@ fn Choices.arguments(self) -> Text {
   heirs = if @are_daughters_heirs { "sons,daughters" } else { "sons" }
   start = if @start is some(offset) { " --start {1700 + offset}" } else { "" }
   end = if @end is some(offset) { " --end {1700 + offset}" } else { "" }
-  "- --heirs {heirs} --period-years {@length} -g {@generations} --few {@few} --survival {@survival}{start}{end}"
+  "--heirs {heirs} --period-years {@length} -g {@generations} --few {@few} --survival {@survival}{start}{end}"
 }
 
 fn Choices.is_too_late(self, entry: Entry) -> Bool { entry.offset > (@end else 5) }
@@ -1878,13 +1753,11 @@ test "the report is the one that's worked out from the rows" (entries: Entries, 
   choices = with_and_without_end(drawn)
   var text = "daughters,complete,year,family,sons\n"
   for at, entry in entries { text.add(entry.row("F{at}")) }
-  with_parish(() => {
-    outcome = run_command(choices.arguments(), input: text)
-    lines = outcome.stdout.lines()
-      .filter(line => not line.is_empty())
-      .map(line => line.words().list().join(" "))
-    expect PlainReport { lines, exit_code: outcome.exit_code } == plain_report(entries, choices)
-  })
+  outcome = run_on(text, choices.arguments())
+  lines = outcome.stdout.lines()
+    .filter(line => not line.is_empty())
+    .map(line => line.words().list().join(" "))
+  expect PlainReport { lines, exit_code: outcome.exit_code } == plain_report(entries, choices)
 }
 
 // How a family is named, in its `family` and `surname` cells. `has_ash` says that either ends in
@@ -2004,8 +1877,8 @@ fn plain_surname(rows: [NamedEntry], choices: Choices) -> List<Text> {
 
 fn expect_plain_surname(rows: [NamedEntry], choices: Choices) {
   text = "surname,daughters,complete,year,family,sons\n" + rows.map(row => row.row()).join("")
-  without = run_command(choices.arguments(), input: text)
-  outcome = run_command("{choices.arguments()} --surname Ash,Ashe", input: text)
+  without = run_on(text, choices.arguments())
+  outcome = run_on(text, "{choices.arguments()} --surname Ash,Ashe")
   if without.exit_code != 0 {
     expect outcome == without
     return
@@ -2033,7 +1906,7 @@ test "--surname adds the section that's worked out from the rows, and changes no
   drawn: Choices,
 ) with scenarios {
   choices = with_and_without_end(drawn)
-  with_parish(() => expect_plain_surname(rows, choices))
+  expect_plain_surname(rows, choices)
 }
 
 test "so it does when the earliest family is in doubt" (
@@ -2043,5 +1916,5 @@ test "so it does when the earliest family is in doubt" (
 ) with scenarios {
   choices = Choices { ..drawn, start: each(drawn.start, none), end: none }
   doubtful = NamedEntry { ..earliest, entry: Entry { ..earliest.entry, offset: 0, doubt: :mark } }
-  with_parish(() => expect_plain_surname(rows + [doubtful], choices))
+  expect_plain_surname(rows + [doubtful], choices)
 }
