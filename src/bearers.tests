@@ -19,7 +19,7 @@ test "a large family can still leave only a few" {
   expect shown([tally_of([1 << 56]), tally_of([0, 1])], 3) == "<0.0001%"
 }
 
-test "sure outcomes" {
+test "only a few bearers can be impossible, or certain" {
   expect shown([tally_of([1, 2, 2])], 3) == "100%"
   expect shown([tally_of([2]), tally_of([2])], 3) == "0%"
   expect shown([tally_of([0]), tally_of([1])], 3) == "0%"
@@ -40,7 +40,11 @@ test "the chance is the share of histories with only a few bearers" (parish: Par
 
 type Founders = Int where 2 <= it <= 4
 
-test "so it is for several founders" (parish: Parish, few: Few, founders: Founders) {
+test "with several founders, the chance of only a few is their share of histories" (
+  parish: Parish,
+  few: Few,
+  founders: Founders,
+) {
   counted = histories(parish, founders)
   var ways = Nat.zero()
   for count in counted.ways[1..].first_items(few) { ways = ways.add(count) }

@@ -10,7 +10,7 @@ test "the chance rises with each generation" {
   expect died_out(List.filled(3, tally_of([0, 1, 1, 2]))) == ["25.0000%", "39.0625%", "48.3459%"]
 }
 
-test "it doesn't fall when large families follow small ones" {
+test "the chance of having died out doesn't fall when large families follow small ones" {
   expect died_out([tally_of([0, 1, 1]), tally_of([9]), tally_of([0, 0]), tally_of([9])])
     == ["33.3333%", "33.3333%", "100%", "100%"]
 }

@@ -92,7 +92,7 @@ test "a fraction is given with just enough digits, and not with one fewer" (peri
   expect extinction(tallies, needed - 1) is none
 }
 
-test "one that will be too long is given up at once, however many digits are allowed" (
+test "a fraction that will be too long is given up at once, however many digits are allowed" (
   periods: Periods,
 ) {
   // With these families added, each generation about doubles the length, or more.

@@ -49,16 +49,16 @@ test "heirs in the last period come before any doubt" {
   expect followed([counted(1700, 1), :set_aside(1700, 2), :undated(4)]).ending == :with_heirs
 }
 
-test "a family that's set aside there, or undated, may carry the name on" {
+test "a family that's set aside in the last period, or undated, may carry the name on" {
   doubt = each(Namesake.set_aside(1759, 2), Namesake.undated(4))
   expect followed([counted(1700, 2), counted(1730, 0), doubt]).ending == :may_carry_on
 }
 
-test "one that's set aside in an earlier period doesn't" {
+test "a family that's set aside before the last period doesn't carry the name on" {
   expect followed([:set_aside(1699, 2), :set_aside(1729, 2), counted(1730, 0)]).ending == :no_heirs
 }
 
-test "unless it's before a start that wasn't given, and the name ends in the first period" {
+test "a family before a start that wasn't given may carry on a name that ends in the first period" {
   (year, ending) = each((1729, Ending.may_carry_on), (1730, Ending.no_heirs))
   name = followed([:set_aside(1699, 2), counted(year, 0), :set_aside(0, 4)], is_start_given: false)
   expect name.early_lines == [2, 4] and name.founders() == 1 and name.ending == ending

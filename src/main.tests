@@ -35,7 +35,7 @@ fn run_on_file(rows: [u8], arguments: Str = "") -> CommandResult {
   run_line("parish.csv {arguments}", files: [("parish.csv", rows)])
 }
 
-test "the whole report" with scenarios {
+test "a file and standard input each give the whole report" with scenarios {
   expected = """
     The name passes to: sons
     7 families: 6 counted, 1 set aside
@@ -207,7 +207,7 @@ test "every column that's named as heirs is counted once, or the run is refused"
   }
 }
 
-test "for any other option, the last one counts" with scenarios {
+test "the last value counts for a repeated option that takes a number" with scenarios {
   last = "-g 2 --few 1 --start 1705 --period-years 20 --survival 50 --digits 1"
   expect run_on_file(
     parish,
@@ -419,7 +419,7 @@ test "each filled line is the header or a family, or is listed as joined" (
     }
 }
 
-test "a name can't stop the report or control the terminal" with scenarios {
+test "a family's name can't stop the report or control the terminal" with scenarios {
   expect run_on_file(latin1).stdout.contains("M\u{fffd}ller")
   expect run_on("family,year,sons\nA\u{1b}[2J,1700,?\n").stdout.contains("A\u{fffd}[2J")
 }
@@ -453,7 +453,7 @@ test "a heading that may be the complete mark stops the run, and is quoted" with
   }
 }
 
-test "beside the complete column, such a heading is ignored" with scenarios {
+test "beside the complete column, another heading with that word is ignored" with scenarios {
   rows = """
     family,year,sons,Date completed,Complete?
     Ash,1700,0,May,no
@@ -497,13 +497,13 @@ test "too many generations or bearers are refused, with the limit" with scenario
   expect run_on_file(parish, "-g 1900") == past_limit("--generations", 100)
 }
 
-test "so is any other value that they don't allow" with scenarios {
+test "any wrong value of --generations or --few is refused, with the limit" with scenarios {
   value = each("0", "-1", "10000000000", "99999999999999999999", "1.5", "five", "''")
   expect run_line("- --generations {value}") == past_limit("--generations", 100)
   expect run_line("- --few {value}") == past_limit("--few", 50)
 }
 
-test "the limits themselves are allowed" with scenarios {
+test "100 generations and 50 bearers are allowed" with scenarios {
   expect run_on_file(parish, "-g 100").stdout.contains("\n       100  1730-1759*  ")
   expect run_on_file(parish, "--few 50").stdout.contains("  1-50 bearers  ")
 }
@@ -664,7 +664,7 @@ test "undated families of the name are listed, and may carry it on" with scenari
   expect run_on(rows, "--surname ash -g 2 --few 1") == CommandResult { stdout: expected }
 }
 
-test "a name that has slipped to another cell may carry it on too" with scenarios {
+test "a family whose name has slipped to another cell may carry the name on" with scenarios {
   rows = """
     family,surname,year,sons
     John,Ash,1700,0
@@ -827,7 +827,7 @@ test "a name that's in no period is refused after the other sections" with scena
   }
 }
 
-test "so is one with a generation in a gap" with scenarios {
+test "a name with a generation in a gap is refused after the other sections" with scenarios {
   rows = """
     family,year,sons
     Dunn,1700,0
@@ -880,7 +880,7 @@ test "two surname columns stop a run that follows a name" with scenarios {
   }
 }
 
-test "the other refusals come before the name's" with scenarios {
+test "a refusal of the file or the forecast comes before the name's" with scenarios {
   arguments = each("--period-years 10", "--start 1800", "--heirs boys")
   expect run_on_file(parish, "{arguments} --surname Yew") == run_on_file(parish, arguments)
 }
@@ -931,8 +931,7 @@ test "--end leaves later families out of the tallies, and keeps its own year" wi
   expect run_on(rows, "--end 1789 -g 4") == CommandResult { stdout: expected }
 }
 
-test "the summary ends with those that are too late, after those that are too early"
-    with scenarios {
+test "the summary gives the families that are too early, and then those too late" with scenarios {
   rows = """
     family,year,sons
     Old Yew,1690,3
@@ -1202,7 +1201,7 @@ test "families that mention the name without bearing it are listed" with scenari
   expect run_on(rows, "--surname Ash -g 2") == CommandResult { stdout: expected }
 }
 
-test "they're listed even if no family bears it" with scenarios {
+test "mentions are listed even if the name is in no period" with scenarios {
   rows = "family,year,sons\nJo Ash jun.,1700,1\nAl Ash,?,2\n"
   expect run_on(rows, "--surname Ash") == CommandResult {
     exit_code: 1,
@@ -1292,7 +1291,7 @@ test "an accented name is refused in a file that has lost letters" with scenario
     == CommandResult { exit_code: 1, stdout: expected, stderr: not_utf8 }
 }
 
-test "so it is in a file that isn't UTF-8, and isn't said to have no families" with scenarios {
+test "in a file that isn't UTF-8, an accented name is refused for lost letters" with scenarios {
   expect run_on_file(latin1, "--surname Müller")
     == CommandResult { exit_code: 1, stdout: run_on_file(latin1).stdout, stderr: not_utf8 }
 }
@@ -1373,7 +1372,7 @@ test "an incomplete family before the first period is listed, and may carry the 
   expect run_on(rows, "--surname Ash -g 2") == CommandResult { stdout: expected }
 }
 
-test "it doesn't change the last line if the name is recorded after the first period"
+test "an early family doesn't carry on a name that's recorded after the first period"
     with scenarios {
   rows = """
     family,year,sons
@@ -1416,7 +1415,7 @@ test "it doesn't change the last line if the name is recorded after the first pe
   expect run_on(rows, "--surname Ash -g 2") == CommandResult { stdout: expected }
 }
 
-test "the undated come first, then the early, and then the mentioned" with scenarios {
+test "the name's lists give the undated, then the early, and then the mentioned" with scenarios {
   rows = """
     family,surname,year,sons
     Pat O'Neil,,1698,?
@@ -1514,7 +1513,7 @@ test "a second header in another order stops the run" with scenarios {
   expect run_on(rows, "-g 2") == CommandResult { exit_code: 1, stderr: other_header(3) }
 }
 
-test "one that's the same as the first is set aside" with scenarios {
+test "a second header that's the same as the first is set aside" with scenarios {
   rows = """
     family,year,sons,daughters
     Jo Ash,1700,2,0
@@ -1909,7 +1908,7 @@ test "--surname adds the section that's worked out from the rows, and changes no
   expect_plain_surname(rows, choices)
 }
 
-test "so it does when the earliest family is in doubt" (
+test "--surname adds the section that's worked out from rows whose earliest is in doubt" (
   earliest: NamedEntry,
   rows: NamedEntries,
   drawn: Choices,

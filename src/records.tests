@@ -65,7 +65,7 @@ test "a column of heirs isn't taken for the mark, and doesn't excuse another" {
   ]) fails HeaderError.unclear_mark("completed")
 }
 
-test "a mark under any other heading isn't seen" {
+test "a mark isn't seen under a heading without the word complete" {
   heading = each("checked", "completion", "comp 2 lete")
   expect read("family,year,sons,{heading}\nAsh,1700,0,no\n", ["sons"])
     == Records { families: [Family { year: 1700, heirs: 0 }] }
@@ -162,7 +162,7 @@ test "ditto marks don't hide a family" {
   expect read(header + rows, ["sons"]) fails StrayQuote { line: 2 }
 }
 
-test "nor does one in the header, or between tabs" {
+test "a ditto mark in the header, or between tabs, doesn't hide a family" {
   expect read("family,year,sons,\"\nAsh,1700,2,\"\nElm,1701,0,\n", ["sons"]) fails StrayQuote {
     line: 1,
   }
@@ -170,7 +170,7 @@ test "nor does one in the header, or between tabs" {
   expect read("family\tyear\tsons\nAsh\t\"\t2\nElm\t\"\t0\n", ["sons"]) fails StrayQuote { line: 2 }
 }
 
-test "nor does a stray quote with words beside it" {
+test "a stray quote with words beside it doesn't hide a family" {
   rows = each(
     "Ash,1700,2,\"see below\nBirch,1701,0,\nCole,1702,?,\nDunn,1703,0,as above\"\n",
     "Ash,1700,2,\" twins\nBirch,1701,0,\"\n",
@@ -277,7 +277,7 @@ test "the first header that differs is refused, by its line" {
   expect read(text, ["söhne"]) fails OtherHeader { line: 6 }
 }
 
-test "case, outer spaces and a byte-order mark don't make it differ" {
+test "case, outer spaces and a byte-order mark don't make a later header differ" {
   first = each("", "\u{feff}")
   second = each("", "\u{feff}", "\u{feff} ", " \u{feff}")
   text = "{first}{wide_header}{second}Family, YEAR\u{a0},SÖHNE,\"complete?\",notes\nAsh,1700,1,y,\n"
@@ -285,7 +285,7 @@ test "case, outer spaces and a byte-order mark don't make it differ" {
   expect records.families.size == 1 and records.set_aside.map(family => family.line) == [2]
 }
 
-test "a row isn't a header unless it has both cells" {
+test "a later row isn't a header unless one cell is family and another is year" {
   row = each("family,1700,1,y,", "Ash,1700,1,y,year", "Ash family,1700,1,y,year")
   expect read(wide_header + row, ["söhne"])
     == Records { families: [Family { year: 1700, heirs: 1 }] }
@@ -318,7 +318,7 @@ test "a family cell bears the name if it's a spelling, or ends with a space and 
   expect is_namesake("family", name, ["Ash", "ashe", "de la Mare", "Müller"])
 }
 
-test "no other family cell does" {
+test "a family cell that only resembles or contains a spelling doesn't bear the name" {
   name = each("", "John Nash", "Ash Birch", "Ashe", "Smith-Ash", `"Ash, John"`, "la Mare", "Muller")
   expect not is_namesake("family", name, ["Ash", "de la Mare", "Müller"])
 }
@@ -343,7 +343,7 @@ test "in a row with the wrong number of cells, any cell may bear the name" {
     == [:undated(2)]
 }
 
-test "but only if it's a spelling, or ends with a space and one" {
+test "a slipped cell only bears the name if it's a spelling, or ends with a space and one" {
   row = each(
     "Ned, son of Jo Nash,Nash,1731,1",
     "Ned,Ash Birch,1731",
@@ -353,7 +353,7 @@ test "but only if it's a spelling, or ends with a space and one" {
   expect read("family,surname,year,sons\n{row}\n", ["sons"], ["Ash"]).namesakes.is_empty()
 }
 
-test "in a row of the right width, the other cells aren't searched" {
+test "in a row of the right width, only the family and surname cells may bear the name" {
   row = each("Ned,1731,1,Jo Ash", "Ned,1731,?,Ash", "Ned,Ash,1,")
   expect read("family,year,sons,witness\n{row}\n", ["sons"], ["Ash"]).namesakes.is_empty()
 }
