@@ -1,7 +1,7 @@
 // These tests run the real main on a simulated machine.
 import server/scenarios { CommandResult, run_command }
 
-const parish = """
+pub const parish = """
   family,year,sons,daughters
   Ash,1700,0,2
   Birch,1710,1,0
@@ -12,7 +12,7 @@ const parish = """
   Gale,1759,2,?
   """
 
-const latin1: List<u8> = concat(["family,year,sons\nM", [0xfc], "ller,1700,?\nAsh,1700,1\n"])
+pub const latin1: List<u8> = concat(["family,year,sons\nM", [0xfc], "ller,1700,?\nAsh,1700,1\n"])
 
 // Takes the whole command line. Each run gets a new machine, which has just these files.
 pub fn run_line(arguments: Str, input: [u8] = [], files: [(Str, [u8])] = []) -> CommandResult {
@@ -527,369 +527,6 @@ test "a wrong command line exits with 2" with scenarios {
   expect outcome.exit_code == 2 and outcome.stdout == ""
 }
 
-test "the name's section comes last, with its record and its chances" with scenarios {
-  rows = """
-    family,year,sons
-    John Ash,1700,1
-    Tom Nash,1705,2
-    Will ASHE,1710,0
-    Ash Birch,1720,1
-    Peter Ash,1731,0
-    Sam Nash,1740,2
-    """
-  expected = """
-    The name passes to: sons
-    6 families: 6 counted, 0 set aside
-
-    Families by number of heirs
-    Period     Families  0  1  2
-    1700-1729         4  1  2  1
-    1730-1759         2  1  0  1
-
-    One founder's line, if families are independent
-    Generation  Period      Died out  1-3 bearers  Founders for 95% survival
-             1  1700-1729   25.0000%     75.0000%                          3
-             2  1730-1759   56.2500%     37.5000%                          6
-             3  1730-1759*  66.0156%     20.3125%                          8
-    * No complete family is this late, so the last period is used again.
-
-    Exact chance of having died out
-    Generation 1: 1/4
-    Generation 2: 9/16
-    Generation 3: 169/256
-
-    The name Ash / Ashe, from 2 founding families
-    Generation  Period      Families  Heirs  Died out  1-3 bearers
-             1  1700-1729          2      1   6.2500%     87.5000%
-             2  1730-1759          1      0  31.6406%     42.1875%
-             3  1760-1789*         -      -  43.5806%     26.8188%
-    * No complete family is this late, so the last period is used again.
-    Mentioned, but not taken as the name, at lines: 5
-    Last recorded in 1730-1759, with no heirs.
-
-    """
-  expect run_on(rows, "--surname Ash,Ashe -g 3") == CommandResult { stdout: expected }
-}
-
-test "the founders are in the name's first period, even those that are set aside" with scenarios {
-  rows = """
-    family,year,sons,complete
-    Dunn,1700,2,yes
-    Elm,1730,0,yes
-    Hal Cole,1735,1,yes
-    Ned Cole,1740,3,no
-    Dunn,1745,2,yes
-    Jo Cole,1760,0,yes
-    Al Cole,1765,?,yes
-    Dunn,1770,1,yes
-    """
-  expected = """
-    The name passes to: sons
-    8 families: 6 counted, 2 set aside
-
-    Set aside as incomplete
-    Line  Family    Why
-       5  Ned Cole  complete is "no", not yes
-       8  Al Cole   sons is "?", not a count
-
-    Families by number of heirs
-    Period     Families  0  1  2
-    1700-1729         1  0  0  1
-    1730-1759         3  1  1  1
-    1760-1789         2  1  1  0
-
-    One founder's line, if families are independent
-    Generation  Period     Died out  1-3 bearers  Founders for 95% survival
-             1  1700-1729        0%         100%                          1
-             2  1730-1759  11.1111%     77.7778%                          2
-
-    Exact chance of having died out
-    Generation 1: 0
-    Generation 2: 1/9
-
-    The name Cole, from 2 founding families
-    Generation  Period     Families  Heirs  Died out  1-3 bearers
-             1  1730-1759         2     1+  11.1111%     77.7778%
-             2  1760-1789         2     0+  34.0278%     65.2778%
-    Last recorded in 1760-1789, but incomplete records may carry it on.
-
-    """
-  expect run_on(rows, "--surname Cole -g 2") == CommandResult { stdout: expected }
-}
-
-test "undated families of the name are listed, and may carry it on" with scenarios {
-  rows = """
-    family,year,sons
-    Ash,1700,0
-    Dunn,1710,2
-    Jo Ash,c.1720,1
-    Elm,?,1
-    Al Ash,1725
-    """
-  expected = """
-    The name passes to: sons
-    5 families: 2 counted, 3 set aside
-
-    Set aside as incomplete
-    Line  Family  Why
-       4  Jo Ash  year is "c.1720", not a year
-       5  Elm     year is "?", not a year
-       6  Al Ash  the row has 2 cells, and the header has 3
-
-    Families by number of heirs
-    Period     Families  0  2
-    1700-1729         2  1  1
-
-    One founder's line, if families are independent
-    Generation  Period      Died out  1 bearer  Founders for 95% survival
-             1  1700-1729   50.0000%        0%                          5
-             2  1700-1729*  62.5000%        0%                          7
-    * No complete family is this late, so the last period is used again.
-
-    Exact chance of having died out
-    Generation 1: 1/2
-    Generation 2: 5/8
-
-    The name ash, from 1 founding family
-    Generation  Period      Families  Heirs  Died out  1 bearer
-             1  1700-1729          1      0  50.0000%        0%
-             2  1730-1759*         -      -  62.5000%        0%
-    * No complete family is this late, so the last period is used again.
-    Undated, so in no period, at lines: 4, 6
-    Last recorded in 1700-1729, but incomplete records may carry it on.
-
-    """
-  expect run_on(rows, "--surname ash -g 2 --few 1") == CommandResult { stdout: expected }
-}
-
-test "a family whose name has slipped to another cell may carry the name on" with scenarios {
-  rows = """
-    family,surname,year,sons
-    John,Ash,1700,0
-    Tom,Oak,1705,2
-    Will, the younger,Ash,1730,3
-    Ned, son of Jo Nash,Nash,1731,1
-    """
-  expected = """
-    The name passes to: sons
-    4 families: 2 counted, 2 set aside
-
-    Set aside as incomplete
-    Line  Family  Why
-       4  Will    the row has 5 cells, and the header has 4
-       5  Ned     the row has 5 cells, and the header has 4
-
-    Families by number of heirs
-    Period     Families  0  2
-    1700-1729         2  1  1
-
-    One founder's line, if families are independent
-    Generation  Period     Died out  1-3 bearers  Founders for 95% survival
-             1  1700-1729  50.0000%     50.0000%                          5
-
-    Exact chance of having died out
-    Generation 1: 1/2
-
-    The name Ash, from 1 founding family
-    Generation  Period     Families  Heirs  Died out  1-3 bearers
-             1  1700-1729         1      0  50.0000%     50.0000%
-    Undated, so in no period, at lines: 4
-    Last recorded in 1700-1729, but incomplete records may carry it on.
-
-    """
-  expect run_on(rows, "--surname Ash -g 1") == CommandResult { stdout: expected }
-}
-
-test "each --surname adds spellings, and a surname column comes before the family's"
-    with scenarios {
-  rows = """
-    family,Surname,year,sons,daughters
-    "de la Mare, John",de la Mare,1700,1,0
-    Hugh de la Mare,,1705,1,1
-    Ann Delamare,Birch,1710,0,0
-    Tom,DELAMARE,1715,0,1
-    Dunn,,1730,1,0
-    Will,Delamare,1760,0,1
-    """
-  expected = """
-    The name passes to: sons + daughters
-    6 families: 6 counted, 0 set aside
-
-    Families by number of heirs
-    Period     Families  0  1  2
-    1700-1729         4  1  2  1
-    1730-1759         1  0  1  0
-    1760-1789         1  0  1  0
-
-    One founder's line, if families are independent
-    Generation  Period     Died out  1-2 bearers  Founders for 95% survival
-             1  1700-1729  25.0000%     75.0000%                          3
-             2  1730-1759  25.0000%     75.0000%                          3
-
-    Exact chance of having died out
-    Generation 1: 1/4
-    Generation 2: 1/4
-
-    The name de la Mare / Delamare, from 3 founding families
-    Generation  Period     Families  Heirs  Died out  1-2 bearers
-             1  1700-1729         3      4   1.5625%     32.8125%
-             2  1730-1759         0      0   1.5625%     32.8125%
-    Mentioned, but not taken as the name, at lines: 4
-    Last recorded in 1760-1789, with heirs.
-
-    """
-  expect run_on(
-    rows,
-    "--surname 'de la Mare' --surname ' Delamare' --heirs sons,daughters -g 2 --few 2",
-  ) == CommandResult { stdout: expected }
-}
-
-test "a family that's set aside is in its period past the records, and an early one is in none"
-    with scenarios {
-  rows = """
-    family,year,sons
-    Ash,1690,2
-    Ash,1700,0
-    Dunn,1710,2
-    Elm,1715,1
-    Ash,1765,?
-    """
-  expected = """
-    The name passes to: sons
-    5 families: 3 counted, 1 set aside, 1 left out as earlier than 1700
-
-    Set aside as incomplete
-    Line  Family  Why
-       6  Ash     sons is "?", not a count
-
-    Families by number of heirs
-    Period     Families  0  1  2
-    1700-1729         3  1  1  1
-
-    One founder's line, if families are independent
-    Generation  Period      Died out  1-3 bearers  Founders for 95% survival
-             1  1700-1729   33.3333%     66.6667%                          3
-             2  1700-1729*  48.1481%     48.1481%                          5
-             3  1700-1729*  57.1102%     35.3909%                          6
-    * No complete family is this late, so the last period is used again.
-
-    Exact chance of having died out
-    Generation 1: 1/3
-    Generation 2: 13/27
-    Generation 3: 1249/2187
-
-    The name Ash, from 1 founding family
-    Generation  Period      Families  Heirs  Died out  1-3 bearers
-             1  1700-1729          1      0  33.3333%     66.6667%
-             2  1730-1759*         -      -  48.1481%     48.1481%
-             3  1760-1789*         1     0+  57.1102%     35.3909%
-    * No complete family is this late, so the last period is used again.
-    Last recorded in 1760-1789, but incomplete records may carry it on.
-
-    """
-  expect run_on(rows, "--surname Ash --start 1700 -g 3") == CommandResult { stdout: expected }
-}
-
-test "a name that's in no period is refused after the other sections" with scenarios {
-  rows = """
-    family,year,sons
-    Ash,1690,2
-    Nash,1700,0
-    Dunn,1710,2
-    Ash,?,1
-    """
-  expected = """
-    The name passes to: sons
-    4 families: 2 counted, 1 set aside, 1 left out as earlier than 1700
-
-    Set aside as incomplete
-    Line  Family  Why
-       5  Ash     year is "?", not a year
-
-    Families by number of heirs
-    Period     Families  0  2
-    1700-1729         2  1  1
-
-    One founder's line, if families are independent
-    Generation  Period     Died out  1-3 bearers  Founders for 95% survival
-             1  1700-1729  50.0000%     50.0000%                          5
-
-    Exact chance of having died out
-    Generation 1: 1/2
-
-    """
-  expect run_on(rows, "--surname Ash --start 1700 -g 1") == CommandResult {
-    exit_code: 1,
-    stdout: expected,
-    stderr: "surname-odds: no period has a family of the name Ash. Undated, so in no period, at lines: 5\n",
-  }
-}
-
-test "a name with a generation in a gap is refused after the other sections" with scenarios {
-  rows = """
-    family,year,sons
-    Dunn,1700,0
-    Elm,1705,2
-    Ash,1730,1
-    Dunn,1790,2
-    """
-  expected = """
-    The name passes to: sons
-    4 families: 4 counted, 0 set aside
-
-    Families by number of heirs
-    Period     Families  0  1  2
-    1700-1729         2  1  0  1
-    1730-1759         1  0  1  0
-    1760-1789      none
-    1790-1819         1  0  0  1
-
-    One founder's line, if families are independent
-    Generation  Period     Died out  1-3 bearers  Founders for 95% survival
-             1  1700-1729  50.0000%     50.0000%                          5
-             2  1730-1759  50.0000%     50.0000%                          5
-
-    Exact chance of having died out
-    Generation 1: 1/2
-    Generation 2: 1/2
-
-    """
-  expect run_on(rows, "--surname Ash -g 2") == CommandResult {
-    exit_code: 1,
-    stdout: expected,
-    stderr: "surname-odds: no complete family is in 1760-1789. Try a longer --period-years, a later --start or fewer --generations\n",
-  }
-}
-
-test "an empty spelling is a wrong option" with scenarios {
-  names = each("Ash,", "''", "'Ash, ,Ashe'", "Ash --surname '\u{a0}'")
-  expect run_on("family,year,sons\nAsh,1700,1\n", "--surname {names}") == CommandResult {
-    exit_code: 2,
-    stderr: "surname-odds: --surname: a spelling can't be empty (see --help)\n",
-  }
-}
-
-test "two surname columns stop a run that follows a name" with scenarios {
-  rows = "family,year,sons,surname,Surname\nAsh,1700,1,,\n"
-  expect run_on(rows).exit_code == 0
-  expect run_on(rows, "--surname Ash") == CommandResult {
-    exit_code: 1,
-    stderr: "surname-odds: the first row has two columns called surname\n",
-  }
-}
-
-test "a refusal of the file or the forecast comes before the name's" with scenarios {
-  arguments = each("--period-years 10", "--start 1800", "--heirs boys")
-  expect run_on_file(parish, "{arguments} --surname Yew") == run_on_file(parish, arguments)
-}
-
-test "a spelling is shown as it was typed, but can't control the terminal" with scenarios {
-  expect run_on_file(parish, "--surname 'ASH, Ash,A\u{1b}[2J'").stdout
-    .contains("\nThe name ASH / Ash / A\u{fffd}[2J, from 1 founding family\n")
-  expect run_on_file(parish, "--surname 'Müller, A\u{1b}[2J'").stderr
-    == "surname-odds: no period has a family of the name Müller / A\\x1b[2J\n"
-}
-
 test "--end leaves later families out of the tallies, and keeps its own year" with scenarios {
   rows = """
     family,year,sons
@@ -1151,350 +788,6 @@ test "a name's families after --end are in its record, but not in the tallies" w
     Last recorded in 1760-1789, with heirs.
 
     """)
-}
-
-test "families that mention the name without bearing it are listed" with scenarios {
-  rows = """
-    family,year,sons
-    Jo Ash,1700,0
-    Al Elm,1710,2
-    Jo Ash jun.,1730,3
-    Tom Ash & Mary Elm,1735,1
-    Ned Nash,1740,0
-    Sam Ashby,1741,1
-    "ASH, Will",1745,?
-    Hugh Ash 1750,2
-    """
-  expected = """
-    The name passes to: sons
-    8 families: 6 counted, 2 set aside
-
-    Set aside as incomplete
-    Line  Family         Why
-       8  ASH, Will      sons is "?", not a count
-       9  Hugh Ash 1750  the row has 2 cells, and the header has 3
-
-    Families by number of heirs
-    Period     Families  0  1  2  3
-    1700-1729         2  1  0  1  0
-    1730-1759         4  1  2  0  1
-
-    One founder's line, if families are independent
-    Generation  Period     Died out  1-3 bearers  Founders for 95% survival
-             1  1700-1729  50.0000%     50.0000%                          5
-             2  1730-1759  53.1250%     31.2500%                          5
-
-    Exact chance of having died out
-    Generation 1: 1/2
-    Generation 2: 17/32
-
-    The name Ash, from 1 founding family
-    Generation  Period     Families  Heirs  Died out  1-3 bearers
-             1  1700-1729         1      0  50.0000%     50.0000%
-             2  1730-1759         0      0  53.1250%     31.2500%
-    Mentioned, but not taken as the name, at lines: 4, 5, 8, 9
-    Last recorded in 1700-1729, with no heirs.
-
-    """
-  expect run_on(rows, "--surname Ash -g 2") == CommandResult { stdout: expected }
-}
-
-test "mentions are listed even if the name is in no period" with scenarios {
-  rows = "family,year,sons\nJo Ash jun.,1700,1\nAl Ash,?,2\n"
-  expect run_on(rows, "--surname Ash") == CommandResult {
-    exit_code: 1,
-    stdout: run_on(rows).stdout,
-    stderr: "surname-odds: no period has a family of the name Ash. Undated, so in no period, at lines: 3. Mentioned, but not taken as the name, at lines: 2\n",
-  }
-}
-
-// Two words are the same if they have the same `key`.
-table Word     | text: Str     | key: Str {
-  ash          | "Ash"         | "a"
-  shouted      | "ASH"         | "a"
-  nash         | "Nash"        | "x"
-  ashby        | "Ashby"       | "x"
-  accented     | "ASHÉ"        | "e"
-  loose_accent | "ashe\u{301}" | "e"
-  o            | "O"           | "o"
-  neil         | "neil"        | "n"
-}
-
-table Gap    | text: Str {
-  space      | " "
-  comma      | ", "
-  apostrophe | "’"
-  digit      | "2"
-}
-
-type Phrase = List<(Word, Gap)> where it.size <= 4
-type PhraseRows = List<PhraseRow> where it.size <= 6
-
-data PhraseRow { family: Phrase, surname: Phrase, notes: Phrase }
-
-// With a full stop at its end, no cell bears a name.
-fn cell_of(phrase: Phrase) -> Text {
-  "\"{phrase.map(((word, gap)) => "{word.text}{gap.text}").join("")}.\""
-}
-
-fn keys_of(phrase: Phrase) -> Text { phrase.map(((word, _)) => word.key).join("") }
-
-test "a family is listed just when its family or surname cell has a spelling's words" (
-  rows: PhraseRows,
-) with scenarios {
-  (spelling, keys) = each(("Ash", "a"), ("Ashé", "e"), ("O'Neil", "on"), ("Ash-Ash O", "aao"))
-  var text = "family,surname,notes,year,sons\nYew,,,1700,1\n", lines = List<Text>()
-  for at, row in rows {
-    text.add("{cell_of(row.family)},{cell_of(row.surname)},{cell_of(row.notes)},1700,0\n")
-    if keys_of(row.family).contains(keys) or keys_of(row.surname).contains(keys) {
-      lines.push("{at + 3}")
-    }
-  }
-
-  outcome = run_on(text, "-g 1 --surname \"Yew,2,{spelling}\"")
-  listed = outcome.stdout.lines()
-    .filter_map(line => line.strip_prefix("Mentioned, but not taken as the name, at lines: "))
-  expect outcome.exit_code == 0 and listed.join("\n") == lines.join(", ")
-}
-
-const not_utf8 = "surname-odds: some letters in the file can't be read, so families of the name may be missed. Save the file as UTF-8, and retype any letter that shows as \u{fffd}\n"
-
-test "an accented name is refused in a file that has lost letters" with scenarios {
-  rows = """
-    family,year,sons
-    Hugh Bronte,1700,0
-    Amos Bront\u{fffd},1705,2
-    Patrick Bront\u{fffd},1735,3
-    """
-  expected = """
-    The name passes to: sons
-    3 families: 3 counted, 0 set aside
-
-    Families by number of heirs
-    Period     Families  0  2  3
-    1700-1729         2  1  1  0
-    1730-1759         1  0  0  1
-
-    One founder's line, if families are independent
-    Generation  Period     Died out  1-3 bearers  Founders for 95% survival
-             1  1700-1729  50.0000%     50.0000%                          5
-             2  1730-1759  50.0000%           0%                          5
-
-    Exact chance of having died out
-    Generation 1: 1/2
-    Generation 2: 1/2
-
-    """
-  expect run_on(rows, "--surname Bronte,Brontë -g 2")
-    == CommandResult { exit_code: 1, stdout: expected, stderr: not_utf8 }
-}
-
-test "in a file that isn't UTF-8, an accented name is refused for lost letters" with scenarios {
-  expect run_on_file(latin1, "--surname Müller")
-    == CommandResult { exit_code: 1, stdout: run_on_file(latin1).stdout, stderr: not_utf8 }
-}
-
-table Letter   | bytes: [u8]        | is_lost: Bool {
-  plain        | [0x65]             | false
-  utf8         | [0xc3, 0xab]       | false
-  windows_1252 | [0xeb]             | true
-  cut_short    | [0xe2, 0x80]       | true
-  replaced     | [0xef, 0xbf, 0xbd] | true
-}
-
-test "a name is refused for lost letters just when they could be in it, wherever they are" (
-  heading: Letter,
-  name: Letter,
-  note: Letter,
-) with scenarios {
-  // Ash has a section, Elm runs into a gap, and Yew is in no period.
-  known = each("Ash", "Elm", "Yew")
-  (other, is_ascii) =
-    each(("Bronte", true), ("Bronte\u{a0}", true), ("Brontë", false), ("O’Neil", false))
-  rows = concat([
-    "family,year,sons,not",
-    heading.bytes,
-    "\nAsh,1700,1,\nElm,1730,1,\nZo",
-    name.bytes,
-    ",1790,1,",
-    note.bytes,
-  ])
-  outcome = run_on_file(rows, "-g 2 --surname '{known},{other}'")
-  if not is_ascii and (heading.is_lost or name.is_lost or note.is_lost) {
-    others = run_on_file(rows, "-g 2").stdout
-    expect outcome == CommandResult { exit_code: 1, stdout: others, stderr: not_utf8 }
-  } else {
-    expect outcome.exit_code == Int(known != "Ash") and outcome.stderr != not_utf8
-  }
-}
-
-test "an incomplete family before the first period is listed, and may carry the name on"
-    with scenarios {
-  rows = """
-    family,year,sons
-    John Ash,1700,?
-    Al Ash,1701,0
-    Zo\u{fffd} Elm,1702,2
-    """
-  expected = """
-    The name passes to: sons
-    3 families: 2 counted, 1 set aside
-
-    Set aside as incomplete
-    Line  Family    Why
-       2  John Ash  sons is "?", not a count
-
-    Families by number of heirs
-    Period     Families  0  2
-    1701-1730         2  1  1
-
-    One founder's line, if families are independent
-    Generation  Period      Died out  1-3 bearers  Founders for 95% survival
-             1  1701-1730   50.0000%     50.0000%                          5
-             2  1701-1730*  62.5000%     25.0000%                          7
-    * No complete family is this late, so the last period is used again.
-
-    Exact chance of having died out
-    Generation 1: 1/2
-    Generation 2: 5/8
-
-    The name Ash, from 1 founding family
-    Generation  Period      Families  Heirs  Died out  1-3 bearers
-             1  1701-1730          1      0  50.0000%     50.0000%
-             2  1731-1760*         -      -  62.5000%     25.0000%
-    * No complete family is this late, so the last period is used again.
-    Incomplete, and before the first period, at lines: 2
-    Last recorded in 1701-1730, but incomplete records may carry it on.
-
-    """
-  expect run_on(rows, "--surname Ash -g 2") == CommandResult { stdout: expected }
-}
-
-test "an early family doesn't carry on a name that's recorded after the first period"
-    with scenarios {
-  rows = """
-    family,year,sons
-    John Ash,1700,?
-    Al Ash,1701,1
-    Tom Elm,1702,0
-    Ed Ash,1735,0
-    Ned Elm,1740,2
-    """
-  expected = """
-    The name passes to: sons
-    5 families: 4 counted, 1 set aside
-
-    Set aside as incomplete
-    Line  Family    Why
-       2  John Ash  sons is "?", not a count
-
-    Families by number of heirs
-    Period     Families  0  1  2
-    1701-1730         2  1  1  0
-    1731-1760         2  1  0  1
-
-    One founder's line, if families are independent
-    Generation  Period     Died out  1-3 bearers  Founders for 95% survival
-             1  1701-1730  50.0000%     50.0000%                          5
-             2  1731-1760  75.0000%     25.0000%                         11
-
-    Exact chance of having died out
-    Generation 1: 1/2
-    Generation 2: 3/4
-
-    The name Ash, from 1 founding family
-    Generation  Period     Families  Heirs  Died out  1-3 bearers
-             1  1701-1730         1      1  50.0000%     50.0000%
-             2  1731-1760         1      0  75.0000%     25.0000%
-    Incomplete, and before the first period, at lines: 2
-    Last recorded in 1731-1760, with no heirs.
-
-    """
-  expect run_on(rows, "--surname Ash -g 2") == CommandResult { stdout: expected }
-}
-
-test "the name's lists give the undated, then the early, and then the mentioned" with scenarios {
-  rows = """
-    family,surname,year,sons
-    Pat O'Neil,,1698,?
-    Jo O'Neil,O'Neil,1700,0
-    Al Elm,Elm,1705,2
-    Con O'Neil,,c.1720,1
-    Al O’Neil,,1730,2
-    Ed O'Neil,do.,1735,0
-    Tim Neil,,1740,1
-    """
-  expected = """
-    The name passes to: sons
-    7 families: 5 counted, 2 set aside
-
-    Set aside as incomplete
-    Line  Family      Why
-       2  Pat O'Neil  sons is "?", not a count
-       5  Con O'Neil  year is "c.1720", not a year
-
-    Families by number of heirs
-    Period     Families  0  1  2
-    1700-1729         2  1  0  1
-    1730-1759         3  1  1  1
-
-    One founder's line, if families are independent
-    Generation  Period     Died out  1-3 bearers  Founders for 95% survival
-             1  1700-1729  50.0000%     50.0000%                          5
-             2  1730-1759  55.5556%     38.8889%                          6
-
-    Exact chance of having died out
-    Generation 1: 1/2
-    Generation 2: 5/9
-
-    The name O'Neil, from 1 founding family
-    Generation  Period     Families  Heirs  Died out  1-3 bearers
-             1  1700-1729         1      0  50.0000%     50.0000%
-             2  1730-1759         0      0  55.5556%     38.8889%
-    Undated, so in no period, at lines: 5
-    Incomplete, and before the first period, at lines: 2
-    Mentioned, but not taken as the name, at lines: 6, 7
-    Last recorded in 1700-1729, but incomplete records may carry it on.
-
-    """
-  expect run_on(rows, "--surname \"O'Neil\" -g 2") == CommandResult { stdout: expected }
-}
-
-test "a name that's only before the first period is refused, with a hint of --start"
-    with scenarios {
-  rows = """
-    family,year,sons
-    Jo Ash,1699,?
-    Al Elm,1700,3
-    """
-  expected = """
-    The name passes to: sons
-    2 families: 1 counted, 1 set aside
-
-    Set aside as incomplete
-    Line  Family  Why
-       2  Jo Ash  sons is "?", not a count
-
-    Families by number of heirs
-    Period     Families  3
-    1700-1729         1  1
-
-    One founder's line, if families are independent
-    Generation  Period      Died out  1-3 bearers  Founders for 95% survival
-             1  1700-1729         0%         100%                          1
-             2  1700-1729*        0%           0%                          1
-    * No complete family is this late, so the last period is used again.
-
-    Exact chance of having died out
-    Generation 1: 0
-    Generation 2: 0
-
-    """
-  expect run_on(rows, "--surname Ash -g 2") == CommandResult {
-    exit_code: 1,
-    stdout: expected,
-    stderr: "surname-odds: no period has a family of the name Ash. Incomplete, and before the first period, at lines: 2. Try --start, to begin the first period earlier\n",
-  }
 }
 
 fn other_header(line: Int) -> Text {
