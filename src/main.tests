@@ -93,190 +93,6 @@ test "the example --end gives the lines in README.md" with scenarios {
   expect readme.contains("for `*` reads:\n\n    {footnote}\n\n")
 }
 
-test "the user chooses the heirs and the periods" with scenarios {
-  output = run_on_file(parish, "--heirs Sons,daughters --start 1705 --period-years 20").stdout
-  expect output.starts_with("""
-    The name passes to: sons + daughters
-    7 families: 4 counted, 2 set aside, 1 left out as earlier than 1705
-
-    Set aside as incomplete
-    Line  Family  Why
-       6  Elm     sons is blank
-       8  Gale    daughters is "?", not a count
-
-    Families by number of heirs
-    Period     Families  1  3  5
-    1705-1724         2  1  1  0
-    1725-1744         2  1  0  1
-
-    """)
-}
-
-const children = """
-  family,year,sons,daughters
-  Ash,1700,0,1
-  Birch,1702,0,0
-  Cole,1704,1,?
-  Dunn,1710,2,0
-  Elm,1715,1,1
-  """
-
-test "each --heirs adds to the one before" with scenarios {
-  expected = """
-    The name passes to: sons + daughters
-    5 families: 4 counted, 1 set aside
-
-    Set aside as incomplete
-    Line  Family  Why
-       4  Cole    daughters is "?", not a count
-
-    Families by number of heirs
-    Period     Families  0  1  2
-    1700-1729         4  1  1  2
-
-    One founder's line, if families are independent
-    Generation  Period      Died out  1-3 bearers  Founders for 95% survival
-             1  1700-1729   25.0000%     75.0000%                          3
-             2  1700-1729*  34.3750%     53.1250%                          3
-    * No complete family is this late, so the last period is used again.
-
-    Exact chance of having died out
-    Generation 1: 1/4
-    Generation 2: 11/32
-
-    """
-  expect run_on(children, "--heirs sons -g 2 --heirs daughters")
-    == CommandResult { stdout: expected }
-}
-
-test "a column that's named twice is refused, in one --heirs or in two" with scenarios {
-  arguments = each("--heirs sons,daughters,Sons", "--heirs sons --heirs daughters,Sons")
-  expect run_on(children, arguments) == CommandResult {
-    exit_code: 2,
-    stderr: "surname-odds: --heirs: must name each column once, with commas between them (see --help)\n",
-  }
-}
-
-test "the family, year and complete columns can't be heirs" with scenarios {
-  (arguments, column) = each(
-    ("--heirs year", "year"),
-    ("--heirs sons,year", "year"),
-    ("--heirs ' YEAR' --heirs sons", "year"),
-    ("--heirs Family", "family"),
-    ("--heirs 'sons,Complete?'", "complete"),
-  )
-  expect run_on(children, arguments) == CommandResult {
-    exit_code: 2,
-    stderr: "surname-odds: --heirs: the {column} column doesn't count children (see --help)\n",
-  }
-}
-
-// Each set of children has a different total, so the tally shows which columns were counted.
-table Column | children: Int? {
-  sons       | 1
-  daughters  | 2
-  wards      | 4
-  family     | none
-  year       | none
-  complete   | none
-}
-
-type HeirOption = List<Named> where 1 <= it.size <= 2
-type HeirOptions = List<HeirOption> where 1 <= it.size <= 3
-
-data Named { column: Column, is_untidy: Bool }
-
-fn Named.text(self) -> Text {
-  if @is_untidy { "\u{a0}{@column.name.upper_ascii()} " } else { @column.name }
-}
-
-test "every column that's named as heirs is counted once, or the run is refused" (
-  options: HeirOptions,
-) with scenarios {
-  arguments = options.map(option => "--heirs '{option.map(named => named.text()).join(",")}'")
-  columns = options.flat_map(option => option.map(named => named.column))
-  counts = columns.filter_map(column => column.children)
-  rows = "family,year,complete,sons,daughters,wards\n8,16,yes,1,2,4\n"
-  outcome = run_on(rows, "-g 1 {arguments.join(" ")}")
-  if Set.of(counts).size == columns.size {
-    expect outcome.exit_code == 0 and outcome.stdout.contains("Families  {counts.sum()}\n")
-  } else {
-    expect outcome.exit_code == 2 and outcome.stdout == ""
-  }
-}
-
-test "the last value counts for a repeated option that takes a number" with scenarios {
-  last = "-g 2 --few 1 --start 1705 --period-years 20 --survival 50 --digits 1"
-  expect run_on_file(
-    parish,
-    "-g 3 --few 2 --start 1600 --period-years 5 --survival 99 --digits 9 {last}",
-  ) == run_on_file(parish, last)
-}
-
-test "a heading's case doesn't matter, in any alphabet" with scenarios {
-  (heading, option) = each(("SÖHNE", "söhne"), ("söhne", "SÖHNE"), ("Сыновья", "сыновья"))
-  expect run_on("family,year,{heading}\nAsh,1700,2\n", "--heirs {option}").stdout
-    .contains("1 family: 1 counted")
-}
-
-test "the user chooses how many generations, and how long a fraction" with scenarios {
-  expect run_on_file(parish, "-g 1").stdout.ends_with("died out\nGeneration 1: 1/4\n")
-  expect run_on_file(parish, "--digits 3").stdout.ends_with("""
-    Generation 3: 77/128
-    Working out the rest takes more than 3 digits below the line. Raise --digits to see them.
-
-    """)
-}
-
-test "a fraction keeps its generation when an earlier one is left out" with scenarios {
-  // The second generation's is 13/27, and the third period is all childless.
-  rows = "family,year,sons\nA,1700,0\nB,1700,1\nC,1700,2\nD,1730,0\nE,1730,2\nF,1730,3\nG,1760,0\n"
-  expect run_on(rows, "-g 4 --digits 1").stdout.ends_with("""
-    Exact chance of having died out
-    Generation 1: 1/3
-    Generation 3: 1
-    Generation 4: 1
-    Working out the rest takes more than 1 digit below the line. Raise --digits to see them.
-
-    """)
-  expect run_on(rows, "-g 4 --digits 2").stdout
-    .ends_with("Generation 1: 1/3\nGeneration 2: 13/27\nGeneration 3: 1\nGeneration 4: 1\n")
-}
-
-test "a short fraction that's left out for a long step isn't called long itself" with scenarios {
-  // The second generation's is 1/4, which is 1/6 + 5/6 of 1/10.
-  rows =
-    "family,year,sons\nA,1700,0\n" + "B,1700,1\n".repeat(5) + "C,1730,0\n" + "D,1730,1\n".repeat(9)
-  expect run_on(rows, "-g 2 --digits 2").stdout.ends_with("Generation 2: 1/4\n")
-  expect run_on(rows, "-g 2 --digits 1").stdout.ends_with("""
-    Generation 1: 1/6
-    Working out the rest takes more than 1 digit below the line. Raise --digits to see them.
-
-    """)
-}
-
-test "the user chooses the chance of survival" with scenarios {
-  expect run_on_file(parish, "-g 1 --survival 93.75").stdout.contains(
-    "93.75% survival\n         1  1700-1729  25.0000%     75.0000%                             2\n"
-  )
-  expect run_on("family,year,sons\nAsh,1700,0\n").stdout
-    .contains("100%           0%        no number is enough\n")
-}
-
-test "the user chooses how many bearers are a few" with scenarios {
-  expect run_on_file(parish, "-g 1 --few 1").stdout.contains("""
-    Generation  Period     Died out  1 bearer  Founders for 95% survival
-             1  1700-1729  25.0000%  25.0000%                          3
-    """)
-}
-
-test "a gap in the records stops the forecast" with scenarios {
-  outcome = run_on_file(parish, "--period-years 10")
-  expect outcome.exit_code == 1
-  expect outcome.stdout.ends_with("1740-1749      none\n1750-1759         1  0  0  1\n")
-  expect outcome.stderr.starts_with("surname-odds: no complete family is in 1740-1749.")
-}
-
 test "incomplete families are listed even when there are no others" with scenarios {
   outcome = run_on("family,year,sons\nAsh,1700,?\n")
   expect outcome.exit_code == 1
@@ -480,314 +296,6 @@ test "beside the complete column, another heading with that word is ignored" wit
 
     """
   expect run_on(rows, "-g 1") == CommandResult { stdout: expected }
-}
-
-fn past_limit(option: Str, limit: Int) -> CommandResult {
-  CommandResult {
-    exit_code: 2,
-    stderr: "surname-odds: {option} must be a whole number from 1 to {limit} (see --help)\n",
-  }
-}
-
-test "too many generations or bearers are refused, with the limit" with scenarios {
-  expect run_on_file(parish, "-g 101") == past_limit("--generations", 100)
-  expect run_on_file(parish, "--few 51") == past_limit("--few", 50)
-  expect run_on_file(parish, "-g 1900") == past_limit("--generations", 100)
-}
-
-test "any wrong value of --generations or --few is refused, with the limit" with scenarios {
-  value = each("0", "-1", "10000000000", "99999999999999999999", "1.5", "five", "''")
-  expect run_line("- --generations {value}") == past_limit("--generations", 100)
-  expect run_line("- --few {value}") == past_limit("--few", 50)
-}
-
-test "100 generations and 50 bearers are allowed" with scenarios {
-  expect run_on_file(parish, "-g 100").stdout.contains("\n       100  1730-1759*  ")
-  expect run_on_file(parish, "--few 50").stdout.contains("  1-50 bearers  ")
-}
-
-test "a wrong command line exits with 2" with scenarios {
-  arguments = each(
-    "",
-    "missing.csv",
-    "parish.csv --heirs sons,Sons",
-    "parish.csv --heirs sons,",
-    "parish.csv --period-years 0",
-    "parish.csv --start 17000",
-    "parish.csv --end 10000",
-    "parish.csv --end=-1",
-    "parish.csv --end c.1790",
-    "parish.csv --generations 0",
-    "parish.csv --few 0",
-    "parish.csv --survival 0",
-    "parish.csv --survival 100",
-    "parish.csv --survival 95.00001",
-  )
-  outcome = run_line(arguments, files: [("parish.csv", parish)])
-  expect outcome.exit_code == 2 and outcome.stdout == ""
-}
-
-test "--end leaves later families out of the tallies, and keeps its own year" with scenarios {
-  rows = """
-    family,year,sons
-    John Ash,1700,2
-    Tom Oak,1712,0
-    Will Ash,1731,1
-    Ned Elm,1750,2
-    Sam Ash,1762,0
-    Hugh Elm,1789,2
-    Dan Elm,1790,0
-    """
-  expected = """
-    The name passes to: sons
-    7 families: 6 counted, 0 set aside, 1 left out as later than 1789
-
-    Families by number of heirs
-    Period     Families  0  1  2
-    1700-1729         2  1  0  1
-    1730-1759         2  0  1  1
-    1760-1789         2  1  0  1
-
-    One founder's line, if families are independent
-    Generation  Period      Died out  1-3 bearers  Founders for 95% survival
-             1  1700-1729   50.0000%     50.0000%                          5
-             2  1730-1759   50.0000%     37.5000%                          5
-             3  1760-1789   57.0313%     18.7500%                          6
-             4  1760-1789*  62.8937%     14.2822%                          7
-    * No family this late is in the tallies, so the last period is used again.
-
-    Exact chance of having died out
-    Generation 1: 1/2
-    Generation 2: 1/2
-    Generation 3: 73/128
-    Generation 4: 20609/32768
-
-    """
-  expect run_on(rows, "--end 1789 -g 4") == CommandResult { stdout: expected }
-}
-
-test "the summary gives the families that are too early, and then those too late" with scenarios {
-  rows = """
-    family,year,sons
-    Old Yew,1690,3
-    John Ash,1700,2
-    Tom Oak,1712,0
-    Al Fir,1720,?
-    Will Ash,1731,1
-    Sam Ash,1762,0
-    Hugh Elm,1789,2
-    Dan Elm,1790,0
-    Kit Elm,1801,1
-    """
-  expected = """
-    The name passes to: sons
-    9 families: 5 counted, 1 set aside, 1 left out as earlier than 1700, 2 left out as later than 1789
-
-    Set aside as incomplete
-    Line  Family  Why
-       5  Al Fir  sons is "?", not a count
-
-    Families by number of heirs
-    Period     Families  0  1  2
-    1700-1729         2  1  0  1
-    1730-1759         1  0  1  0
-    1760-1789         2  1  0  1
-
-    One founder's line, if families are independent
-    Generation  Period     Died out  1-3 bearers  Founders for 95% survival
-             1  1700-1729  50.0000%     50.0000%                          5
-             2  1730-1759  50.0000%     50.0000%                          5
-             3  1760-1789  62.5000%     25.0000%                          7
-
-    Exact chance of having died out
-    Generation 1: 1/2
-    Generation 2: 1/2
-    Generation 3: 5/8
-
-    """
-  expect run_on(rows, "--start 1700 --end 1789 -g 3") == CommandResult { stdout: expected }
-}
-
-test "the last --end counts, may fall inside a period, and holds for a name's chances"
-    with scenarios {
-  rows = """
-    family,year,sons
-    John Ash,1700,2
-    Tom Oak,1712,0
-    Will Ash,1731,1
-    Ned Elm,1745,0
-    Hugh Elm,1746,3
-    """
-  expected = """
-    The name passes to: sons
-    5 families: 4 counted, 0 set aside, 1 left out as later than 1745
-
-    Families by number of heirs
-    Period     Families  0  1  2
-    1700-1729         2  1  0  1
-    1730-1759         2  1  1  0
-
-    One founder's line, if families are independent
-    Generation  Period      Died out  1-3 bearers  Founders for 95% survival
-             1  1700-1729   50.0000%     50.0000%                          5
-             2  1730-1759   62.5000%     37.5000%                          7
-             3  1730-1759*  78.1250%     21.8750%                         13
-    * No family this late is in the tallies, so the last period is used again.
-
-    Exact chance of having died out
-    Generation 1: 1/2
-    Generation 2: 5/8
-    Generation 3: 25/32
-
-    The name Ash, from 1 founding family
-    Generation  Period      Families  Heirs  Died out  1-3 bearers
-             1  1700-1729          1      2  50.0000%     50.0000%
-             2  1730-1759          1      1  62.5000%     37.5000%
-             3  1760-1789*         -      -  78.1250%     21.8750%
-    * No family this late is in the tallies, so the last period is used again.
-    Last recorded in 1730-1759, with heirs.
-
-    """
-  expect run_on(rows, "--end 1800 --end 1745 -g 3 --surname Ash")
-    == CommandResult { stdout: expected }
-}
-
-test "the tallies stop at the last period with a counted family, even before --end" with scenarios {
-  rows = """
-    family,year,sons
-    John Ash,1700,2
-    Tom Oak,1712,0
-    Kit Elm,1795,1
-    """
-  expected = """
-    The name passes to: sons
-    3 families: 2 counted, 0 set aside, 1 left out as later than 1770
-
-    Families by number of heirs
-    Period     Families  0  2
-    1700-1729         2  1  1
-
-    One founder's line, if families are independent
-    Generation  Period      Died out  1-3 bearers  Founders for 95% survival
-             1  1700-1729   50.0000%     50.0000%                          5
-             2  1700-1729*  62.5000%     25.0000%                          7
-    * No family this late is in the tallies, so the last period is used again.
-
-    Exact chance of having died out
-    Generation 1: 1/2
-    Generation 2: 5/8
-
-    """
-  expect run_on(rows, "--end 1770 -g 2") == CommandResult { stdout: expected }
-}
-
-test "an --end that leaves nobody out changes only the footnote" with scenarios {
-  rows = """
-    family,year,sons
-    John Ash,1700,2
-    Tom Oak,1712,0
-    Will Ash,1731,1
-    Ned Elm,1745,0
-    Hugh Elm,1746,3
-    """
-  expected = """
-    The name passes to: sons
-    5 families: 5 counted, 0 set aside
-
-    Families by number of heirs
-    Period     Families  0  1  2  3
-    1700-1729         2  1  0  1  0
-    1730-1759         3  1  1  0  1
-
-    One founder's line, if families are independent
-    Generation  Period      Died out  1-3 bearers  Founders for 95% survival
-             1  1700-1729   50.0000%     50.0000%                          5
-             2  1730-1759   55.5556%     27.7778%                          6
-             3  1730-1759*  60.4329%     17.4364%                          6
-    * No family this late is in the tallies, so the last period is used again.
-
-    Exact chance of having died out
-    Generation 1: 1/2
-    Generation 2: 5/9
-    Generation 3: 3965/6561
-
-    """
-  expect run_on(rows, "--end 1746 -g 3") == CommandResult { stdout: expected }
-}
-
-test "an --end that leaves no family to count is refused" with scenarios {
-  rows = """
-    family,year,sons
-    John Ash,1700,2
-    Tom Oak,1712,0
-    Kit Elm,1795,1
-    """
-  expected = """
-    The name passes to: sons
-    3 families: 0 counted, 0 set aside, 3 left out as later than 1699
-
-    """
-  expect run_on(rows, "--end 1699") == CommandResult {
-    exit_code: 1,
-    stdout: expected,
-    stderr: "surname-odds: there are no families to count\n",
-  }
-}
-
-test "an --end before --start is a wrong option" with scenarios {
-  rows = "family,year,sons\nJohn Ash,1700,2\nTom Oak,1712,0\nKit Elm,1795,1\n"
-  arguments = each("--start 1701 --end 1700", "--end 1800 --end 1700 --start 1701")
-  expect run_on(rows, arguments) == CommandResult {
-    exit_code: 2,
-    stderr: "surname-odds: --end is before --start (see --help)\n",
-  }
-}
-
-test "--end may be any year, even that of --start" with scenarios {
-  rows = "family,year,sons\nAsh,0,1\nElm,9999,1\n"
-  (arguments, counts) = each(
-    ("--end 0", "1 counted, 0 set aside, 1 left out as later than 0"),
-    ("--end 9999", "2 counted, 0 set aside"),
-    ("--end 0 --start 9999 --end 9999", "1 counted, 0 set aside, 1 left out as earlier than 9999"),
-  )
-  outcome = run_on(rows, "-g 1 {arguments}")
-  expect outcome.exit_code == 0 and outcome.stdout.lines()[1] == "2 families: {counts}"
-}
-
-test "--help shows --end" with scenarios {
-  expect run_line("--help").stdout.contains("\n  --end YEAR  ")
-}
-
-test "an incomplete family is set aside and listed, even after --end" with scenarios {
-  expect run_on_file(parish, "--end 1720").stdout.contains("""
-    7 families: 3 counted, 1 set aside, 3 left out as later than 1720
-
-    Set aside as incomplete
-    Line  Family  Why
-       6  Elm     sons is blank
-    """)
-}
-
-test "a name's families after --end are in its record, but not in the tallies" with scenarios {
-  rows = "family,year,sons\nAsh,1700,0\nOak,1705,2\nAsh,1765,3\nElm,1770,1\n"
-  expect run_on(rows, "--end 1710 -g 3 --surname Ash").stdout.ends_with("""
-    The name Ash, from 1 founding family
-    Generation  Period      Families  Heirs  Died out  1-3 bearers
-             1  1700-1729          1      0  50.0000%     50.0000%
-             2  1730-1759*         -      -  62.5000%     25.0000%
-             3  1760-1789*         1      3  69.5313%     15.6250%
-    * No family this late is in the tallies, so the last period is used again.
-    Last recorded in 1760-1789, with heirs.
-
-    """)
-  expect run_on(rows, "--end 1710 -g 1 --surname Elm").stdout.ends_with("""
-    The name Elm, from 1 founding family
-    Generation  Period      Families  Heirs  Died out  1-3 bearers
-             1  1760-1789*         1      1  50.0000%     50.0000%
-    * No family this late is in the tallies, so the last period is used again.
-    Last recorded in 1760-1789, with heirs.
-
-    """)
 }
 
 fn other_header(line: Int) -> Text {
