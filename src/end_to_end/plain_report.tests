@@ -5,7 +5,7 @@
 
 import big { Nat }
 import server/scenarios
-import ../helpers { Families, Heirs, Parish, histories }
+import ../helpers { Families, Heirs, Histories, Parish, histories }
 import ../main { run_on }
 
 type Offset = Int where 0 <= it <= 5
@@ -36,7 +36,7 @@ fn Entry.row(self, name: Str) -> Text {
   "{daughters},{mark},{year},{name},{sons}\n"
 }
 
-// Returns none for a family that's counted.
+// Returns none for a family that's complete.
 fn Entry.complaint(self, choices: Choices) -> Text? {
   match @doubt {
     :no_doubt => none
@@ -59,6 +59,10 @@ fn Choices.arguments(self) -> Text {
 }
 
 fn Choices.is_too_late(self, entry: Entry) -> Bool { entry.offset > (@end else 5) }
+
+fn Choices.few_heading(self) -> Text {
+  if @few == 1 { "1 bearer" } else { "1-{@few} bearers" }
+}
 
 fn Choices.footnote(self) -> Text {
   why = if @end is none {
@@ -86,6 +90,13 @@ fn plain_percent(ways: Nat, total: Nat) -> Text {
   "{millionths / 10_000}.{(millionths % 10_000).zero_pad(4)}%"
 }
 
+// The chance of having died out, and then that of only a few bearers.
+fn plain_chances(counted: Histories, few: Int) -> Text {
+  var with_few = nat(0)
+  for ways in counted.ways[1..=few] { with_few = with_few.add(ways) }
+  "{plain_percent(counted.ways[0], counted.total)} {plain_percent(with_few, counted.total)}"
+}
+
 fn plain_founders(ways: Nat, total: Nat, survival: Hundredths) -> Text {
   if ways == total { return "no number is enough" }
   var founders = 0, all_end = nat(100), allowed = nat(100 - survival)
@@ -97,6 +108,21 @@ fn plain_founders(ways: Nat, total: Nat, survival: Hundredths) -> Text {
   "{founders}"
 }
 
+// The families that are complete, and those of them that are in the tallies.
+data PlainFamilies { start: Int, complete: List<Entry>, counted: List<Entry> }
+
+fn plain_families(entries: [Entry], choices: Choices) -> PlainFamilies {
+  complete = entries.filter(entry => entry.complaint(choices) is none)
+  start = choices.start else complete.map(entry => entry.offset).min() else 0
+  counted = complete.filter(entry => entry.offset >= start and not choices.is_too_late(entry))
+  PlainFamilies { start, complete, counted }
+}
+
+fn plain_years(start: Int, period: Int, choices: Choices) -> Text {
+  first = 1700 + start + period * choices.length
+  if choices.length == 1 { "{first}" } else { "{first}-{first + choices.length - 1}" }
+}
+
 data PlainPeriod { years: Text, sizes: List<Heirs> }
 
 fn plain_periods(counted: [Entry], start: Int, choices: Choices) -> List<PlainPeriod> {
@@ -104,9 +130,7 @@ fn plain_periods(counted: [Entry], start: Int, choices: Choices) -> List<PlainPe
   for entry in counted {
     at = (entry.offset - start) / choices.length
     while found.size <= at {
-      first = 1700 + start + found.size * choices.length
-      years = if choices.length == 1 { "{first}" } else { "{first}-{first + choices.length - 1}" }
-      found.push(PlainPeriod { years, sizes: [] })
+      found.push(PlainPeriod { years: plain_years(start, found.size, choices), sizes: [] })
     }
 
     found[at].sizes.push(entry.heirs(choices))
@@ -130,10 +154,9 @@ fn plain_frequencies(found: [PlainPeriod]) -> List<Text> {
 
 // Returns none if a generation has no families to draw from.
 fn plain_forecast(found: [PlainPeriod], choices: Choices) -> List<Text>? {
-  few = if choices.few == 1 { "1 bearer" } else { "1-{choices.few} bearers" }
   var lines: List<Text> = [
     "One founder's line, if families are independent",
-    "Generation Period Died out {few} Founders for {choices.survival}% survival",
+    "Generation Period Died out {choices.few_heading()} Founders for {choices.survival}% survival",
   ]
   var fractions: List<Text> = ["Exact chance of having died out"], so_far = List<Families>()
   for generation in 1..=choices.generations {
@@ -141,11 +164,8 @@ fn plain_forecast(found: [PlainPeriod], choices: Choices) -> List<Text>? {
     so_far.push(try Families.of(period.sizes))
     counted = histories(Parish(so_far))
     (ended, total) = (counted.ways[0], counted.total)
-    var with_few = nat(0)
-    for ways in counted.ways[1..=choices.few] { with_few = with_few.add(ways) }
-
     mark = if generation > found.size { "*" } else { "" }
-    chances = "{plain_percent(ended, total)} {plain_percent(with_few, total)}"
+    chances = plain_chances(counted, choices.few)
     lines.push(
       "{generation} {period.years}{mark} {chances} {plain_founders(ended, total, choices.survival)}"
     )
@@ -172,9 +192,7 @@ fn plain_report(entries: [Entry], choices: Choices) -> PlainReport {
     if entry.complaint(choices) is some(why) { listed.push("{at + 2} F{at} {why}") }
   }
 
-  complete = entries.filter(entry => entry.complaint(choices) is none)
-  start = choices.start else complete.map(entry => entry.offset).min() else 0
-  counted = complete.filter(entry => entry.offset >= start and not choices.is_too_late(entry))
+  PlainFamilies { start, complete, counted } = plain_families(entries, choices)
   late = complete.count(entry => choices.is_too_late(entry))
   early = complete.size - counted.size - late
   var left_out: Text = if early > 0 {
@@ -249,11 +267,6 @@ fn NamedEntry.is_ash(self) -> Bool {
 
 fn NamedEntry.is_undated(self) -> Bool { @entry.doubt is :year or @is_too_wide() }
 
-fn plain_years(start: Int, period: Int, choices: Choices) -> Text {
-  first = 1700 + start + period * choices.length
-  if choices.length == 1 { "{first}" } else { "{first}-{first + choices.length - 1}" }
-}
-
 type PlainRefusal = in_no_period(lists: List<Text>) | in_gap
 
 fn plain_list(label: Str, lines: [Text]) -> List<Text> {
@@ -262,10 +275,8 @@ fn plain_list(label: Str, lines: [Text]) -> List<Text> {
 
 // Takes rows that have the other sections.
 fn plain_surname(rows: [NamedEntry], choices: Choices) -> List<Text> {
-  complete = rows.map(row => row.entry).filter(entry => entry.complaint(choices) is none)
-  start = choices.start else complete.map(entry => entry.offset).min() else 0
-  tallied = complete.filter(entry => entry.offset >= start and not choices.is_too_late(entry))
-  found = plain_periods(tallied, start, choices)
+  PlainFamilies { start, counted, .. } = plain_families(rows.map(row => row.entry), choices)
+  found = plain_periods(counted, start, choices)
   var undated = List<Text>(), early = List<Text>(), mentioned = List<Text>()
   var by_period = List.filled(10, List<Entry>())
   for at, row in rows {
@@ -288,19 +299,14 @@ fn plain_surname(rows: [NamedEntry], choices: Choices) -> List<Text> {
   last =
     by_period.find_last_where(families => not families.is_empty()) else panic("there's a first")
   founders = by_period[first].size
-  few = if choices.few == 1 { "1 bearer" } else { "1-{choices.few} bearers" }
   var so_far = List<Families>()
   var lines: List<Text> = [
     "The name Ash / Ashe, from {founders} founding famil{if founders == 1 { "y" } else { "ies" }}",
-    "Generation Period Families Heirs Died out {few}",
+    "Generation Period Families Heirs Died out {choices.few_heading()}",
   ]
   for period in first..first + choices.generations {
     drawn_from = found.first_items(period + 1).last() else panic("there's a forecast")
     so_far.push(Families.of(drawn_from.sizes) else fail PlainRefusal.in_gap)
-    counted = histories(Parish(so_far), founders)
-    var with_few = nat(0)
-    for ways in counted.ways[1..=choices.few] { with_few = with_few.add(ways) }
-
     families = by_period[period]
     known = families.filter(entry => entry.complaint(choices) is none)
     plus = if known.size < families.size { "+" } else { "" }
@@ -311,7 +317,7 @@ fn plain_surname(rows: [NamedEntry], choices: Choices) -> List<Text> {
       "{families.size} {known.sum(entry => Int(entry.heirs(choices)))}{plus}"
     }
 
-    chances = [counted.ways[0], with_few].map(ways => plain_percent(ways, counted.total)).join(" ")
+    chances = plain_chances(histories(Parish(so_far), founders), choices.few)
     lines.push("{so_far.size} {plain_years(start, period, choices)}{mark} {record} {chances}")
   }
 
