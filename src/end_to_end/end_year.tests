@@ -265,3 +265,43 @@ test "a name's families after --end are in its record, but not in the tallies" w
 
     """)
 }
+
+test "a name's last line goes by its family after --end, which the summary leaves out"
+    with scenarios {
+  rows = """
+    family,year,sons
+    Jo Ash,1700,0
+    Al Oak,1705,2
+    Ed Ash,1765,3
+    """
+  expected = """
+    The name passes to: sons
+    3 families: 2 counted, 0 set aside, 1 left out as later than 1729
+
+    Families by number of heirs
+    Period     Families  0  2
+    1700-1729         2  1  1
+
+    One founder's line, if families are independent
+    Generation  Period      Died out  1-3 bearers  Founders for 95% survival
+             1  1700-1729   50.0000%     50.0000%                          5
+             2  1700-1729*  62.5000%     25.0000%                          7
+             3  1700-1729*  69.5313%     15.6250%                          9
+    * No family this late is in the tallies, so the last period is used again.
+
+    Exact chance of having died out
+    Generation 1: 1/2
+    Generation 2: 5/8
+    Generation 3: 89/128
+
+    The name Ash, from 1 founding family
+    Generation  Period      Families  Heirs  Died out  1-3 bearers
+             1  1700-1729          1      0  50.0000%     50.0000%
+             2  1730-1759*         -      -  62.5000%     25.0000%
+             3  1760-1789*         1      3  69.5313%     15.6250%
+    * No family this late is in the tallies, so the last period is used again.
+    Last recorded in 1760-1789, with heirs.
+
+    """
+  expect run_on_file(rows, "--end 1729 --surname Ash -g 3") == CommandResult { stdout: expected }
+}

@@ -126,3 +126,29 @@ test "a second header that's the same as the first is set aside" with scenarios 
     """
   expect run_on(rows, "-g 2") == CommandResult { stdout: expected }
 }
+
+test "a spreadsheet's export with semicolons, an empty row and a dual date is read" with scenarios {
+  rows = "Year;Family;Sons\r\n1700;Ash, Jo;2\r\n;;\r\n1700/01;Elm, Al;1\r\n1710;Oak, Ed;0\r\n1712;Yew, Tom;\r\n"
+  expected = """
+    The name passes to: sons
+    4 families: 2 counted, 2 set aside
+
+    Set aside as incomplete
+    Line  Family    Why
+       4  Elm, Al   year is "1700/01", not a year
+       6  Yew, Tom  sons is blank
+
+    Families by number of heirs
+    Period     Families  0  2
+    1700-1729         2  1  1
+
+    One founder's line, if families are independent
+    Generation  Period     Died out  1-3 bearers  Founders for 95% survival
+             1  1700-1729  50.0000%     50.0000%                          5
+
+    Exact chance of having died out
+    Generation 1: 1/2
+
+    """
+  expect run_on_file(rows, "-g 1") == CommandResult { stdout: expected }
+}

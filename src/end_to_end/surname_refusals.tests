@@ -204,3 +204,39 @@ test "a name is refused for lost letters just when they could be in it, wherever
     expect outcome.exit_code == Int(known != "Ash") and outcome.stderr != not_utf8
   }
 }
+
+test "a name in no period is refused with all three lists" with scenarios {
+  rows = """
+    family,year,sons
+    Jo Ash,1690,?
+    Al Elm,1700,1
+    Jo Ash jun.,1720,0
+    Ed Ash,?,1
+    """
+  expected = """
+    The name passes to: sons
+    4 families: 2 counted, 2 set aside
+
+    Set aside as incomplete
+    Line  Family  Why
+       2  Jo Ash  sons is "?", not a count
+       5  Ed Ash  year is "?", not a year
+
+    Families by number of heirs
+    Period     Families  0  1
+    1700-1729         2  1  1
+
+    One founder's line, if families are independent
+    Generation  Period     Died out  1-3 bearers  Founders for 95% survival
+             1  1700-1729  50.0000%     50.0000%                          5
+
+    Exact chance of having died out
+    Generation 1: 1/2
+
+    """
+  expect run_on_file(rows, "--surname Ash -g 1") == CommandResult {
+    exit_code: 1,
+    stdout: expected,
+    stderr: "surname-odds: no period has a family of the name Ash. Undated, so in no period, at lines: 5. Incomplete, and before the first period, at lines: 2. Mentioned, but not taken as the name, at lines: 4. Try --start, to begin the first period earlier\n",
+  }
+}
