@@ -13,6 +13,7 @@ import ./percent
 import ./periods
 import ./records
 import ./report
+import ./sheet
 
 // Works out the chance that a surname dies out, from family records.
 // FILE is CSV with the columns family, year and one for each kind of child, or - for standard
@@ -101,7 +102,7 @@ fn load(file: cli.FileOrDash, heir_columns: [Text], spellings: [Text]) -> record
   records.read(contents.utf8_lossy(), heir_columns, spellings) catch e {
     fail Failure.unusable_records(match e {
       csv.ParseError(problem) => "line {problem.line}: {problem.kind.message()}"
-      records.StrayQuote(quote) => "line {quote.line}: a quote runs on into the next rows. Remove it, or close it on the same line"
+      sheet.StrayQuote(quote) => "line {quote.line}: a quote runs on into the next rows. Remove it, or close it on the same line"
       records.OtherHeader(header) => "line {header.line}: this header isn't the same as the first. Put every family under the same columns, in the same order"
       records.HeaderError(:missing_column(name)) => "the first row has no column called {name}"
       records.HeaderError(:repeated_column(name)) => "the first row has two columns called {name}"

@@ -2,7 +2,8 @@
 
 import csv
 import unicode
-import ./transcript
+import ./sheet { JoinedLines, StrayQuote }
+import ./transcript { bytes_of }
 import ./words
 
 pub type Year = Int where 0 <= it <= 9999
@@ -22,9 +23,6 @@ pub type Reason =
 // counted one is complete, and its heirs count for the name even if it's too late for the tallies.
 pub type Namesake = counted(Family) | set_aside(Year, line: Size) | undated(line: Size)
 
-// The first and last line of a row that quotes have joined from several.
-pub data JoinedLines { first: Size, last: Size }
-
 pub data Records {
   families: List<Family> = [],
   set_aside: List<SetAside> = [],
@@ -35,10 +33,6 @@ pub data Records {
 }
 
 pub type HeaderError = missing_column(Text) | repeated_column(Text) | unclear_mark(heading: Text)
-
-// A stray `"`, such as a ditto mark, opens a quoted cell, so the rows up to the next one would
-// vanish into it.
-pub data StrayQuote { line: Size }
 
 // A pasted transcript's own header, whose rows would be read under the wrong headings.
 pub data OtherHeader { line: Size }
@@ -128,7 +122,7 @@ pub spec fn are_among(namesakes: [Namesake], families: [Family]) -> Bool {
 // `spellings`, no surname is followed.
 pub fn read(text: Str, heir_columns: [Text], spellings: [Text] = []) -> Records
     fails csv.ParseError | HeaderError | StrayQuote | OtherHeader {
-  spec rows = transcript.rows_of(text, separator_of(text))
+  spec rows = transcript.rows_of(text, sheet.separator_of(text))
   claim if succeeds {
     rows.size >= 1 and result.account_for(rows[0], rows[1..], heir_columns)
   }
@@ -181,14 +175,19 @@ pub fn read(text: Str, heir_columns: [Text], spellings: [Text] = []) -> Records
     }
   }
 
-  claim if fails csv.ParseError(_) { not is_valid(csv.reader(text, separator_of(text))) }
+  claim if fails csv.ParseError(_) {
+    not sheet.is_valid(csv.reader(text, sheet.separator_of(text)))
+  }
 
-  separator = separator_of(text)
+  separator = sheet.separator_of(text)
   var reader = csv.reader(text, separator)
   var joined = List<JoinedLines>()
-  if not next_filled_row(edit reader, edit joined) { fail HeaderError.missing_column("family") }
+  if not sheet.next_filled_row(edit reader, edit joined) {
+    fail HeaderError.missing_column("family")
+  }
+
   width = reader.row.size
-  if hides_rows(reader.row, separator, width) { fail StrayQuote { line: reader.line } }
+  if sheet.hides_rows(reader.row, separator, width) { fail StrayQuote { line: reader.line } }
   header = read_header(reader.row, heir_columns, spellings)
   first_row = copy reader.row
   keys = spellings.map(spelling => unicode.name_key(spelling))
@@ -196,9 +195,9 @@ pub fn read(text: Str, heir_columns: [Text], spellings: [Text] = []) -> Records
 
   var records = Records {}, namesakes = List<Namesake>(), mentioned_lines = List<Size>()
   spec var done = 1
-  while next_filled_row(edit reader, edit joined) {
-    invariant is_valid(reader) == is_valid(csv.reader(text, separator))
-    invariant 1 <= done <= rows.size and unread(reader) == rows[done..]
+  while sheet.next_filled_row(edit reader, edit joined) {
+    invariant sheet.is_valid(reader) == sheet.is_valid(csv.reader(text, separator))
+    invariant 1 <= done <= rows.size and sheet.unread(reader) == rows[done..]
     invariant every row in rows[1..done] { not transcript.is_other_header(rows[0], row) }
     invariant records.account_for(rows[0], rows[1..done], heir_columns)
     invariant are_namesakes_in(namesakes, rows[0], rows[1..done], heir_columns, spellings)
@@ -206,7 +205,7 @@ pub fn read(text: Str, heir_columns: [Text], spellings: [Text] = []) -> Records
     invariant mentioned_lines.size
       == transcript.times_only_mentioned(rows[0], rows[1..done], spellings)
 
-    if hides_rows(reader.row, separator, width) { fail StrayQuote { line: reader.line } }
+    if sheet.hides_rows(reader.row, separator, width) { fail StrayQuote { line: reader.line } }
     prove bytes_of(reader.row) == rows[done]
     if is_other_header(first_row, reader.row) { fail OtherHeader { line: reader.line } }
     records.add(header, reader.row, reader.line)
@@ -235,89 +234,6 @@ pub fn read(text: Str, heir_columns: [Text], spellings: [Text] = []) -> Records
 // Bytes that aren't UTF-8 are read as U+FFFD, but those of ASCII always come through.
 fn may_hide(text: Str, spellings: [Text]) -> Bool {
   spellings.any(spelling => not spelling.is_ascii()) and text.contains("\u{fffd}")
-}
-
-const separators: [csv.Separator] = [',', ';', '\t', '|']
-
-// The separator is the one that brings out the columns that every file has.
-fn separator_of(text: Str) -> csv.Separator {
-  separators.max_by(separator => columns_found(text, separator)) else panic("there are separators")
-}
-
-// Returns -1 if the header isn't even valid with this separator.
-fn columns_found(text: Str, separator: csv.Separator) -> Int {
-  var reader = csv.reader(text, separator)
-  var joined = List<JoinedLines>()
-  has_header = next_filled_row(edit reader, edit joined) catch csv.ParseError(_) { return -1 }
-  if not has_header { return 0 }
-  names = reader.row.map(heading => column_name(heading))
-  Int(names.has("family")) + Int(names.has("year"))
-}
-
-// Tells rows that two stray quotes have run together from a row with a note of several lines.
-fn hides_rows(row: [Text], separator: csv.Separator, width: Size) -> Bool {
-  claim if result {
-    any cell in bytes_of(row) { cell.has('\n') }
-  }
-
-  if not row.any(cell => cell.has('\n')) { return false }
-  if has_ditto_marks(row, separator, width) { return true }
-
-  lines = row.join("{Char(separator)}").lines()
-  is_note = row.size == width and row.all(cell => is_prose(cell, separator))
-  lines.count(line => line.split(separator).count() >= width) > 1 and not is_note
-}
-
-// Unlike a note, what lies between two ditto marks starts where a cell ends. It holds the cells
-// between the marks, or if there are none, joins two rows into a wide one.
-fn has_ditto_marks(row: [Text], separator: csv.Separator, width: Size) -> Bool {
-  row.any(cell => {
-    (first_line, some(_)) = cell.cut('\n') else return false
-    (after_mark, _) = first_line.cut(separator)
-    after_mark.is_blank() and (cell.has(separator) or row.size > width)
-  })
-}
-
-// In prose, a space follows each comma. That tells nothing in a file whose cells begin with one.
-fn is_prose(cell: Str, separator: csv.Separator) -> Bool {
-  not cell.starts_with(" ")
-    and cell.split(separator).list()[1..].all(rest => rest.trim_start().size < rest.size)
-}
-
-spec fn unread(reader: csv.Reader) -> List<List<List<u8>>> {
-  csv.table_of(reader.remaining(), reader.separator_byte()).filter(row => transcript.is_filled(row))
-}
-
-spec fn is_valid(reader: csv.Reader) -> Bool {
-  csv.is_table(reader.remaining(), reader.separator_byte(), max(reader.max_cells, 1))
-}
-
-spec fn bytes_of(row: [Text]) -> List<List<u8>> { row.map(cell => cell.bytes) }
-
-// Skips rows of empty cells, which spreadsheets often leave behind. Adds to `joined` each row of
-// several lines that it reads, even one that it skips.
-fn next_filled_row(edit reader: csv.Reader, edit joined: List<JoinedLines>) -> Bool {
-  proved require not reader.is_exact() and not reader.has_failed() and reader.names.is_empty()
-  claim if succeeds { not reader.has_failed() and reader.names.is_empty() }
-  claim is_valid(old reader) == (succeeds and is_valid(reader))
-  claim reader.separator_byte() == (old reader).separator_byte() and not reader.is_exact()
-  claim if succeeds {
-    unread(old reader) == if result { [bytes_of(reader.row)] + unread(reader) } else { [] }
-  }
-
-  while reader.next() {
-    invariant reader.separator_byte() == (old reader).separator_byte() and not reader.is_exact()
-    invariant unread(reader) == unread(old reader) and is_valid(reader) == is_valid(old reader)
-
-    breaks = reader.row.sum(cell => cell.count("\n"))
-    if breaks > 0 {
-      joined.push(JoinedLines { first: reader.line, last: reader.line + breaks })
-    }
-
-    if reader.row.any(cell => not cell.is_blank()) { return true }
-  }
-
-  false
 }
 
 // Overlooking the optional `complete` column would count the families that it rules out, so no mark

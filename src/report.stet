@@ -8,6 +8,7 @@ import ./lineage { Ending, Lineage }
 import ./percent
 import ./periods { Generation, Period }
 import ./records { Reason, Records, Year }
+import ./sheet { JoinedLines }
 
 data Counts { total: Int, counted: Size, set_aside: Size, too_early: Size, too_late: Size }
 
@@ -60,7 +61,7 @@ pub fn summary(found: Records, heir_columns: [Text], start: Year, end: Year?) ->
 }
 
 // The file can't show whether these hold a note, or families between two stray quotes.
-fn joined_lines(joined: [records.JoinedLines]) -> Text {
+fn joined_lines(joined: [JoinedLines]) -> Text {
   if joined.is_empty() { return "" }
   ranges = joined.map(lines => "{lines.first}-{lines.last}")
   "Quotes join these lines into one row: {ranges.join(", ")}\n"

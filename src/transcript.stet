@@ -12,6 +12,8 @@ pub spec fn rows_of(text: [u8], separator: u8) -> List<List<List<u8>>> {
   csv.table_of(csv.without_bom(text, true), separator).filter(row => is_filled(row))
 }
 
+pub spec fn bytes_of(row: [Text]) -> List<List<u8>> { row.map(cell => cell.bytes) }
+
 pub spec fn is_filled(row: [List<u8>]) -> Bool {
   any cell in row {
     any char in utf8_chars(cell) { not is_blank_char(char) }
