@@ -8,6 +8,7 @@ import io
 import system
 import unicode
 import ./forecast
+import ./headers
 import ./lineage
 import ./percent
 import ./periods
@@ -77,7 +78,7 @@ type HeirColumns = List<Text>
     are_distinct(column_names(it)), "must name each column once, with commas between them"
 
 fn column_names(lists: [Text]) -> List<Text> {
-  lists.join(",").split(',').map(name => records.column_name(name))
+  lists.join(",").split(',').map(name => headers.column_name(name))
 }
 
 fn are_distinct(names: [Text]) -> Bool {
@@ -103,10 +104,10 @@ fn load(file: cli.FileOrDash, heir_columns: [Text], spellings: [Text]) -> record
     fail Failure.unusable_records(match e {
       csv.ParseError(problem) => "line {problem.line}: {problem.kind.message()}"
       sheet.StrayQuote(quote) => "line {quote.line}: a quote runs on into the next rows. Remove it, or close it on the same line"
-      records.OtherHeader(header) => "line {header.line}: this header isn't the same as the first. Put every family under the same columns, in the same order"
-      records.HeaderError(:missing_column(name)) => "the first row has no column called {name}"
-      records.HeaderError(:repeated_column(name)) => "the first row has two columns called {name}"
-      records.HeaderError(:unclear_mark(heading)) => "the column {quoted_line(heading)} may mark which families are complete. Rename it to complete, or to something else if it isn't that mark"
+      headers.OtherHeader(header) => "line {header.line}: this header isn't the same as the first. Put every family under the same columns, in the same order"
+      headers.HeaderError(:missing_column(name)) => "the first row has no column called {name}"
+      headers.HeaderError(:repeated_column(name)) => "the first row has two columns called {name}"
+      headers.HeaderError(:unclear_mark(heading)) => "the column {quoted_line(heading)} may mark which families are complete. Rename it to complete, or to something else if it isn't that mark"
     })
   }
 }

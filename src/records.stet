@@ -2,6 +2,7 @@
 
 import csv
 import unicode
+import ./headers { Header, HeaderError, OtherHeader }
 import ./sheet { JoinedLines, StrayQuote }
 import ./transcript { bytes_of }
 import ./words
@@ -31,30 +32,6 @@ pub data Records {
   mentioned_lines: List<Size> = [],  // These families mention the name, but don't bear it.
   may_hide_name: Bool = false,  // The file has lost letters, which could be some of the name's.
 }
-
-pub type HeaderError = missing_column(Text) | repeated_column(Text) | unclear_mark(heading: Text)
-
-// A pasted transcript's own header, whose rows would be read under the wrong headings.
-pub data OtherHeader { line: Size }
-
-// `names` are the headings as `column_name` gives them.
-type Header {
-  names: List<Text>,
-  family: Size,
-  year: Size,
-  complete: Size?,
-  surname: Size?,
-  heirs: List<Size>,
-  headings: ProofOnly<List<List<u8>>>,
-  heir_columns: ProofOnly<List<Text>>,
-}
-  // Each position is that of the column with its name.
-  claim @names.size == @headings.size and @heirs.size == @heir_columns.size
-  claim transcript.column(@headings, "family") == @family
-  claim transcript.column(@headings, "year") == @year
-  claim transcript.column(@headings, "complete") == @complete
-  claim transcript.column(@headings, "surname") == @surname
-  claim every at, name in @heir_columns { transcript.column(@headings, name) == @heirs[at] }
 
 // Says that the complete rows are counted, with their own years and heirs, and that the others are
 // listed by name. Each is there once, in the order of the file.
@@ -188,8 +165,7 @@ pub fn read(text: Str, heir_columns: [Text], spellings: [Text] = []) -> Records
 
   width = reader.row.size
   if sheet.hides_rows(reader.row, separator, width) { fail StrayQuote { line: reader.line } }
-  header = read_header(reader.row, heir_columns, spellings)
-  first_row = copy reader.row
+  header = Header.read(reader.row, heir_columns, spellings)
   keys = spellings.map(spelling => unicode.name_key(spelling))
   phrases = spellings.map(spelling => words.of(spelling))
 
@@ -207,7 +183,7 @@ pub fn read(text: Str, heir_columns: [Text], spellings: [Text] = []) -> Records
 
     if sheet.hides_rows(reader.row, separator, width) { fail StrayQuote { line: reader.line } }
     prove bytes_of(reader.row) == rows[done]
-    if is_other_header(first_row, reader.row) { fail OtherHeader { line: reader.line } }
+    if header.is_contradicted_by(reader.row) { fail OtherHeader { line: reader.line } }
     records.add(header, reader.row, reader.line)
 
     // This row adds to those that bear the name just when it bears it.
@@ -234,105 +210,6 @@ pub fn read(text: Str, heir_columns: [Text], spellings: [Text] = []) -> Records
 // Bytes that aren't UTF-8 are read as U+FFFD, but those of ASCII always come through.
 fn may_hide(text: Str, spellings: [Text]) -> Bool {
   spellings.any(spelling => not spelling.is_ascii()) and text.contains("\u{fffd}")
-}
-
-// Overlooking the optional `complete` column would count the families that it rules out, so no mark
-// in its heading hides it.
-pub fn column_name(heading: Str) -> Text {
-  claim result == transcript.name_of(heading)
-
-  if spelling_of(heading).equals_no_case_ascii("complete") {
-    "complete"
-  } else {
-    unicode.name_key(heading)
-  }
-}
-
-fn spelling_of(heading: Str) -> List<u8> {
-  heading.bytes.filter(byte => byte.is_letter() or byte.is_digit())
-}
-
-fn read_header(row: [Text], heir_columns: [Text], spellings: [Text]) -> Header {
-  claim succeeds == transcript.has_columns(bytes_of(row), heir_columns, spellings)
-  claim if succeeds {
-    result.headings == bytes_of(row) and result.heir_columns == heir_columns
-  }
-
-  names = row.map(heading => column_name(heading))
-
-  // Each needed name is among the tidied names as often as it is among the headings.
-  proof names_match_headings(names, bytes_of(row), "family")
-  proof names_match_headings(names, bytes_of(row), "year")
-  proof names_match_headings(names, bytes_of(row), "complete")
-  proof names_match_headings(names, bytes_of(row), "surname")
-  prove every name in heir_columns {
-    names.count(other => other == name) == transcript.times_named(bytes_of(row), name)
-  } by {
-    names_match_headings(names, bytes_of(row), name)
-  }
-
-  header = Header {
-    family: find_column(names, "family"),
-    year: find_column(names, "year"),
-    complete: if names.has("complete") { find_column(names, "complete") } else { none },
-    surname: names.find_where(name => name == "surname"),
-    heirs: heir_columns.map(name => find_column(names, name)),
-    names,
-    headings: proof_only(bytes_of(row)),
-    heir_columns: proof_only(heir_columns),
-  }
-
-  if header.complete is none { refuse_unclear_marks(row, heir_columns) }
-  if not spellings.is_empty() and header.names.count(name => name == "surname") > 1 {
-    fail HeaderError.repeated_column("surname")
-  }
-
-  header
-}
-
-fn is_other_header(first_row: [Text], row: [Text]) -> Bool {
-  claim result == transcript.is_other_header(bytes_of(first_row), bytes_of(row))
-
-  has_heading(row, "family") and has_heading(row, "year") and keys_of(row) != keys_of(first_row)
-}
-
-fn has_heading(row: [Text], name: Str) -> Bool {
-  row.any(cell => bare(cell).equals_no_case_ascii(name))
-}
-
-fn keys_of(row: [Text]) -> List<Text> { row.map(cell => unicode.name_key(bare(cell))) }
-
-// A file that's joined to another brings its byte-order mark along.
-fn bare(cell: Str) -> Str { unicode.trim(unicode.trim(cell).trim_prefix("\u{feff}")) }
-
-// A heading such as `completed` or `incomplete` may be meant as the mark, or as its opposite.
-fn refuse_unclear_marks(row: [Text], heir_columns: [Text]) {
-  claim fails == any heading in bytes_of(row) { transcript.may_be_mark(heading, heir_columns) }
-
-  for heading in row {
-    has_word = spelling_of(heading).lower_ascii().contains("complete")
-    if has_word and not heir_columns.has(column_name(heading)) {
-      fail HeaderError.unclear_mark(unicode.trim(heading))
-    }
-  }
-}
-
-proof fn names_match_headings(names: [Text], headings: [List<u8>], name: [u8]) {
-  require names.size == headings.size
-  require every at in 0..names.size { names[at] == transcript.name_of(headings[at]) }
-  claim names.count(other => other == name) == transcript.times_named(headings, name)
-
-  if names.size > 0 {
-    names_match_headings(names[..names.size - 1], headings[..names.size - 1], name)
-  }
-}
-
-fn find_column(names: [Text], name: Str) -> Size {
-  claim succeeds == (names.count(other => other == name) == 1)
-  claim if succeeds { names.find_where(other => other == name) == result }
-
-  if names.count(other => other == name) > 1 { fail HeaderError.repeated_column(name) }
-  names.find_where(other => other == name) else fail HeaderError.missing_column(name)
 }
 
 fn Records.add(edit self, header: Header, row: [Text], line: Size) {

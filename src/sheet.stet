@@ -1,7 +1,7 @@
 // Finds the rows of a CSV file. Its separator, and which quotes are stray, have to be guessed.
 
 import csv
-import ./records { column_name }
+import ./headers
 import ./transcript { bytes_of }
 
 const separators: [csv.Separator] = [',', ';', '\t', '|']
@@ -17,7 +17,7 @@ fn columns_found(text: Str, separator: csv.Separator) -> Int {
   var joined = List<JoinedLines>()
   has_header = next_filled_row(edit reader, edit joined) catch csv.ParseError(_) { return -1 }
   if not has_header { return 0 }
-  names = reader.row.map(heading => column_name(heading))
+  names = reader.row.map(heading => headers.column_name(heading))
   Int(names.has("family")) + Int(names.has("year"))
 }
 

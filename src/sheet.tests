@@ -1,4 +1,5 @@
-import ./records { Family, HeaderError, Records, Year, read }
+import ./headers { HeaderError }
+import ./records { Family, Records, Year, read }
 
 const header = "family,year,sons,daughters\n"
 

@@ -26,14 +26,14 @@ pub spec fn text_of(cell: [u8]) -> Text {
   if text.size <= Size.max_items() { text } else { "" }
 }
 
-pub spec fn spelling_of(heading: [u8]) -> List<u8> {
+pub spec fn letters_and_digits(heading: [u8]) -> List<u8> {
   heading.filter(byte => byte.is_letter() or byte.is_digit())
 }
 
 // A file needn't have the `complete` column, so nothing would show that it had been overlooked.
 // It's any whose letters and digits spell that word, whatever else is in the heading.
 pub spec fn name_of(heading: [u8]) -> List<u8> {
-  if spelling_of(heading).equals_no_case_ascii("complete") {
+  if letters_and_digits(heading).equals_no_case_ascii("complete") {
     "complete".bytes
   } else {
     unicode.name_key(text_of(heading)).bytes
@@ -61,7 +61,7 @@ pub spec fn has_columns(header: [List<u8>], heir_columns: [Text], spellings: [Te
 
 // Says that a column which isn't read may be the one that marks families as incomplete.
 pub spec fn may_be_mark(heading: [u8], heir_columns: [Text]) -> Bool {
-  spelling_of(heading).lower_ascii().contains("complete")
+  letters_and_digits(heading).lower_ascii().contains("complete")
     and every name in heir_columns { name != name_of(heading) }
 }
 
