@@ -1,4 +1,5 @@
-import ./records { Family, Records, SetAside, read }
+import ./families { Family }
+import ./records { Records, SetAside, read }
 
 test "each column that's used has to be there, once" {
   expect read("", ["sons"]) fails HeaderError.missing_column("family")

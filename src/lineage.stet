@@ -1,7 +1,8 @@
 // Follows what the records themselves show of one surname, from period to period.
 
+import ./families { Year }
 import ./periods { Length }
-import ./records { Namesake, Year }
+import ./records { Namesake }
 
 // The name's families in one period. `heirs` is the total for those that are counted.
 pub data Presence { years: Text, families: Size, heirs: i128, has_set_aside: Bool }

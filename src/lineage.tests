@@ -1,4 +1,4 @@
-fn counted(year: Year, heirs: Size) -> Namesake { :counted(records.Family { year, heirs }) }
+fn counted(year: Year, heirs: Size) -> Namesake { :counted(families.Family { year, heirs }) }
 
 fn followed(namesakes: [Namesake], generations: Size = 1, is_start_given: Bool = true) -> Lineage {
   follow(namesakes, 1700, 30, generations, is_start_given) else panic("a period has a family")

@@ -7,6 +7,7 @@ import csv
 import io
 import system
 import unicode
+import ./families { Year }
 import ./forecast
 import ./headers
 import ./lineage
@@ -23,8 +24,8 @@ data Options {
   file: cli.FileOrDash,
   // the children who pass the name on, as in sons,daughters (sons by default)
   heirs: HeirColumns = ["sons"],
-  start: records.Year?,  // when the first period begins, if not with the earliest family
-  end: records.Year?,  // the last year to tally, if not that of the latest family
+  start: Year?,  // when the first period begins, if not with the earliest family
+  end: Year?,  // the last year to tally, if not that of the latest family
   period_years: periods.Length = 30,  // the length of a period, which stands for a generation
   generations: Generations = 5,  // how many generations to follow
   few: Few = 3,  // the most bearers that count as only a few
@@ -43,7 +44,7 @@ Options is cli.Cli {
   generations as "-g --generations"
 }
 
-fn are_in_order(start: records.Year?, end: records.Year?) -> Bool {
+fn are_in_order(start: Year?, end: Year?) -> Bool {
   if start is some(first) and end is some(last) { first <= last } else { true }
 }
 
@@ -270,7 +271,7 @@ fn run(options: Options) {
 fn follow_name(
   options: Options,
   found: records.Records,
-  start: records.Year,
+  start: Year,
   all_periods: [periods.Period],
 ) {
   spec families = periods.no_later(found.families, options.end)
@@ -361,7 +362,7 @@ fn in_gap(gap: periods.EmptyPeriod) -> Failure {
 fn in_no_period(
   spellings: [Text],
   found: records.Records,
-  start: records.Year,
+  start: Year,
   is_start_given: Bool,
 ) -> Failure {
   undated_lines = lineage.undated_lines_of(found.namesakes)

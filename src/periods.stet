@@ -1,6 +1,6 @@
 // Groups families into periods, each of which stands for one generation.
 
-import ./records { Family, Year }
+import ./families { Family, Year }
 import ./tally { Tally }
 
 pub type Length = Int where 1 <= it <= 10_000

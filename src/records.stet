@@ -2,23 +2,13 @@
 
 import csv
 import unicode
+import ./families { Family, Reason, Year }
 import ./headers { Header, HeaderError, OtherHeader }
 import ./sheet { JoinedLines, StrayQuote }
 import ./transcript { bytes_of }
 import ./words
 
-pub type Year = Int where 0 <= it <= 9999
-
-// A family whose record is complete. Its heirs are the children who pass the name on.
-pub data Family { year: Year, heirs: Size }
-
 pub data SetAside { line: Size, name: Text, reason: Reason }
-
-pub type Reason =
-  | wrong_cell_count(found: Size, expected: Size)
-  | not_marked_complete(cell: Text)
-  | unknown_year(cell: Text)
-  | unknown_heirs(column: Text, cell: Text)
 
 // A family that bears the surname which is being followed. An undated one is set aside too. A
 // counted one is complete, and its heirs count for the name even if it's too late for the tallies.
@@ -49,15 +39,6 @@ pub spec fn Records.account_for(
     and every at, family in @set_aside {
       family.name == transcript.cell(header, incomplete[at], "family")
     }
-}
-
-pub spec fn Family.is_read_from(
-  self,
-  row: [List<u8>],
-  header: [List<u8>],
-  heir_columns: [Text],
-) -> Bool {
-  @year == transcript.year(header, row) and @heirs == transcript.heirs(header, row, heir_columns)
 }
 
 // Says that these are the families that bear the name, each once, in the order of the file.
@@ -227,41 +208,13 @@ fn Records.add(edit self, header: Header, row: [Text], line: Size) {
       and @set_aside[old @set_aside.size].name == transcript.cell(header.headings, cells, "family")
   }
 
-  family = read_family(header, row) catch reason {
+  family = Family.read(header, row) catch reason {
     name = unicode.trim(row.get(header.family) else "")
     @set_aside.push(SetAside { line, name, reason })
     return
   }
 
   @families.push(family)
-}
-
-fn read_family(header: Header, row: [Text]) -> Family {
-  spec cells = bytes_of(row)
-  claim succeeds == transcript.is_complete(header.headings, cells, header.heir_columns)
-  claim if succeeds {
-    result.is_read_from(cells, header.headings, header.heir_columns)
-  }
-
-  // With a cell too many or too few, the others may be under the wrong headings.
-  if row.size != header.names.size { fail Reason.wrong_cell_count(row.size, header.names.size) }
-  if header.complete is some(at) and not says_yes(row[at]) {
-    fail Reason.not_marked_complete(unicode.trim(row[at]))
-  }
-
-  year = year_in(row[header.year]) else fail Reason.unknown_year(unicode.trim(row[header.year]))
-  var heirs: Size = 0
-  for done, at in header.heirs {
-    invariant heirs == transcript.heirs(header.headings, cells, header.heir_columns[..done])
-    invariant every name in header.heir_columns[..done] {
-      transcript.is_number(transcript.cell(header.headings, cells, name))
-    }
-
-    heirs = plus_cell(heirs, row[at])
-      else fail Reason.unknown_heirs(header.names[at], unicode.trim(row[at]))
-  }
-
-  Family { year, heirs }
 }
 
 // `keys` are the spellings as `unicode.name_key` gives them.
@@ -336,31 +289,11 @@ fn read_namesake(header: Header, row: [Text], line: Size) -> Namesake {
   claim if result is :undated(listed) | :set_aside(_, listed) { listed == line }
 
   // The reason is only the first doubt, so it doesn't tell whether the year is usable.
-  family = read_family(header, row) catch _ {
+  family = Family.read(header, row) catch _ {
     if row.size != header.names.size { return :undated(line) }
-    year = year_in(row[header.year]) else return :undated(line)
+    year = families.year_in(row[header.year]) else return :undated(line)
     return :set_aside(year, line)
   }
 
   :counted(family)
 }
-
-fn says_yes(cell: Str) -> Bool {
-  mark = unicode.trim(cell)
-  mark.equals_no_case_ascii("yes") or mark.equals_no_case_ascii("y")
-}
-
-// Accepts only digits, so that a blank, a dash, "?" and "2+" are all unknown.
-fn number_in(cell: Str) -> Size? {
-  claim if result is some(n) { parsed_int(unicode.trim(cell)) == n }
-  claim (result is not none)
-    == (transcript.is_number(unicode.trim(cell))
-      and value_of_digits(unicode.trim(cell), 10) <= 1 << 56)
-  claim if result is some(n) { n == value_of_digits(unicode.trim(cell), 10) }
-
-  Size.of(try unicode.trim(cell).parse_digits(10))
-}
-
-fn year_in(cell: Str) -> Year? { Year.of(try number_in(cell)) }
-
-fn plus_cell(total: Size, cell: Str) -> Size? { Size.of(total + try number_in(cell)) }

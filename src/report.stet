@@ -2,12 +2,13 @@
 
 import printf
 import unicode
+import ./families { Reason, Year }
 import ./forecast { JointOutlook, Outlook, Question }
 import ./founders { Founders }
 import ./lineage { Ending, Lineage }
 import ./percent
 import ./periods { Generation, Period }
-import ./records { Reason, Records, Year }
+import ./records { Records }
 import ./sheet { JoinedLines }
 
 data Counts { total: Int, counted: Size, set_aside: Size, too_early: Size, too_late: Size }

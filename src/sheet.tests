@@ -1,5 +1,6 @@
+import ./families { Family, Year }
 import ./headers { HeaderError }
-import ./records { Family, Records, Year, read }
+import ./records { Records, read }
 
 const header = "family,year,sons,daughters\n"
 
