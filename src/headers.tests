@@ -8,6 +8,14 @@ test "each column that's used has to be there, once" {
   expect read("family,year,sons,Sons\n", ["sons"]) fails HeaderError.repeated_column("sons")
 }
 
+test "two surname columns are only refused if a name is followed, and after any other fault" {
+  text = "family,year,sons,surname,Surname"
+  expect read(text, ["sons"]) == Records {}
+  expect read(text, ["sons"], ["Ash"]) fails HeaderError.repeated_column("surname")
+  expect read(text, ["boys"], ["Ash"]) fails HeaderError.missing_column("boys")
+  expect read(text + ",completed", ["sons"], ["Ash"]) fails HeaderError.unclear_mark("completed")
+}
+
 test "the complete column isn't overlooked for a mark in its heading" {
   // An older spreadsheet's no-break space is read as U+FFFD.
   heading =

@@ -2,9 +2,9 @@
 
 import ./families { Year }
 import ./periods { Length }
-import ./records { Namesake }
+import ./surnames { Namesake }
 
-// The name's families in one period. `heirs` is the total for those that are counted.
+// The name's families in one period. `heirs` is the total for those that are complete.
 pub data Presence { years: Text, families: Size, heirs: i128, has_set_aside: Bool }
 
 pub type Ending = with_heirs | may_carry_on | no_heirs
@@ -20,12 +20,12 @@ pub data Lineage {
   ending: Ending,
 }
 
-// These are the name's families, counted or set aside, in the first period that has any.
+// These are the name's families, complete or set aside, in the first period that has any.
 pub fn Lineage.founders(self) -> Size { @by_generation[0].families }
 
 spec fn year_of(family: Namesake) -> Int? {
   match family {
-    :counted(whole) => whole.year
+    :complete(whole) => whole.year
     :set_aside(year, _) => year
     :undated(_) => none
   }
@@ -55,7 +55,7 @@ pub spec fn Presence.is_right(
 ) -> Bool {
   within = namesakes.filter(family => is_in(family, period, start, length))
   @families == within.size
-    and @heirs == within.sum(family => if family is :counted(whole) { whole.heirs } else { 0 })
+    and @heirs == within.sum(family => if family is :complete(whole) { whole.heirs } else { 0 })
     and @has_set_aside == within.any(family => family is :set_aside(_, _))
 }
 
@@ -69,7 +69,7 @@ pub fn follow(
 ) -> Lineage? {
   // Unless the user chose it, the start is the year of the earliest complete family.
   proved require is_start_given
-    or every family in namesakes { not (family is :counted(_) and is_before(family, start)) }
+    or every family in namesakes { not (family is :complete(_) and is_before(family, start)) }
 
   claim (result is none) == every family in namesakes { is_in_no_period(family, start) }
 
@@ -112,7 +112,7 @@ pub fn follow(
 
   claim if result is some(name) {
     (name.ending is :with_heirs) == any family in namesakes {
-      family is :counted(whole)
+      family is :complete(whole)
         and whole.heirs > 0
         and is_in(family, name.last_period, start, length)
     }
@@ -123,7 +123,7 @@ pub fn follow(
     (name.ending is :no_heirs) == every family in namesakes {
       family is not :undated(_)
         and if is_in(family, name.last_period, start, length) {
-          family is :counted(whole) and whole.heirs == 0
+          family is :complete(whole) and whole.heirs == 0
         } else {
           is_start_given or name.last_period > 0 or not is_before(family, start)
         }
@@ -170,7 +170,7 @@ pub fn early_lines_of(namesakes: [Namesake], start: Year, is_start_given: Bool) 
 
 fn period_of(family: Namesake, start: Year, length: Length) -> Size? {
   year = match family {
-    :counted(whole) => whole.year
+    :complete(whole) => whole.year
     :set_aside(known, _) => known
     :undated(_) => return none
   }
@@ -185,7 +185,7 @@ fn presence_in(period: Size, namesakes: [Namesake], start: Year, length: Length)
   Presence {
     years: periods.years_from(start + period * length, start + (period + 1) * length - 1),
     families: within.size,
-    heirs: within.sum(family => if family is :counted(whole) { i128(whole.heirs) } else { 0 }),
+    heirs: within.sum(family => if family is :complete(whole) { i128(whole.heirs) } else { 0 }),
     has_set_aside: within.any(family => family is :set_aside(_, _)),
   }
 }

@@ -1,4 +1,4 @@
-fn counted(year: Year, heirs: Size) -> Namesake { :counted(families.Family { year, heirs }) }
+fn complete(year: Year, heirs: Size) -> Namesake { :complete(families.Family { year, heirs }) }
 
 fn followed(namesakes: [Namesake], generations: Size = 1, is_start_given: Bool = true) -> Lineage {
   follow(namesakes, 1700, 30, generations, is_start_given) else panic("a period has a family")
@@ -6,13 +6,13 @@ fn followed(namesakes: [Namesake], generations: Size = 1, is_start_given: Bool =
 
 test "the name starts in its first period, whatever order the families come in" {
   namesakes: List<Namesake> = [
-    counted(1790, 4),
+    complete(1790, 4),
     :undated(3),
-    counted(1759, 2),
-    counted(1699, 9),
+    complete(1759, 2),
+    complete(1699, 9),
     :set_aside(1730, 2),
     :set_aside(1699, 2),
-    counted(1740, 1),
+    complete(1740, 1),
     :undated(9),
   ]
   expect followed(namesakes, 3) == Lineage {
@@ -33,7 +33,7 @@ test "the name starts in its first period, whatever order the families come in" 
 test "there's nothing to follow if every family is undated or too early" {
   expect follow([], 1700, 30, 1, is_start_given: true) is none
   expect follow(
-    [counted(1699, 1), :set_aside(1671, 2), :undated(4)],
+    [complete(1699, 1), :set_aside(1671, 2), :undated(4)],
     1700,
     30,
     1,
@@ -42,28 +42,29 @@ test "there's nothing to follow if every family is undated or too early" {
 }
 
 test "the last period may be far beyond the generations" {
-  expect followed([counted(1700, 1), :set_aside(9999, 2)]).last_years == "9980-10009"
+  expect followed([complete(1700, 1), :set_aside(9999, 2)]).last_years == "9980-10009"
 }
 
 test "heirs in the last period come before any doubt" {
-  expect followed([counted(1700, 1), :set_aside(1700, 2), :undated(4)]).ending == :with_heirs
+  expect followed([complete(1700, 1), :set_aside(1700, 2), :undated(4)]).ending == :with_heirs
 }
 
 test "a family that's set aside in the last period, or undated, may carry the name on" {
   doubt = each(Namesake.set_aside(1759, 2), Namesake.undated(4))
-  expect followed([counted(1700, 2), counted(1730, 0), doubt]).ending == :may_carry_on
+  expect followed([complete(1700, 2), complete(1730, 0), doubt]).ending == :may_carry_on
 }
 
 test "a family that's set aside before the last period doesn't carry the name on" {
-  expect followed([:set_aside(1699, 2), :set_aside(1729, 2), counted(1730, 0)]).ending == :no_heirs
+  expect followed([:set_aside(1699, 2), :set_aside(1729, 2), complete(1730, 0)]).ending == :no_heirs
 }
 
 test "a family before a start that wasn't given may carry on a name that ends in the first period" {
   (year, ending) = each((1729, Ending.may_carry_on), (1730, Ending.no_heirs))
-  name = followed([:set_aside(1699, 2), counted(year, 0), :set_aside(0, 4)], is_start_given: false)
+  name = followed([:set_aside(1699, 2), complete(year, 0), :set_aside(0, 4)], is_start_given: false)
   expect name.early_lines == [2, 4] and name.founders() == 1 and name.ending == ending
 }
 
 test "the largest families add up" {
-  expect followed(List.filled(1024, counted(1700, 1 << 56))).by_generation[0].heirs == i128(1) << 66
+  expect followed(List.filled(1024, complete(1700, 1 << 56))).by_generation[0].heirs
+    == i128(1) << 66
 }

@@ -2,17 +2,13 @@
 
 import csv
 import unicode
-import ./families { Family, Reason, Year }
+import ./families { Family, Reason }
 import ./headers { Header, HeaderError, OtherHeader }
 import ./sheet { JoinedLines, StrayQuote }
+import ./surnames { Namesake, Surname }
 import ./transcript { bytes_of }
-import ./words
 
 pub data SetAside { line: Size, name: Text, reason: Reason }
-
-// A family that bears the surname which is being followed. An undated one is set aside too. A
-// counted one is complete, and its heirs count for the name even if it's too late for the tallies.
-pub type Namesake = counted(Family) | set_aside(Year, line: Size) | undated(line: Size)
 
 pub data Records {
   families: List<Family> = [],
@@ -54,25 +50,10 @@ pub spec fn are_namesakes_in(
     and every at, family in namesakes { family.is_read_from(named[at], header, heir_columns) }
 }
 
-pub spec fn Namesake.is_read_from(
-  self,
-  row: [List<u8>],
-  header: [List<u8>],
-  heir_columns: [Text],
-) -> Bool {
-  is_complete = transcript.is_complete(header, row, heir_columns)
-  match self {
-    :counted(family) => is_complete and family.is_read_from(row, header, heir_columns)
-    :set_aside(year, _) =>
-      not is_complete and transcript.is_dated(header, row) and year == transcript.year(header, row)
-    :undated(_) => not transcript.is_dated(header, row)
-  }
-}
-
 // Says that each complete family of the name is one of these.
 pub spec fn are_among(namesakes: [Namesake], families: [Family]) -> Bool {
   every namesake in namesakes {
-    if namesake is :counted(family) { families.has(family) }
+    if namesake is :complete(family) { families.has(family) }
   }
 }
 
@@ -147,8 +128,7 @@ pub fn read(text: Str, heir_columns: [Text], spellings: [Text] = []) -> Records
   width = reader.row.size
   if sheet.hides_rows(reader.row, separator, width) { fail StrayQuote { line: reader.line } }
   header = Header.read(reader.row, heir_columns, spellings)
-  keys = spellings.map(spelling => unicode.name_key(spelling))
-  phrases = spellings.map(spelling => words.of(spelling))
+  surname = Surname.of(spellings)
 
   var records = Records {}, namesakes = List<Namesake>(), mentioned_lines = List<Size>()
   spec var done = 1
@@ -174,23 +154,17 @@ pub fn read(text: Str, heir_columns: [Text], spellings: [Text] = []) -> Records
       row => transcript.bears_name(rows[0], row, spellings),
     )
     prove rows[1..done + 1] == rows[1..done] + [rows[done]]
-    if not keys.is_empty() and bears_name(header, reader.row, keys, proof_only(spellings)) {
-      namesakes.push(read_namesake(header, reader.row, reader.line))
-    } else if not keys.is_empty()
-        and mentions_name(header, reader.row, phrases, proof_only(spellings)) {
+    if surname.is_borne_in(header, reader.row) {
+      namesakes.push(surnames.read_namesake(header, reader.row, reader.line))
+    } else if surname.is_mentioned_in(header, reader.row) {
       mentioned_lines.push(reader.line)
     }
 
     spec done += 1
   }
 
-  may_hide_name = may_hide(text, spellings)
+  may_hide_name = surnames.may_hide(text, spellings)
   Records { ..records, joined, namesakes, mentioned_lines, may_hide_name }
-}
-
-// Bytes that aren't UTF-8 are read as U+FFFD, but those of ASCII always come through.
-fn may_hide(text: Str, spellings: [Text]) -> Bool {
-  spellings.any(spelling => not spelling.is_ascii()) and text.contains("\u{fffd}")
 }
 
 fn Records.add(edit self, header: Header, row: [Text], line: Size) {
@@ -215,85 +189,4 @@ fn Records.add(edit self, header: Header, row: [Text], line: Size) {
   }
 
   @families.push(family)
-}
-
-// `keys` are the spellings as `unicode.name_key` gives them.
-fn bears_name(header: Header, row: [Text], keys: [Text], spellings: ProofOnly<List<Text>>) -> Bool {
-  proved require keys.size == spellings.size
-  proved require every at, key in keys { key == transcript.key_of(spellings[at]) }
-  claim result == transcript.bears_name(header.headings, bytes_of(row), spellings)
-
-  // With a cell too many or too few, the name may have slipped under any heading.
-  if row.size != header.names.size and row.any(cell => ends_in_name(cell, keys)) { return true }
-
-  surname = surname_in(header, row)
-  prove surname.is_blank() == not transcript.is_filled([surname.bytes])
-  if not surname.is_blank() { return keys.has(unicode.name_key(surname)) }
-  ends_in_name(row.get(header.family) else "", keys)
-}
-
-fn surname_in(header: Header, row: [Text]) -> Str {
-  claim result == transcript.cell(header.headings, bytes_of(row), "surname")
-
-  if header.surname is some(at) { unicode.trim(row.get(at) else "") } else { "" }
-}
-
-fn ends_in_name(cell: Str, keys: [Text]) -> Bool {
-  full_name = unicode.name_key(unicode.trim(cell))
-  keys.any(key => is_last_name(key, full_name))
-}
-
-fn is_last_name(name: Str, full_name: Str) -> Bool {
-  claim result == transcript.is_last_name(name, full_name)
-
-  // A name that matches the last bytes begins with a whole character.
-  proof utf8_match(full_name, name, full_name.size - name.size)
-  first_names = full_name.strip_suffix(name) else return false
-  last = first_names.chars.list().last() else return true
-  last.is_space()
-}
-
-// `phrases` are the words of each spelling.
-fn mentions_name(
-  header: Header,
-  row: [Text],
-  phrases: [List<Text>],
-  spellings: ProofOnly<List<Text>>,
-) -> Bool {
-  proved require phrases.size == spellings.size
-  proved require every at, phrase in phrases { phrase == transcript.words_of(spellings[at]) }
-
-  proved require not transcript.bears_name(header.headings, bytes_of(row), spellings)
-  claim result == transcript.only_mentions_name(header.headings, bytes_of(row), spellings)
-
-  family = words.of(unicode.trim(row.get(header.family) else ""))
-  surname = words.of(surname_in(header, row))
-  prove family == transcript.words_of(transcript.cell(header.headings, bytes_of(row), "family"))
-  prove surname == transcript.words_of(transcript.cell(header.headings, bytes_of(row), "surname"))
-  phrases.any(phrase => has_phrase(family, phrase) or has_phrase(surname, phrase))
-}
-
-fn has_phrase(written: [Text], phrase: [Text]) -> Bool {
-  claim result == transcript.has_phrase(written, phrase)
-
-  if phrase.is_empty() { return false }
-  for at in 0..written.size {
-    if written[at..].starts_with(phrase) { return true }
-  }
-
-  false
-}
-
-fn read_namesake(header: Header, row: [Text], line: Size) -> Namesake {
-  claim result.is_read_from(bytes_of(row), header.headings, header.heir_columns)
-  claim if result is :undated(listed) | :set_aside(_, listed) { listed == line }
-
-  // The reason is only the first doubt, so it doesn't tell whether the year is usable.
-  family = Family.read(header, row) catch _ {
-    if row.size != header.names.size { return :undated(line) }
-    year = families.year_in(row[header.year]) else return :undated(line)
-    return :set_aside(year, line)
-  }
-
-  :counted(family)
 }
