@@ -2,7 +2,7 @@
 
 import ./families { Year }
 import ./periods { Length }
-import ./surnames { Namesake }
+import ./surnames { Sighting }
 
 // The name's families in one period. `heirs` is the total for those that are complete.
 pub data Presence { years: Text, families: Size, heirs: i128, has_set_aside: Bool }
@@ -23,37 +23,37 @@ pub data Lineage {
 // These are the name's families, complete or set aside, in the first period that has any.
 pub fn Lineage.founders(self) -> Size { @by_generation[0].families }
 
-spec fn year_of(family: Namesake) -> Int? {
+spec fn year_of(family: Sighting) -> Int? {
   match family {
     :complete(whole) => whole.year
     :set_aside(year, _) => year
-    :undated(_) => none
+    :undated(_) | :mentioned(_) => none
   }
 }
 
 // Says that the family's year is in the period with this number. The first period is number 0.
-pub spec fn is_in(family: Namesake, period: Int, start: Year, length: Length) -> Bool {
+pub spec fn is_in(family: Sighting, period: Int, start: Year, length: Length) -> Bool {
   year = year_of(family) else return false
   period >= 0 and start + period * length <= year < start + (period + 1) * length
 }
 
-pub spec fn is_in_no_period(family: Namesake, start: Year) -> Bool {
+pub spec fn is_in_no_period(family: Sighting, start: Year) -> Bool {
   year = year_of(family) else return true
   year < start
 }
 
-pub spec fn is_before(family: Namesake, start: Year) -> Bool {
+pub spec fn is_before(family: Sighting, start: Year) -> Bool {
   year_of(family) is some(year) and year < start
 }
 
 pub spec fn Presence.is_right(
   self,
   period: Int,
-  namesakes: [Namesake],
+  sightings: [Sighting],
   start: Year,
   length: Length,
 ) -> Bool {
-  within = namesakes.filter(family => is_in(family, period, start, length))
+  within = sightings.filter(family => is_in(family, period, start, length))
   @families == within.size
     and @heirs == within.sum(family => if family is :complete(whole) { whole.heirs } else { 0 })
     and @has_set_aside == within.any(family => family is :set_aside(_, _))
@@ -61,7 +61,7 @@ pub spec fn Presence.is_right(
 
 // Returns none if no period has a family of the name.
 pub fn follow(
-  namesakes: [Namesake],
+  sightings: [Sighting],
   start: Year,
   length: Length,
   generations: Size,
@@ -69,20 +69,20 @@ pub fn follow(
 ) -> Lineage? {
   // Unless the user chose it, the start is the year of the earliest complete family.
   proved require is_start_given
-    or every family in namesakes { not (family is :complete(_) and is_before(family, start)) }
+    or every family in sightings { not (family is :complete(_) and is_before(family, start)) }
 
-  claim (result is none) == every family in namesakes { is_in_no_period(family, start) }
+  claim (result is none) == every family in sightings { is_in_no_period(family, start) }
 
   // The name's first and last periods each have a family of it.
   claim if result is some(name) {
-    (any family in namesakes { is_in(family, name.first_period, start, length) })
-      and any family in namesakes { is_in(family, name.last_period, start, length) }
+    (any family in sightings { is_in(family, name.first_period, start, length) })
+      and any family in sightings { is_in(family, name.last_period, start, length) }
   }
 
   // Each family is listed as undated, or is before the start, or is in one period between those.
   claim if result is some(name) {
-    name.undated_lines.size == namesakes.count(family => family is :undated(_))
-      and every family in namesakes {
+    name.undated_lines.size == sightings.count(family => family is :undated(_))
+      and every family in sightings {
         if family is :undated(line) {
           name.undated_lines.has(line)
         } else if not is_in_no_period(family, start) {
@@ -96,8 +96,8 @@ pub fn follow(
   // Each one that's before the start is listed too, unless the user chose to leave it out.
   claim if result is some(name) {
     name.early_lines.size
-        == namesakes.count(family => not is_start_given and is_before(family, start))
-      and every family in namesakes {
+        == sightings.count(family => not is_start_given and is_before(family, start))
+      and every family in sightings {
         if not is_start_given and is_before(family, start) {
           family is :set_aside(_, line) and name.early_lines.has(line)
         }
@@ -106,12 +106,12 @@ pub fn follow(
 
   claim if result is some(name) {
     name.by_generation.size == generations and every at, presence in name.by_generation {
-      presence.is_right(name.first_period + at, namesakes, start, length)
+      presence.is_right(name.first_period + at, sightings, start, length)
     }
   }
 
   claim if result is some(name) {
-    (name.ending is :with_heirs) == any family in namesakes {
+    (name.ending is :with_heirs) == any family in sightings {
       family is :complete(whole)
         and whole.heirs > 0
         and is_in(family, name.last_period, start, length)
@@ -120,7 +120,7 @@ pub fn follow(
 
   // The name is said to end with no heirs just when no family leaves room for doubt.
   claim if result is some(name) {
-    (name.ending is :no_heirs) == every family in namesakes {
+    (name.ending is :no_heirs) == every family in sightings {
       family is not :undated(_)
         and if is_in(family, name.last_period, start, length) {
           family is :complete(whole) and whole.heirs == 0
@@ -130,12 +130,12 @@ pub fn follow(
     }
   }
 
-  numbers = namesakes.filter_map(family => period_of(family, start, length))
+  numbers = sightings.filter_map(family => period_of(family, start, length))
   first_period = try numbers.min()
   last_period = try numbers.max()
-  last = presence_in(last_period, namesakes, start, length)
-  undated_lines = undated_lines_of(namesakes)
-  early_lines = early_lines_of(namesakes, start, is_start_given)
+  last = presence_in(last_period, sightings, start, length)
+  undated_lines = undated_lines_of(sightings)
+  early_lines = early_lines_of(sightings, start, is_start_given)
 
   // An early family's sons could be of the first period, and an undated one's of any.
   may_have_others =
@@ -144,7 +144,7 @@ pub fn follow(
     first_period,
     by_generation: List.filled_by(
       generations,
-      at => presence_in(first_period + at, namesakes, start, length),
+      at => presence_in(first_period + at, sightings, start, length),
     ),
     last_period,
     last_years: last.years,
@@ -154,34 +154,38 @@ pub fn follow(
   }
 }
 
-pub fn undated_lines_of(namesakes: [Namesake]) -> List<Size> {
-  namesakes.filter_map(family => if family is :undated(line) { line } else { none })
+pub fn undated_lines_of(sightings: [Sighting]) -> List<Size> {
+  sightings.filter_map(family => if family is :undated(line) { line } else { none })
+}
+
+pub fn mentioned_lines_of(sightings: [Sighting]) -> List<Size> {
+  sightings.filter_map(family => if family is :mentioned(line) { line } else { none })
 }
 
 // With `--start`, the user has chosen to leave out the families before it, so none is listed.
-pub fn early_lines_of(namesakes: [Namesake], start: Year, is_start_given: Bool) -> List<Size> {
+pub fn early_lines_of(sightings: [Sighting], start: Year, is_start_given: Bool) -> List<Size> {
   if is_start_given { return [] }
-  namesakes.filter_map(family => if family is :set_aside(year, line) and year < start {
+  sightings.filter_map(family => if family is :set_aside(year, line) and year < start {
     line
   } else {
     none
   })
 }
 
-fn period_of(family: Namesake, start: Year, length: Length) -> Size? {
+fn period_of(family: Sighting, start: Year, length: Length) -> Size? {
   year = match family {
     :complete(whole) => whole.year
     :set_aside(known, _) => known
-    :undated(_) => return none
+    :undated(_) | :mentioned(_) => return none
   }
 
   if year < start { none } else { (year - start) / length }
 }
 
-fn presence_in(period: Size, namesakes: [Namesake], start: Year, length: Length) -> Presence {
-  claim result.is_right(period, namesakes, start, length)
+fn presence_in(period: Size, sightings: [Sighting], start: Year, length: Length) -> Presence {
+  claim result.is_right(period, sightings, start, length)
 
-  within = namesakes.filter(family => period_of(family, start, length) == period)
+  within = sightings.filter(family => period_of(family, start, length) == period)
   Presence {
     years: periods.years_from(start + period * length, start + (period + 1) * length - 1),
     families: within.size,

@@ -1,11 +1,11 @@
-fn complete(year: Year, heirs: Size) -> Namesake { :complete(families.Family { year, heirs }) }
+fn complete(year: Year, heirs: Size) -> Sighting { :complete(families.Family { year, heirs }) }
 
-fn followed(namesakes: [Namesake], generations: Size = 1, is_start_given: Bool = true) -> Lineage {
-  follow(namesakes, 1700, 30, generations, is_start_given) else panic("a period has a family")
+fn followed(sightings: [Sighting], generations: Size = 1, is_start_given: Bool = true) -> Lineage {
+  follow(sightings, 1700, 30, generations, is_start_given) else panic("a period has a family")
 }
 
 test "the name starts in its first period, whatever order the families come in" {
-  namesakes: List<Namesake> = [
+  sightings: List<Sighting> = [
     complete(1790, 4),
     :undated(3),
     complete(1759, 2),
@@ -15,7 +15,7 @@ test "the name starts in its first period, whatever order the families come in" 
     complete(1740, 1),
     :undated(9),
   ]
-  expect followed(namesakes, 3) == Lineage {
+  expect followed(sightings, 3) == Lineage {
     first_period: 1,
     by_generation: [
       Presence { years: "1730-1759", families: 3, heirs: 3, has_set_aside: true },
@@ -50,7 +50,7 @@ test "heirs in the last period come before any doubt" {
 }
 
 test "a family that's set aside in the last period, or undated, may carry the name on" {
-  doubt = each(Namesake.set_aside(1759, 2), Namesake.undated(4))
+  doubt = each(Sighting.set_aside(1759, 2), Sighting.undated(4))
   expect followed([complete(1700, 2), complete(1730, 0), doubt]).ending == :may_carry_on
 }
 

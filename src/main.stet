@@ -276,7 +276,7 @@ fn follow_name(
 ) {
   spec families = periods.no_later(found.families, options.end)
   proved require periods.are_periods_of(all_periods, families, start, options.period_years)
-  proved require records.are_among(found.namesakes, found.families)
+  proved require records.are_among(found.sightings, found.families)
   proved require options.start is not none
     or every family in found.families { family.year >= start }
 
@@ -286,8 +286,8 @@ fn follow_name(
     found.may_hide_name or lineage.follow returned none or periods.generations failed _
   }
 
-  claim before lineage.follow(namesakes, from, length, count, is_start_given) {
-    namesakes == found.namesakes
+  claim before lineage.follow(sightings, from, length, count, is_start_given) {
+    sightings == found.sightings
       and from == start
       and length == options.period_years
       and count == options.generations
@@ -299,7 +299,7 @@ fn follow_name(
     tallies.size == options.generations
       and few == options.few
       and any lineage.follow(_, _, _, _, _) returned some(name) {
-        lines == found.namesakes.count(
+        lines == found.sightings.count(
           family => lineage.is_in(family, name.first_period, start, options.period_years)
         )
           and periods.are_tallies_of(
@@ -311,7 +311,7 @@ fn follow_name(
   // That record and that forecast are the ones that are reported.
   claim before report.surname(_, name, mentioned_lines, generations, outlooks, few, _) {
     lineage.follow returned some(name)
-      and mentioned_lines == found.mentioned_lines
+      and mentioned_lines == lineage.mentioned_lines_of(found.sightings)
       and periods.generations(_, _, name.first_period) returned generations
       and forecast.joint_forecast(
         generations.map(generation => generation.tally),
@@ -335,7 +335,7 @@ fn follow_name(
 
   // --end only ends the tallies, so the name's later families are still in its record.
   name = lineage.follow(
-    found.namesakes, start, options.period_years, options.generations, is_start_given,
+    found.sightings, start, options.period_years, options.generations, is_start_given,
   ) else fail in_no_period(spellings, found, start, is_start_given)
   generations = periods.generations(all_periods, options.generations, name.first_period) catch gap {
     fail in_gap(gap)
@@ -348,7 +348,13 @@ fn follow_name(
   outlooks = forecast.joint_forecast(tallies, options.few, name.founders())
   print(
     report.surname(
-      spellings, name, found.mentioned_lines, generations, outlooks, options.few, options.end,
+      spellings,
+      name,
+      lineage.mentioned_lines_of(found.sightings),
+      generations,
+      outlooks,
+      options.few,
+      options.end,
     )
   )
 }
@@ -365,10 +371,14 @@ fn in_no_period(
   start: Year,
   is_start_given: Bool,
 ) -> Failure {
-  undated_lines = lineage.undated_lines_of(found.namesakes)
-  early_lines = lineage.early_lines_of(found.namesakes, start, is_start_given)
+  undated_lines = lineage.undated_lines_of(found.sightings)
+  early_lines = lineage.early_lines_of(found.sightings, start, is_start_given)
   var message = "no period has a family of the name {spellings.join(" / ")}"
-  for list in report.lines_to_check(undated_lines, early_lines, found.mentioned_lines) {
+  for list in report.lines_to_check(
+    undated_lines,
+    early_lines,
+    lineage.mentioned_lines_of(found.sightings),
+  ) {
     message.add(". {list}")
   }
 

@@ -5,7 +5,7 @@ import unicode
 import ./families { Family, Reason }
 import ./headers { Header, HeaderError, OtherHeader }
 import ./sheet { JoinedLines, StrayQuote }
-import ./surnames { Namesake, Surname }
+import ./surnames { Sighting, Surname }
 import ./transcript { bytes_of }
 
 pub data SetAside { line: Size, name: Text, reason: Reason }
@@ -14,8 +14,7 @@ pub data Records {
   families: List<Family> = [],
   set_aside: List<SetAside> = [],
   joined: List<JoinedLines> = [],
-  namesakes: List<Namesake> = [],
-  mentioned_lines: List<Size> = [],  // These families mention the name, but don't bear it.
+  sightings: List<Sighting> = [],
   may_hide_name: Bool = false,  // The file has lost letters, which could be some of the name's.
 }
 
@@ -37,23 +36,25 @@ pub spec fn Records.account_for(
     }
 }
 
-// Says that these are the families that bear the name, each once, in the order of the file.
-pub spec fn are_namesakes_in(
-  namesakes: [Namesake],
+// Says that these are the families that bear or mention the name, each once, in the order of the
+// file.
+pub spec fn are_sightings_in(
+  sightings: [Sighting],
   header: [List<u8>],
   rows: [List<List<u8>>],
   heir_columns: [Text],
   spellings: [Text],
 ) -> Bool {
-  named = rows.filter(row => transcript.bears_name(header, row, spellings))
-  namesakes.size == named.size
-    and every at, family in namesakes { family.is_read_from(named[at], header, heir_columns) }
+  named = rows.filter(row => transcript.shows_name(header, row, spellings))
+  sightings.size == named.size and every at, family in sightings {
+    family.is_read_from(named[at], header, heir_columns, spellings)
+  }
 }
 
 // Says that each complete family of the name is one of these.
-pub spec fn are_among(namesakes: [Namesake], families: [Family]) -> Bool {
-  every namesake in namesakes {
-    if namesake is :complete(family) { families.has(family) }
+pub spec fn are_among(sightings: [Sighting], families: [Family]) -> Bool {
+  every sighting in sightings {
+    if sighting is :complete(family) { families.has(family) }
   }
 }
 
@@ -67,15 +68,10 @@ pub fn read(text: Str, heir_columns: [Text], spellings: [Text] = []) -> Records
   }
 
   claim if succeeds {
-    are_namesakes_in(result.namesakes, rows[0], rows[1..], heir_columns, spellings)
+    are_sightings_in(result.sightings, rows[0], rows[1..], heir_columns, spellings)
   }
 
-  claim if succeeds { are_among(result.namesakes, result.families) }
-
-  // There's a line for each family that mentions the name, unless it bears it.
-  claim if succeeds {
-    result.mentioned_lines.size == transcript.times_only_mentioned(rows[0], rows[1..], spellings)
-  }
+  claim if succeeds { are_among(result.sightings, result.families) }
 
   // The name is only taken to be safe if it's all ASCII, or if no letter of the file is lost.
   claim if succeeds {
@@ -120,8 +116,8 @@ pub fn read(text: Str, heir_columns: [Text], spellings: [Text] = []) -> Records
 
   separator = sheet.separator_of(text)
   var reader = csv.reader(text, separator)
-  var joined = List<JoinedLines>()
-  if not sheet.next_filled_row(edit reader, edit joined) {
+  var records = Records { may_hide_name: surnames.may_hide(text, spellings) }
+  if not sheet.next_filled_row(edit reader, edit records.joined) {
     fail HeaderError.missing_column("family")
   }
 
@@ -130,41 +126,34 @@ pub fn read(text: Str, heir_columns: [Text], spellings: [Text] = []) -> Records
   header = Header.read(reader.row, heir_columns, spellings)
   surname = Surname.of(spellings)
 
-  var records = Records {}, namesakes = List<Namesake>(), mentioned_lines = List<Size>()
   spec var done = 1
-  while sheet.next_filled_row(edit reader, edit joined) {
+  while sheet.next_filled_row(edit reader, edit records.joined) {
     invariant sheet.is_valid(reader) == sheet.is_valid(csv.reader(text, separator))
     invariant 1 <= done <= rows.size and sheet.unread(reader) == rows[done..]
     invariant every row in rows[1..done] { not transcript.is_other_header(rows[0], row) }
     invariant records.account_for(rows[0], rows[1..done], heir_columns)
-    invariant are_namesakes_in(namesakes, rows[0], rows[1..done], heir_columns, spellings)
-    invariant are_among(namesakes, records.families)
-    invariant mentioned_lines.size
-      == transcript.times_only_mentioned(rows[0], rows[1..done], spellings)
+    invariant are_sightings_in(records.sightings, rows[0], rows[1..done], heir_columns, spellings)
+    invariant are_among(records.sightings, records.families)
 
     if sheet.hides_rows(reader.row, separator, width) { fail StrayQuote { line: reader.line } }
     prove bytes_of(reader.row) == rows[done]
     if header.is_contradicted_by(reader.row) { fail OtherHeader { line: reader.line } }
     records.add(header, reader.row, reader.line)
+    if surname.sighting_in(header, reader.row, reader.line) is some(sighting) {
+      records.sightings.push(sighting)
+    }
 
-    // This row adds to those that bear the name just when it bears it.
+    // This row adds to those that show the name just when it shows it.
     proof filter_join(
       rows[1..done],
       [rows[done]],
-      row => transcript.bears_name(rows[0], row, spellings),
+      row => transcript.shows_name(rows[0], row, spellings),
     )
     prove rows[1..done + 1] == rows[1..done] + [rows[done]]
-    if surname.is_borne_in(header, reader.row) {
-      namesakes.push(surnames.read_namesake(header, reader.row, reader.line))
-    } else if surname.is_mentioned_in(header, reader.row) {
-      mentioned_lines.push(reader.line)
-    }
-
     spec done += 1
   }
 
-  may_hide_name = surnames.may_hide(text, spellings)
-  Records { ..records, joined, namesakes, mentioned_lines, may_hide_name }
+  records
 }
 
 fn Records.add(edit self, header: Header, row: [Text], line: Size) {

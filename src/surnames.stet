@@ -26,29 +26,46 @@ pub fn Surname.of(spellings: [Text]) -> Surname {
   }
 }
 
-// A family that bears the surname which is being followed. An undated one is set aside too. A
-// complete one's heirs count for the name even if it's too late for the tallies.
-pub type Namesake = complete(Family) | set_aside(Year, line: Size) | undated(line: Size)
+// A family in whose row the name is seen. In every case but the last, it bears the name.
+pub type Sighting =
+  | complete(Family)  // Its heirs count for the name, even after --end.
+  | set_aside(Year, line: Size)
+  | undated(line: Size)  // It's set aside too, and has no usable year.
+  | mentioned(line: Size)
 
-pub spec fn Namesake.is_read_from(
+pub spec fn Sighting.is_read_from(
   self,
   row: [List<u8>],
   header: [List<u8>],
   heir_columns: [Text],
+  spellings: [Text],
 ) -> Bool {
   is_complete = transcript.is_complete(header, row, heir_columns)
-  match self {
+  (self is not :mentioned(_)) == transcript.bears_name(header, row, spellings) and match self {
     :complete(family) => is_complete and family.is_read_from(row, header, heir_columns)
     :set_aside(year, _) =>
       not is_complete and transcript.is_dated(header, row) and year == transcript.year(header, row)
     :undated(_) => not transcript.is_dated(header, row)
+    :mentioned(_) => transcript.only_mentions_name(header, row, spellings)
   }
 }
 
-pub fn read_namesake(header: Header, row: [Text], line: Size) -> Namesake {
-  claim result.is_read_from(bytes_of(row), header.headings, header.heir_columns)
-  claim if result is :undated(listed) | :set_aside(_, listed) { listed == line }
+pub fn Surname.sighting_in(self, header: Header, row: [Text], line: Size) -> Sighting? {
+  claim (result is not none) == transcript.shows_name(header.headings, bytes_of(row), @spellings)
+  claim if result is some(family) {
+    family.is_read_from(bytes_of(row), header.headings, header.heir_columns, @spellings)
+  }
 
+  claim if result is some(:undated(listed) | :set_aside(_, listed) | :mentioned(listed)) {
+    listed == line
+  }
+
+  if @keys.is_empty() { return none }
+  if @is_borne_in(header, row) { return read_bearer(header, row, line) }
+  if @is_mentioned_in(header, row) { :mentioned(line) } else { none }
+}
+
+fn read_bearer(header: Header, row: [Text], line: Size) -> Sighting {
   // The reason is only the first doubt, so it doesn't tell whether the year is usable.
   family = Family.read(header, row) catch _ {
     if row.size != header.names.size { return :undated(line) }
@@ -59,10 +76,8 @@ pub fn read_namesake(header: Header, row: [Text], line: Size) -> Namesake {
   :complete(family)
 }
 
-pub fn Surname.is_borne_in(self, header: Header, row: [Text]) -> Bool {
+fn Surname.is_borne_in(self, header: Header, row: [Text]) -> Bool {
   claim result == transcript.bears_name(header.headings, bytes_of(row), @spellings)
-
-  if @keys.is_empty() { return false }
 
   // With a cell too many or too few, the name may have slipped under any heading.
   if row.size != header.names.size and row.any(cell => @is_at_end_of(cell)) { return true }
@@ -94,11 +109,10 @@ fn is_last_name(name: Str, full_name: Str) -> Bool {
   last.is_space()
 }
 
-pub fn Surname.is_mentioned_in(self, header: Header, row: [Text]) -> Bool {
+fn Surname.is_mentioned_in(self, header: Header, row: [Text]) -> Bool {
   proved require not transcript.bears_name(header.headings, bytes_of(row), @spellings)
   claim result == transcript.only_mentions_name(header.headings, bytes_of(row), @spellings)
 
-  if @keys.is_empty() { return false }
   family = words.of(unicode.trim(row.get(header.family) else ""))
   surname = words.of(surname_in(header, row))
   prove family == transcript.words_of(transcript.cell(header.headings, bytes_of(row), "family"))

@@ -1,26 +1,30 @@
 import ./records { read }
 
-fn is_namesake(headings: Str, cells: Str, spellings: [Text]) -> Bool {
-  read("year,sons,{headings}\n1700,1,{cells}\n", ["sons"], spellings).namesakes.size == 1
+fn bearers_in(text: Str, spellings: [Text]) -> List<Sighting> {
+  read(text, ["sons"], spellings).sightings.filter(family => family is not :mentioned(_))
+}
+
+fn is_bearer(headings: Str, cells: Str, spellings: [Text]) -> Bool {
+  bearers_in("year,sons,{headings}\n1700,1,{cells}\n", spellings).size == 1
 }
 
 test "a family cell bears the name if it's a spelling, or ends with a space and one" {
   name =
     each("Ash", " ASHE\u{a0}", "John ash", "John\u{a0}Ash", "Hugh De La Mare", "Jo MU\u{308}LLER")
-  expect is_namesake("family", name, ["Ash", "ashe", "de la Mare", "Müller"])
+  expect is_bearer("family", name, ["Ash", "ashe", "de la Mare", "Müller"])
 }
 
 test "a family cell that only resembles or contains a spelling doesn't bear the name" {
   name = each("", "John Nash", "Ash Birch", "Ashe", "Smith-Ash", `"Ash, John"`, "la Mare", "Muller")
-  expect not is_namesake("family", name, ["Ash", "de la Mare", "Müller"])
+  expect not is_bearer("family", name, ["Ash", "de la Mare", "Müller"])
 }
 
 test "a surname cell decides, unless it's blank" {
-  expect is_namesake("family,Surname", `"Ash, John", ASH `, ["Ash"])
-  expect not is_namesake("family,Surname", "Ann Ash,Birch", ["Ash"])
-  expect not is_namesake("family,Surname", "Ann,van Ash", ["Ash"])
+  expect is_bearer("family,Surname", `"Ash, John", ASH `, ["Ash"])
+  expect not is_bearer("family,Surname", "Ann Ash,Birch", ["Ash"])
+  expect not is_bearer("family,Surname", "Ann,van Ash", ["Ash"])
   for blank in ["", ",", ", \u{a0}", ",\u{200b}"] {
-    expect is_namesake("family,Surname", "Ann Ash{blank}", ["Ash"])
+    expect is_bearer("family,Surname", "Ann Ash{blank}", ["Ash"])
   }
 }
 
@@ -31,8 +35,7 @@ test "in a row with the wrong number of cells, any cell may bear the name" {
     "Will,Birch,1730,3,son of Jo\u{a0}ASHE ",
     "Will,1730, ash",
   )
-  expect read("family,surname,year,sons\n{row}\n", ["sons"], ["Ash", "Ashe"]).namesakes
-    == [:undated(2)]
+  expect bearers_in("family,surname,year,sons\n{row}\n", ["Ash", "Ashe"]) == [:undated(2)]
 }
 
 test "a slipped cell only bears the name if it's a spelling, or ends with a space and one" {
@@ -42,12 +45,12 @@ test "a slipped cell only bears the name if it's a spelling, or ends with a spac
     "Ned,Smith-Ash,1731,1,",
     "Ned,",
   )
-  expect read("family,surname,year,sons\n{row}\n", ["sons"], ["Ash"]).namesakes.is_empty()
+  expect bearers_in("family,surname,year,sons\n{row}\n", ["Ash"]).is_empty()
 }
 
 test "in a row of the right width, only the family and surname cells may bear the name" {
   row = each("Ned,1731,1,Jo Ash", "Ned,1731,?,Ash", "Ned,Ash,1,")
-  expect read("family,year,sons,witness\n{row}\n", ["sons"], ["Ash"]).namesakes.is_empty()
+  expect bearers_in("family,year,sons,witness\n{row}\n", ["Ash"]).is_empty()
 }
 
 test "a family that's set aside still bears the name, and has a year if that's usable" {
@@ -62,7 +65,7 @@ test "a family that's set aside still bears the name, and has a year if that's u
     Ash,1704,1
     Ash,1705,1,yes,
     """
-  expect read(text, ["sons"], ["Ash", "ash"]).namesakes == [
+  expect bearers_in(text, ["Ash", "ash"]) == [
     :complete(Family { year: 1700, heirs: 2 }),
     :set_aside(1701, 3),
     :set_aside(1702, 4),

@@ -153,12 +153,8 @@ pub spec fn only_mentions_name(header: [List<u8>], row: [List<u8>], spellings: [
   }
 }
 
-pub spec fn times_only_mentioned(
-  header: [List<u8>],
-  rows: [List<List<u8>>],
-  spellings: [Text],
-) -> Int {
-  rows.count(row => only_mentions_name(header, row, spellings))
+pub spec fn shows_name(header: [List<u8>], row: [List<u8>], spellings: [Text]) -> Bool {
+  bears_name(header, row, spellings) or only_mentions_name(header, row, spellings)
 }
 
 pub spec fn words_of(name: [u8]) -> List<Text> { words.of(text_of(name)) }
