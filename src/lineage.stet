@@ -1,7 +1,7 @@
 // Follows what the records themselves show of one surname, from period to period.
 
 import ./families { Year }
-import ./periods { Length }
+import ./periods { Length, Start }
 import ./surnames { Sighting }
 
 // The name's families in one period. `heirs` is the total for those that are complete.
@@ -9,12 +9,18 @@ pub data Presence { years: Text, families: Size, heirs: i128, has_set_aside: Boo
 
 pub type Ending = with_heirs | may_carry_on | no_heirs
 
+// The lines of the families that may belong to the name, but aren't in any of its periods.
+pub data LinesToCheck {
+  undated: List<Size> = [],
+  early: List<Size> = [],
+  mentioned: List<Size> = [],
+}
+
 // The first and last periods are those with a family of the name, by their numbers in the parish.
 pub data Lineage {
   first_period: Size,
   by_generation: List<Presence>,
-  undated_lines: List<Size>,
-  early_lines: List<Size>,
+  to_check: LinesToCheck,
   last_period: Size,
   last_years: Text,
   ending: Ending,
@@ -42,8 +48,9 @@ pub spec fn is_in_no_period(family: Sighting, start: Year) -> Bool {
   year < start
 }
 
-pub spec fn is_before(family: Sighting, start: Year) -> Bool {
-  year_of(family) is some(year) and year < start
+// Says that the family is before a start that the user didn't choose.
+spec fn is_early(family: Sighting, start: Start) -> Bool {
+  not start.is_given and year_of(family) is some(year) and year < start.year
 }
 
 pub spec fn Presence.is_right(
@@ -59,117 +66,120 @@ pub spec fn Presence.is_right(
     and @has_set_aside == within.any(family => family is :set_aside(_, _))
 }
 
-// Returns none if no period has a family of the name.
-pub fn follow(
-  sightings: [Sighting],
-  start: Year,
-  length: Length,
-  generations: Size,
-  is_start_given: Bool,
-) -> Lineage? {
-  // Unless the user chose it, the start is the year of the earliest complete family.
-  proved require is_start_given
-    or every family in sightings { not (family is :complete(_) and is_before(family, start)) }
+// Says that each list has a line for each family of its kind, and no more.
+pub spec fn LinesToCheck.are_right(self, sightings: [Sighting], start: Start) -> Bool {
+  @undated.size == sightings.count(family => family is :undated(_))
+    and @mentioned.size == sightings.count(family => family is :mentioned(_))
+    and @early.size == sightings.count(family => is_early(family, start))
+    and (every family in sightings {
+      if family is :undated(line) { @undated.has(line) }
+    })
+    and (every family in sightings {
+      if family is :mentioned(line) { @mentioned.has(line) }
+    })
+    and every family in sightings {
+      if is_early(family, start) { family is :set_aside(_, line) and @early.has(line) }
+    }
+}
 
-  claim (result is none) == every family in sightings { is_in_no_period(family, start) }
+// Unless the user chose it, the start is no later than any complete family.
+pub spec fn is_start_of(start: Start, sightings: [Sighting]) -> Bool {
+  every family in sightings { not (family is :complete(_) and is_early(family, start)) }
+}
+
+// No period has a family of the name.
+pub data InNoPeriod { to_check: LinesToCheck }
+
+pub fn follow(sightings: [Sighting], start: Start, length: Length, generations: Size) -> Lineage {
+  proved require is_start_of(start, sightings)
+
+  claim fails == every family in sightings { is_in_no_period(family, start.year) }
+
+  // The families that are in no period are listed, even if that's all of them.
+  claim if succeeds { result.to_check.are_right(sightings, start) }
+  claim if fails InNoPeriod(refusal) { refusal.to_check.are_right(sightings, start) }
 
   // The name's first and last periods each have a family of it.
-  claim if result is some(name) {
-    (any family in sightings { is_in(family, name.first_period, start, length) })
-      and any family in sightings { is_in(family, name.last_period, start, length) }
+  claim if succeeds {
+    (any family in sightings { is_in(family, result.first_period, start.year, length) })
+      and any family in sightings { is_in(family, result.last_period, start.year, length) }
   }
 
-  // Each family is listed as undated, or is before the start, or is in one period between those.
-  claim if result is some(name) {
-    name.undated_lines.size == sightings.count(family => family is :undated(_))
-      and every family in sightings {
-        if family is :undated(line) {
-          name.undated_lines.has(line)
-        } else if not is_in_no_period(family, start) {
-          own = ((year_of(family) else 0) - start) / length
-          name.first_period <= own <= name.last_period
-            and every period: Int { is_in(family, period, start, length) == (period == own) }
-        }
+  // Each family is undated or only mentioned, or is before the start, or is in one period between
+  // those.
+  claim if succeeds {
+    every family in sightings {
+      if not is_in_no_period(family, start.year) {
+        own = ((year_of(family) else 0) - start.year) / length
+        result.first_period <= own <= result.last_period
+          and every period: Int { is_in(family, period, start.year, length) == (period == own) }
       }
-  }
-
-  // Each one that's before the start is listed too, unless the user chose to leave it out.
-  claim if result is some(name) {
-    name.early_lines.size
-        == sightings.count(family => not is_start_given and is_before(family, start))
-      and every family in sightings {
-        if not is_start_given and is_before(family, start) {
-          family is :set_aside(_, line) and name.early_lines.has(line)
-        }
-      }
-  }
-
-  claim if result is some(name) {
-    name.by_generation.size == generations and every at, presence in name.by_generation {
-      presence.is_right(name.first_period + at, sightings, start, length)
     }
   }
 
-  claim if result is some(name) {
-    (name.ending is :with_heirs) == any family in sightings {
+  claim if succeeds {
+    result.by_generation.size == generations and every at, presence in result.by_generation {
+      presence.is_right(result.first_period + at, sightings, start.year, length)
+    }
+  }
+
+  claim if succeeds {
+    (result.ending is :with_heirs) == any family in sightings {
       family is :complete(whole)
         and whole.heirs > 0
-        and is_in(family, name.last_period, start, length)
+        and is_in(family, result.last_period, start.year, length)
     }
   }
 
   // The name is said to end with no heirs just when no family leaves room for doubt.
-  claim if result is some(name) {
-    (name.ending is :no_heirs) == every family in sightings {
+  claim if succeeds {
+    (result.ending is :no_heirs) == every family in sightings {
       family is not :undated(_)
-        and if is_in(family, name.last_period, start, length) {
+        and if is_in(family, result.last_period, start.year, length) {
           family is :complete(whole) and whole.heirs == 0
         } else {
-          is_start_given or name.last_period > 0 or not is_before(family, start)
+          result.last_period > 0 or not is_early(family, start)
         }
     }
   }
 
-  numbers = sightings.filter_map(family => period_of(family, start, length))
-  first_period = try numbers.min()
-  last_period = try numbers.max()
-  last = presence_in(last_period, sightings, start, length)
-  undated_lines = undated_lines_of(sightings)
-  early_lines = early_lines_of(sightings, start, is_start_given)
+  to_check = lines_to_check(sightings, start)
+  numbers = sightings.filter_map(family => period_of(family, start.year, length))
+  (some(first_period), some(last_period)) = (numbers.min(), numbers.max())
+    else fail InNoPeriod { to_check }
+  last = presence_in(last_period, sightings, start.year, length)
 
   // An early family's sons could be of the first period, and an undated one's of any.
   may_have_others =
-    not undated_lines.is_empty() or (last_period == 0 and not early_lines.is_empty())
+    not to_check.undated.is_empty() or (last_period == 0 and not to_check.early.is_empty())
   Lineage {
     first_period,
     by_generation: List.filled_by(
       generations,
-      at => presence_in(first_period + at, sightings, start, length),
+      at => presence_in(first_period + at, sightings, start.year, length),
     ),
     last_period,
     last_years: last.years,
     ending: ending_of(last, may_have_others),
-    undated_lines,
-    early_lines,
+    to_check,
   }
 }
 
-pub fn undated_lines_of(sightings: [Sighting]) -> List<Size> {
-  sightings.filter_map(family => if family is :undated(line) { line } else { none })
-}
+fn lines_to_check(sightings: [Sighting], start: Start) -> LinesToCheck {
+  proved require is_start_of(start, sightings)
+  claim result.are_right(sightings, start)
 
-pub fn mentioned_lines_of(sightings: [Sighting]) -> List<Size> {
-  sightings.filter_map(family => if family is :mentioned(line) { line } else { none })
+  LinesToCheck {
+    undated: sightings.filter_map(family => if family is :undated(line) { line } else { none }),
+    early: sightings.filter_map(family => early_line(family, start)),
+    mentioned: sightings.filter_map(family => if family is :mentioned(line) { line } else { none }),
+  }
 }
 
 // With `--start`, the user has chosen to leave out the families before it, so none is listed.
-pub fn early_lines_of(sightings: [Sighting], start: Year, is_start_given: Bool) -> List<Size> {
-  if is_start_given { return [] }
-  sightings.filter_map(family => if family is :set_aside(year, line) and year < start {
-    line
-  } else {
-    none
-  })
+fn early_line(family: Sighting, start: Start) -> Size? {
+  :set_aside(year, line) = family else return none
+  if year < start.year and not start.is_given { line } else { none }
 }
 
 fn period_of(family: Sighting, start: Year, length: Length) -> Size? {

@@ -1,7 +1,9 @@
 fn complete(year: Year, heirs: Size) -> Sighting { :complete(families.Family { year, heirs }) }
 
-fn followed(sightings: [Sighting], generations: Size = 1, is_start_given: Bool = true) -> Lineage {
-  follow(sightings, 1700, 30, generations, is_start_given) else panic("a period has a family")
+const given = Start { year: 1700, is_given: true }
+
+fn followed(sightings: [Sighting], generations: Size = 1, start: Start = given) -> Lineage {
+  follow(sightings, start, 30, generations)
 }
 
 test "the name starts in its first period, whatever order the families come in" {
@@ -13,6 +15,7 @@ test "the name starts in its first period, whatever order the families come in" 
     :set_aside(1730, 2),
     :set_aside(1699, 2),
     complete(1740, 1),
+    :mentioned(7),
     :undated(9),
   ]
   expect followed(sightings, 3) == Lineage {
@@ -22,23 +25,22 @@ test "the name starts in its first period, whatever order the families come in" 
       Presence { years: "1760-1789", families: 0, heirs: 0, has_set_aside: false },
       Presence { years: "1790-1819", families: 1, heirs: 4, has_set_aside: false },
     ],
-    undated_lines: [3, 9],
-    early_lines: [],
+    to_check: LinesToCheck { undated: [3, 9], mentioned: [7] },
     last_period: 3,
     last_years: "1790-1819",
     ending: :with_heirs,
   }
 }
 
-test "there's nothing to follow if every family is undated or too early" {
-  expect follow([], 1700, 30, 1, is_start_given: true) is none
-  expect follow(
-    [complete(1699, 1), :set_aside(1671, 2), :undated(4)],
-    1700,
-    30,
-    1,
-    is_start_given: true,
-  ) is none
+test "there's nothing to follow if every family is undated, too early or only mentioned" {
+  expect followed([]) fails InNoPeriod {
+    to_check: LinesToCheck { undated: [], early: [], mentioned: [] },
+  }
+
+  sightings: List<Sighting> = [complete(1699, 1), :set_aside(1671, 2), :undated(4), :mentioned(5)]
+  expect followed(sightings) fails InNoPeriod {
+    to_check: LinesToCheck { undated: [4], early: [], mentioned: [5] },
+  }
 }
 
 test "the last period may be far beyond the generations" {
@@ -60,8 +62,12 @@ test "a family that's set aside before the last period doesn't carry the name on
 
 test "a family before a start that wasn't given may carry on a name that ends in the first period" {
   (year, ending) = each((1729, Ending.may_carry_on), (1730, Ending.no_heirs))
-  name = followed([:set_aside(1699, 2), complete(year, 0), :set_aside(0, 4)], is_start_given: false)
-  expect name.early_lines == [2, 4] and name.founders() == 1 and name.ending == ending
+  name = followed([:set_aside(1699, 2), complete(year, 0), :set_aside(0, 4)], start: Start {
+    ..given,
+    is_given: false,
+  })
+
+  expect name.to_check.early == [2, 4] and name.founders() == 1 and name.ending == ending
 }
 
 test "the largest families add up" {

@@ -156,7 +156,7 @@ fn run(options: Options) {
     load failed _
       or (any records.read(_, _, _) returned found { found.may_hide_name })
       or periods.generations failed _
-      or lineage.follow returned none
+      or lineage.follow failed _
       or any periods.group(_, _, _) returned all_periods { all_periods.is_empty() }
   }
 
@@ -225,7 +225,8 @@ fn run(options: Options) {
   claim before follow_name(chosen, read, from, all_periods) {
     identical(chosen, options)
       and records.read returned read
-      and periods.group(_, from, _) returned all_periods
+      and from.is_given == (options.start is not none)
+      and periods.group(_, from.year, _) returned all_periods
       and any report.fractions(_, _) returned section { print(section) called }
   }
 
@@ -233,13 +234,12 @@ fn run(options: Options) {
   spellings = spellings_in(options.surname)
   found = load(options.file, heir_columns, spellings)
 
-  // With no complete family, there are no periods from any year.
-  start = options.start else found.families.map(family => family.year).min() else 0
-  print(report.summary(found, heir_columns, start, options.end))
+  start = periods.Start.of(options.start, found.families)
+  print(report.summary(found, heir_columns, start.year, options.end))
   if not found.set_aside.is_empty() { print(report.set_aside(found.set_aside)) }
 
   families = periods.up_to(found.families, options.end)
-  all_periods = periods.group(families, start, options.period_years)
+  all_periods = periods.group(families, start.year, options.period_years)
   if all_periods.is_empty() {
     fail Failure.unusable_records("there are no families to count")
   }
@@ -258,7 +258,7 @@ fn run(options: Options) {
     tallies,
     all_periods,
     families,
-    start,
+    start.year,
     options.period_years,
     0,
   )
@@ -271,47 +271,44 @@ fn run(options: Options) {
 fn follow_name(
   options: Options,
   found: records.Records,
-  start: Year,
+  start: periods.Start,
   all_periods: [periods.Period],
 ) {
   spec families = periods.no_later(found.families, options.end)
-  proved require periods.are_periods_of(all_periods, families, start, options.period_years)
+  proved require periods.are_periods_of(all_periods, families, start.year, options.period_years)
   proved require records.are_among(found.sightings, found.families)
-  proved require options.start is not none
-    or every family in found.families { family.year >= start }
+  proved require start.is_given or every family in found.families { family.year >= start.year }
 
   // A name is never followed through a file that may have lost its letters.
   claim if found.may_hide_name { fails and lineage.follow never called }
   claim if fails {
-    found.may_hide_name or lineage.follow returned none or periods.generations failed _
+    found.may_hide_name or lineage.follow failed _ or periods.generations failed _
   }
 
-  claim before lineage.follow(sightings, from, length, count, is_start_given) {
+  claim before lineage.follow(sightings, from, length, count) {
     sightings == found.sightings
       and from == start
       and length == options.period_years
       and count == options.generations
-      and is_start_given == (options.start is not none)
   }
 
   // Each founder starts a line, which draws on the whole parish's tallies from his own period on.
   claim before forecast.joint_forecast(tallies, few, lines) {
     tallies.size == options.generations
       and few == options.few
-      and any lineage.follow(_, _, _, _, _) returned some(name) {
+      and any lineage.follow(_, _, _, _) returned name {
         lines == found.sightings.count(
-          family => lineage.is_in(family, name.first_period, start, options.period_years)
+          family => lineage.is_in(family, name.first_period, start.year, options.period_years)
         )
           and periods.are_tallies_of(
-            tallies, families, start, options.period_years, name.first_period,
+            tallies, families, start.year, options.period_years, name.first_period,
           )
       }
   }
 
   // That record and that forecast are the ones that are reported.
-  claim before report.surname(_, name, mentioned_lines, generations, outlooks, few, _) {
-    lineage.follow returned some(name)
-      and mentioned_lines == lineage.mentioned_lines_of(found.sightings)
+  claim before report.surname(_, name, generations, outlooks, few, _) {
+    lineage.follow returned name
       and periods.generations(_, _, name.first_period) returned generations
       and forecast.joint_forecast(
         generations.map(generation => generation.tally),
@@ -321,7 +318,7 @@ fn follow_name(
   }
 
   claim if succeeds {
-    any report.surname(_, _, _, _, _, _, _) returned section { print(section) called }
+    any report.surname(_, _, _, _, _, _) returned section { print(section) called }
   }
 
   if found.may_hide_name {
@@ -331,32 +328,22 @@ fn follow_name(
   }
 
   spellings = spellings_in(options.surname)
-  is_start_given = options.start is not none
 
   // --end only ends the tallies, so the name's later families are still in its record.
-  name = lineage.follow(
-    found.sightings, start, options.period_years, options.generations, is_start_given,
-  ) else fail in_no_period(spellings, found, start, is_start_given)
+  name = lineage.follow(found.sightings, start, options.period_years, options.generations) catch e {
+    fail in_no_period(spellings, e.to_check)
+  }
+
   generations = periods.generations(all_periods, options.generations, name.first_period) catch gap {
     fail in_gap(gap)
   }
 
   tallies = generations.map(generation => generation.tally)
   proof periods.generations_have_own_tallies(
-    tallies, all_periods, families, start, options.period_years, name.first_period,
+    tallies, all_periods, families, start.year, options.period_years, name.first_period,
   )
   outlooks = forecast.joint_forecast(tallies, options.few, name.founders())
-  print(
-    report.surname(
-      spellings,
-      name,
-      lineage.mentioned_lines_of(found.sightings),
-      generations,
-      outlooks,
-      options.few,
-      options.end,
-    )
-  )
+  print(report.surname(spellings, name, generations, outlooks, options.few, options.end))
 }
 
 fn in_gap(gap: periods.EmptyPeriod) -> Failure {
@@ -365,24 +352,10 @@ fn in_gap(gap: periods.EmptyPeriod) -> Failure {
   )
 }
 
-fn in_no_period(
-  spellings: [Text],
-  found: records.Records,
-  start: Year,
-  is_start_given: Bool,
-) -> Failure {
-  undated_lines = lineage.undated_lines_of(found.sightings)
-  early_lines = lineage.early_lines_of(found.sightings, start, is_start_given)
+fn in_no_period(spellings: [Text], to_check: lineage.LinesToCheck) -> Failure {
   var message = "no period has a family of the name {spellings.join(" / ")}"
-  for list in report.lines_to_check(
-    undated_lines,
-    early_lines,
-    lineage.mentioned_lines_of(found.sightings),
-  ) {
-    message.add(". {list}")
-  }
-
-  if not early_lines.is_empty() {
+  for list in report.lines_to_check(to_check) { message.add(". {list}") }
+  if not to_check.early.is_empty() {
     message.add(". Try --start, to begin the first period earlier")
   }
 

@@ -5,6 +5,15 @@ import ./tally { Tally }
 
 pub type Length = Int where 1 <= it <= 10_000
 
+// When the first period begins, and whether the user chose that.
+pub data Start { year: Year, is_given: Bool }
+
+// With no complete family, there are no periods from any year.
+pub fn Start.of(given: Year?, families: [Family]) -> Start {
+  if given is some(year) { return Start { year, is_given: true } }
+  Start { year: families.map(family => family.year).min() else 0, is_given: false }
+}
+
 // A period has no tally if it has no complete family.
 pub data Period { first_year: Int, last_year: Int, tally: Tally? }
 

@@ -5,7 +5,7 @@ import unicode
 import ./families { Reason, Year }
 import ./forecast { JointOutlook, Outlook, Question }
 import ./founders { Founders }
-import ./lineage { Ending, Lineage }
+import ./lineage { Ending, Lineage, LinesToCheck }
 import ./percent
 import ./periods { Generation, Period }
 import ./records { Records }
@@ -190,7 +190,6 @@ pub fn fractions(outlooks: [Outlook], max_digits: Size) -> Text {
 pub fn surname(
   spellings: [Text],
   name: Lineage,
-  mentioned_lines: [Size],
   generations: [Generation],
   outlooks: [JointOutlook],
   few: Size,
@@ -220,18 +219,16 @@ pub fn surname(
   headings: List<Text> = ["Generation", "Period", "Families", "Heirs", "Died out", few_heading(few)]
   var text = section(title, headings, rows, [:right, :left, :right, :right, :right, :right])
   text.add(footnote(generations, end))
-  for list in lines_to_check(name.undated_lines, name.early_lines, mentioned_lines) {
-    text.add("{list}\n")
-  }
+  for list in lines_to_check(name.to_check) { text.add("{list}\n") }
 
   text + "Last recorded in {name.last_years}, {ending_text(name.ending)}\n"
 }
 
-// Lists the families that may belong to the name, but aren't in any of its periods.
-pub fn lines_to_check(undated: [Size], early: [Size], mentioned: [Size]) -> List<Text> {
-  listed("Undated, so in no period", undated)
-    + listed("Incomplete, and before the first period", early)
-    + listed("Mentioned, but not taken as the name", mentioned)
+// Words each of the lists that has a line.
+pub fn lines_to_check(lines: LinesToCheck) -> List<Text> {
+  listed("Undated, so in no period", lines.undated)
+    + listed("Incomplete, and before the first period", lines.early)
+    + listed("Mentioned, but not taken as the name", lines.mentioned)
 }
 
 fn listed(label: Str, lines: [Size]) -> List<Text> {
