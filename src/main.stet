@@ -6,94 +6,14 @@ import cli
 import csv
 import io
 import system
-import unicode
-import ./families { Year }
+import ./command_line { Options }
 import ./forecast
 import ./headers
 import ./lineage
-import ./percent
 import ./periods
 import ./records
 import ./report
 import ./sheet
-
-// Works out the chance that a surname dies out, from family records.
-// FILE is CSV with the columns family, year and one for each kind of child, or - for standard
-// input.
-data Options {
-  file: cli.FileOrDash,
-  // the children who pass the name on, as in sons,daughters (sons by default)
-  heirs: HeirColumns = ["sons"],
-  start: Year?,  // when the first period begins, if not with the earliest family
-  end: Year?,  // the last year to tally, if not that of the latest family
-  period_years: periods.Length = 30,  // the length of a period, which stands for a generation
-  generations: Generations = 5,  // how many generations to follow
-  few: Few = 3,  // the most bearers that count as only a few
-  survival: Survival = 95,  // the chance of survival to find founders for, as a percentage
-  digits: Positive = 100,  // the longest denominator to print in an exact fraction
-  surname: Spellings = [],  // the spellings of one name to follow, as in Ash,Ashe
-} where are_in_order(start, end), "--end is before --start"
-
-Options is cli.Cli {
-  file as "FILE",
-  heirs as "--heirs COLUMNS",
-  start as "--start YEAR",
-  end as "--end YEAR",
-  survival as "--survival PERCENT",
-  surname as "--surname NAMES",
-  generations as "-g --generations"
-}
-
-fn are_in_order(start: Year?, end: Year?) -> Bool {
-  if start is some(first) and end is some(last) { first <= last } else { true }
-}
-
-type Survival = percent.Written where 0 < it < 100, "must be above 0 and below 100"
-type Positive = Int where 1 <= it <= 1 << 56
-
-// Far beyond these, a run takes minutes or runs out of memory.
-const max_generations = 100
-const max_few = 50
-
-type Generations = Int where 1 <= it <= max_generations
-type Few = Int where 1 <= it <= max_few
-
-// The library's own message leaves out the limit if the value isn't an integer, or is a huge one.
-fn with_limit(take problem: cli.Error) -> cli.Error {
-  if problem.reason is not :invalid | :bad_number { return problem }
-  limit = match problem.name.unquoted() {
-    "--generations" => max_generations
-    "--few" => max_few
-    else => return problem
-  }
-
-  cli.invalid("surname-odds", "{problem.name} must be a whole number from 1 to {limit}")
-}
-
-// Has a list of names for each --heirs. A column that was named twice would count its children
-// twice.
-type HeirColumns = List<Text>
-  where not column_names(it).has("family"), "the family column doesn't count children",
-    not column_names(it).has("year"), "the year column doesn't count children",
-    not column_names(it).has("complete"), "the complete column doesn't count children",
-    are_distinct(column_names(it)), "must name each column once, with commas between them"
-
-fn column_names(lists: [Text]) -> List<Text> {
-  lists.join(",").split(',').map(name => headers.column_name(name))
-}
-
-fn are_distinct(names: [Text]) -> Bool {
-  names.all(name => not name.is_empty() and names.count(other => other == name) == 1)
-}
-
-// Has a list of spellings for each --surname.
-type Spellings = List<Text>
-  where not spellings_in(it).any(spelling => spelling.is_blank()), "a spelling can't be empty"
-
-fn spellings_in(lists: [Text]) -> List<Text> {
-  if lists.is_empty() { return [] }
-  lists.join(",").split(',').map(spelling => unicode.trim(spelling))
-}
 
 type Failure = unusable_records(LogLine) | read_failed(LogLine)
 
@@ -123,8 +43,8 @@ fn run(options: Options) {
   // The whole file is read, once, for the heirs and the name that the user chose.
   claim records.read.calls.size <= 1
   claim before records.read(text, heir_columns, spellings) {
-    heir_columns == column_names(options.heirs)
-      and spellings == spellings_in(options.surname)
+    heir_columns == options.heir_columns()
+      and spellings == options.spellings()
       and any io.Reader.read_all(_) returned contents { text == contents.utf8_lossy() }
   }
 
@@ -218,9 +138,7 @@ fn run(options: Options) {
   }
 
   // A name is followed just when the user gives one, and after the other sections are printed.
-  claim if succeeds {
-    (follow_name called) == not spellings_in(options.surname).is_empty()
-  }
+  claim if succeeds { (follow_name called) == not options.spellings().is_empty() }
 
   claim before follow_name(chosen, read, from, all_periods) {
     identical(chosen, options)
@@ -230,8 +148,8 @@ fn run(options: Options) {
       and any report.fractions(_, _) returned section { print(section) called }
   }
 
-  heir_columns = column_names(options.heirs)
-  spellings = spellings_in(options.surname)
+  heir_columns = options.heir_columns()
+  spellings = options.spellings()
   found = load(options.file, heir_columns, spellings)
 
   start = periods.Start.of(options.start, found.families)
@@ -307,18 +225,19 @@ fn follow_name(
   }
 
   // That record and that forecast are the ones that are reported.
-  claim before report.surname(_, name, generations, outlooks, few, _) {
-    lineage.follow returned name
+  claim before report.surname(name, generations, outlooks, chosen) {
+    identical(chosen, options)
+      and lineage.follow returned name
       and periods.generations(_, _, name.first_period) returned generations
       and forecast.joint_forecast(
         generations.map(generation => generation.tally),
-        few,
+        options.few,
         name.founders(),
       ) returned outlooks
   }
 
   claim if succeeds {
-    any report.surname(_, _, _, _, _, _) returned section { print(section) called }
+    any report.surname(_, _, _, _) returned section { print(section) called }
   }
 
   if found.may_hide_name {
@@ -327,11 +246,9 @@ fn follow_name(
     )
   }
 
-  spellings = spellings_in(options.surname)
-
   // --end only ends the tallies, so the name's later families are still in its record.
   name = lineage.follow(found.sightings, start, options.period_years, options.generations) catch e {
-    fail in_no_period(spellings, e.to_check)
+    fail in_no_period(options.spellings(), e.to_check)
   }
 
   generations = periods.generations(all_periods, options.generations, name.first_period) catch gap {
@@ -343,7 +260,7 @@ fn follow_name(
     tallies, all_periods, families, start.year, options.period_years, name.first_period,
   )
   outlooks = forecast.joint_forecast(tallies, options.few, name.founders())
-  print(report.surname(spellings, name, generations, outlooks, options.few, options.end))
+  print(report.surname(name, generations, outlooks, options))
 }
 
 fn in_gap(gap: periods.EmptyPeriod) -> Failure {
@@ -363,7 +280,7 @@ fn in_no_period(spellings: [Text], to_check: lineage.LinesToCheck) -> Failure {
 }
 
 fn main() -> u8 {
-  options = cli.read<Options>("surname-odds") catch e { return cli.report(with_limit(e)) }
+  options = command_line.read() catch e { return cli.report(e) }
   run(options) catch failure {
     return match failure {
       :unusable_records(message) => io.report(1, "surname-odds: {message}")

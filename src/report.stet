@@ -2,6 +2,7 @@
 
 import printf
 import unicode
+import ./command_line { Options }
 import ./families { Reason, Year }
 import ./forecast { JointOutlook, Outlook, Question }
 import ./founders { Founders }
@@ -188,12 +189,10 @@ pub fn fractions(outlooks: [Outlook], max_digits: Size) -> Text {
 }
 
 pub fn surname(
-  spellings: [Text],
   name: Lineage,
   generations: [Generation],
   outlooks: [JointOutlook],
-  few: Size,
-  end: Year?,
+  options: Options,
 ) -> Text {
   var rows = List<List<Text>>()
   for at, outlook in outlooks {
@@ -215,10 +214,18 @@ pub fn surname(
   }
 
   founding = name.founders().with_noun("founding family", "founding families")
-  title = "The name {printf.replace_control_chars(spellings.join(" / "))}, from {founding}"
-  headings: List<Text> = ["Generation", "Period", "Families", "Heirs", "Died out", few_heading(few)]
+  spellings = printf.replace_control_chars(options.spellings().join(" / "))
+  title = "The name {spellings}, from {founding}"
+  headings: List<Text> = [
+    "Generation",
+    "Period",
+    "Families",
+    "Heirs",
+    "Died out",
+    few_heading(options.few),
+  ]
   var text = section(title, headings, rows, [:right, :left, :right, :right, :right, :right])
-  text.add(footnote(generations, end))
+  text.add(footnote(generations, options.end))
   for list in lines_to_check(name.to_check) { text.add("{list}\n") }
 
   text + "Last recorded in {name.last_years}, {ending_text(name.ending)}\n"
