@@ -5,31 +5,27 @@
 import cli
 import csv
 import io
-import system
 import ./command_line { Options }
 import ./forecast
 import ./headers
 import ./lineage
 import ./periods
 import ./records
+import ./refusals { Refusal }
 import ./report
 import ./sheet
 
-type Failure = unusable_records(LogLine) | read_failed(LogLine)
-
 fn load(file: cli.FileOrDash, heir_columns: [Text], spellings: [Text]) -> records.Records {
-  contents = io.reader_or_stdin(file.path()).read_all() catch e { fail Failure.read_failed("{e}") }
+  contents = io.reader_or_stdin(file.path()).read_all() catch e { fail Refusal.unreadable(e) }
 
   // An older spreadsheet's encoding can spoil a name, but can't turn one count into another.
   records.read(contents.utf8_lossy(), heir_columns, spellings) catch e {
-    fail Failure.unusable_records(match e {
-      csv.ParseError(problem) => "line {problem.line}: {problem.kind.message()}"
-      sheet.StrayQuote(quote) => "line {quote.line}: a quote runs on into the next rows. Remove it, or close it on the same line"
-      headers.OtherHeader(header) => "line {header.line}: this header isn't the same as the first. Put every family under the same columns, in the same order"
-      headers.HeaderError(:missing_column(name)) => "the first row has no column called {name}"
-      headers.HeaderError(:repeated_column(name)) => "the first row has two columns called {name}"
-      headers.HeaderError(:unclear_mark(heading)) => "the column {quoted_line(heading)} may mark which families are complete. Rename it to complete, or to something else if it isn't that mark"
-    })
+    match e {
+      csv.ParseError(problem) => fail Refusal.not_csv(problem)
+      sheet.StrayQuote(quote) => fail Refusal.stray_quote(quote.line)
+      headers.OtherHeader(header) => fail Refusal.other_header(header.line)
+      headers.HeaderError(problem) => fail Refusal.bad_header(problem)
+    }
   }
 }
 
@@ -158,13 +154,14 @@ fn run(options: Options) {
 
   families = periods.up_to(found.families, options.end)
   all_periods = periods.group(families, start.year, options.period_years)
-  if all_periods.is_empty() {
-    fail Failure.unusable_records("there are no families to count")
-  }
+  if all_periods.is_empty() { fail Refusal.no_families }
 
   print(report.frequencies(all_periods))
 
-  generations = periods.generations(all_periods, options.generations) catch gap { fail in_gap(gap) }
+  generations = periods.generations(all_periods, options.generations) catch gap {
+    fail Refusal.gap(gap.years)
+  }
+
   question = forecast.Question {
     few: options.few,
     survival: options.survival.units,
@@ -240,19 +237,15 @@ fn follow_name(
     any report.surname(_, _, _, _) returned section { print(section) called }
   }
 
-  if found.may_hide_name {
-    fail Failure.unusable_records(
-      "some letters in the file can't be read, so families of the name may be missed. Save the file as UTF-8, and retype any letter that shows as \u{fffd}"
-    )
-  }
+  if found.may_hide_name { fail Refusal.lost_letters }
 
   // --end only ends the tallies, so the name's later families are still in its record.
   name = lineage.follow(found.sightings, start, options.period_years, options.generations) catch e {
-    fail in_no_period(options.spellings(), e.to_check)
+    fail Refusal.in_no_period(options.spellings(), e.to_check)
   }
 
   generations = periods.generations(all_periods, options.generations, name.first_period) catch gap {
-    fail in_gap(gap)
+    fail Refusal.gap(gap.years)
   }
 
   tallies = generations.map(generation => generation.tally)
@@ -263,29 +256,10 @@ fn follow_name(
   print(report.surname(name, generations, outlooks, options))
 }
 
-fn in_gap(gap: periods.EmptyPeriod) -> Failure {
-  :unusable_records(
-    "no complete family is in {gap.years}. Try a longer --period-years, a later --start or fewer --generations"
-  )
-}
-
-fn in_no_period(spellings: [Text], to_check: lineage.LinesToCheck) -> Failure {
-  var message = "no period has a family of the name {spellings.join(" / ")}"
-  for list in report.lines_to_check(to_check) { message.add(". {list}") }
-  if not to_check.early.is_empty() {
-    message.add(". Try --start, to begin the first period earlier")
-  }
-
-  :unusable_records(system.unquoted_line(message))
-}
-
 fn main() -> u8 {
   options = command_line.read() catch e { return cli.report(e) }
-  run(options) catch failure {
-    return match failure {
-      :unusable_records(message) => io.report(1, "surname-odds: {message}")
-      :read_failed(message) => io.report(2, "surname-odds: {message}")
-    }
+  run(options) catch refusal {
+    return io.report(refusal.exit_code(), "surname-odds: {refusal.message()}")
   }
 
   0
