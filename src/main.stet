@@ -136,61 +136,45 @@ fn run(options: Options) {
   // A name is followed just when the user gives one, and after the other sections are printed.
   claim if succeeds { (follow_name called) == not options.spellings().is_empty() }
 
-  claim before follow_name(chosen, read, from, all_periods) {
+  claim before follow_name(chosen, read, timeline) {
     identical(chosen, options)
       and records.read returned read
-      and from.is_given == (options.start is not none)
-      and periods.group(_, from.year, _) returned all_periods
+      and timeline.start.is_given == (options.start is not none)
+      and periods.group(_, timeline.start.year, _) returned timeline.periods
       and any report.fractions(_, _) returned section { print(section) called }
   }
 
-  heir_columns = options.heir_columns()
-  spellings = options.spellings()
-  found = load(options.file, heir_columns, spellings)
-
+  found = load(options.file, options.heir_columns(), options.spellings())
   start = periods.Start.of(options.start, found.families)
-  print(report.summary(found, heir_columns, start.year, options.end))
+  print(report.summary(found, options.heir_columns(), start.year, options.end))
   if not found.set_aside.is_empty() { print(report.set_aside(found.set_aside)) }
 
   families = periods.up_to(found.families, options.end)
-  all_periods = periods.group(families, start.year, options.period_years)
-  if all_periods.is_empty() { fail Refusal.no_families }
+  timeline =
+    periods.Timeline.of(families, start, options.period_years) else fail Refusal.no_families
+  print(report.frequencies(timeline.periods))
 
-  print(report.frequencies(all_periods))
+  follow_founder(options, timeline)
+  if not options.spellings().is_empty() { follow_name(options, found, timeline) }
+}
 
-  generations = periods.generations(all_periods, options.generations) catch gap {
-    fail Refusal.gap(gap.years)
-  }
-
+fn follow_founder(options: Options, timeline: periods.Timeline) {
   question = forecast.Question {
     few: options.few,
     survival: options.survival.units,
     max_digits: options.digits,
   }
 
-  tallies = generations.map(generation => generation.tally)
-  proof periods.generations_have_own_tallies(
-    tallies,
-    all_periods,
-    families,
-    start.year,
-    options.period_years,
-    0,
-  )
-  outlooks = forecast.forecast(tallies, question)
+  generations = generations_from(0, timeline, options.generations)
+  outlooks = forecast.forecast(periods.tallies_of(generations), question)
   print(report.chances(generations, outlooks, question, options.end))
   print(report.fractions(outlooks, question.max_digits))
-  if not spellings.is_empty() { follow_name(options, found, start, all_periods) }
 }
 
-fn follow_name(
-  options: Options,
-  found: records.Records,
-  start: periods.Start,
-  all_periods: [periods.Period],
-) {
+fn follow_name(options: Options, found: records.Records, timeline: periods.Timeline) {
   spec families = periods.no_later(found.families, options.end)
-  proved require periods.are_periods_of(all_periods, families, start.year, options.period_years)
+  spec start = timeline.start
+  proved require timeline.families == families and timeline.length == options.period_years
   proved require records.are_among(found.sightings, found.families)
   proved require start.is_given or every family in found.families { family.year >= start.year }
 
@@ -240,20 +224,35 @@ fn follow_name(
   if found.may_hide_name { fail Refusal.lost_letters }
 
   // --end only ends the tallies, so the name's later families are still in its record.
-  name = lineage.follow(found.sightings, start, options.period_years, options.generations) catch e {
+  name = lineage.follow(
+    found.sightings, timeline.start, timeline.length, options.generations,
+  ) catch e {
     fail Refusal.in_no_period(options.spellings(), e.to_check)
   }
 
-  generations = periods.generations(all_periods, options.generations, name.first_period) catch gap {
-    fail Refusal.gap(gap.years)
+  generations = generations_from(name.first_period, timeline, options.generations)
+  outlooks = forecast.joint_forecast(periods.tallies_of(generations), options.few, name.founders())
+  print(report.surname(name, generations, outlooks, options))
+}
+
+fn generations_from(
+  first: Size,
+  timeline: periods.Timeline,
+  count: Size,
+) -> List<periods.Generation> {
+  // Each generation draws on the families of its own period.
+  claim if succeeds {
+    result.size == count
+      and periods.are_tallies_of(
+        periods.tallies_of(result),
+        timeline.families,
+        timeline.start.year,
+        timeline.length,
+        first,
+      )
   }
 
-  tallies = generations.map(generation => generation.tally)
-  proof periods.generations_have_own_tallies(
-    tallies, all_periods, families, start.year, options.period_years, name.first_period,
-  )
-  outlooks = forecast.joint_forecast(tallies, options.few, name.founders())
-  print(report.surname(name, generations, outlooks, options))
+  periods.generations(timeline.periods, count, first) catch gap { fail Refusal.gap(gap.years) }
 }
 
 fn main() -> u8 {

@@ -90,8 +90,45 @@ pub fn years_from(first_year: Int, last_year: Int) -> Text {
   if first_year == last_year { "{first_year}" } else { "{first_year}-{last_year}" }
 }
 
+// Says that these are the right periods, up to the last family's, and that there's at least one.
+spec fn are_periods_of(
+  all_periods: [Period],
+  families: [Family],
+  start: Year,
+  length: Length,
+) -> Bool {
+  (every at, period in all_periods { period.is_right(at, families, start, length) })
+    and (every family in families { family.year < start + all_periods.size * length })
+    and all_periods.last() is some(last)
+    and last.tally is not none
+}
+
+// A parish's periods, which every forecast draws on, whichever of them it begins in.
+pub type Timeline {
+  pub readonly start: Start,
+  pub readonly length: Length,
+  pub readonly periods: List<Period>,
+  pub readonly families: ProofOnly<List<Family>>,
+}
+  claim are_periods_of(@periods, @families, @start.year, @length)
+
+// Returns none if there's no family to count.
+pub fn Timeline.of(families: [Family], start: Start, length: Length) -> Timeline? {
+  claim if result is some(timeline) {
+    timeline.families == families and timeline.start == start and timeline.length == length
+  }
+
+  periods = group(families, start.year, length)
+  if periods.is_empty() { return none }
+  Timeline { start, length, periods, families: proof_only(families) }
+}
+
 // A generation's families are like those of the period in `years`.
 pub data Generation { years: Text, tally: Tally, is_past_records: Bool }
+
+pub fn tallies_of(all_generations: [Generation]) -> List<Tally> {
+  all_generations.map(generation => generation.tally)
+}
 
 // Says that each generation's tally counts the families of its own period, or those of the last
 // family's period once the records have ended. `first` is the number of the first one's period.
@@ -106,36 +143,6 @@ pub spec fn are_tallies_of(
   latest >= start and every at, tally in tallies {
     tally.counts(sizes_in(min(first + at, (latest - start) / length), families, start, length))
   }
-}
-
-// Says that these are the right periods, up to the last family's, and that there's at least one.
-pub spec fn are_periods_of(
-  all_periods: [Period],
-  families: [Family],
-  start: Year,
-  length: Length,
-) -> Bool {
-  (every at, period in all_periods { period.is_right(at, families, start, length) })
-    and (every family in families { family.year < start + all_periods.size * length })
-    and all_periods.last() is some(last)
-    and last.tally is not none
-}
-
-// Joins what `group` claims to what `generations` does.
-pub proof fn generations_have_own_tallies(
-  tallies: [Tally],
-  all_periods: [Period],
-  families: [Family],
-  start: Year,
-  length: Length,
-  first: Size,
-) {
-  require are_periods_of(all_periods, families, start, length)
-  require every at, tally in tallies {
-    all_periods[min(first + at, all_periods.size - 1)].tally == tally
-  }
-
-  claim are_tallies_of(tallies, families, start, length, first)
 }
 
 pub data EmptyPeriod { years: Text }
