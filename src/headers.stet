@@ -119,6 +119,10 @@ pub data OtherHeader { line: Size }
 pub fn Header.is_contradicted_by(self, row: [Text]) -> Bool {
   claim result == transcript.is_other_header(@headings, bytes_of(row))
 
+  prove every at, key in keys_of(row) {
+    key == transcript.key_of(transcript.bare(bytes_of(row)[at]))
+  }
+
   has_heading(row, "family") and has_heading(row, "year") and keys_of(row) != @keys
 }
 

@@ -9,7 +9,7 @@ import ./command_line { Options }
 import ./forecast
 import ./headers
 import ./lineage
-import ./periods
+import ./periods { Timeline }
 import ./records
 import ./refusals { Refusal }
 import ./report
@@ -150,15 +150,14 @@ fn run(options: Options) {
   if not found.set_aside.is_empty() { print(report.set_aside(found.set_aside)) }
 
   families = periods.up_to(found.families, options.end)
-  timeline =
-    periods.Timeline.of(families, start, options.period_years) else fail Refusal.no_families
+  timeline = Timeline.of(families, start, options.period_years) else fail Refusal.no_families
   print(report.frequencies(timeline.periods))
 
   follow_founder(options, timeline)
   if not options.spellings().is_empty() { follow_name(options, found, timeline) }
 }
 
-fn follow_founder(options: Options, timeline: periods.Timeline) {
+fn follow_founder(options: Options, timeline: Timeline) {
   question = forecast.Question {
     few: options.few,
     survival: options.survival.units,
@@ -171,10 +170,10 @@ fn follow_founder(options: Options, timeline: periods.Timeline) {
   print(report.fractions(outlooks, question.max_digits))
 }
 
-fn follow_name(options: Options, found: records.Records, timeline: periods.Timeline) {
-  spec families = periods.no_later(found.families, options.end)
+fn follow_name(options: Options, found: records.Records, timeline: Timeline) {
   spec start = timeline.start
-  proved require timeline.families == families and timeline.length == options.period_years
+  proved require timeline.families == periods.no_later(found.families, options.end)
+  proved require timeline.length == options.period_years
   proved require records.are_among(found.sightings, found.families)
   proved require start.is_given or every family in found.families { family.year >= start.year }
 
@@ -197,10 +196,10 @@ fn follow_name(options: Options, found: records.Records, timeline: periods.Timel
       and few == options.few
       and any lineage.follow(_, _, _, _) returned name {
         lines == found.sightings.count(
-          family => lineage.is_in(family, name.first_period, start.year, options.period_years)
+          family => lineage.is_in(family, name.first_period, start.year, timeline.length)
         )
           and periods.are_tallies_of(
-            tallies, families, start.year, options.period_years, name.first_period,
+            tallies, timeline.families, start.year, timeline.length, name.first_period,
           )
       }
   }
@@ -231,15 +230,21 @@ fn follow_name(options: Options, found: records.Records, timeline: periods.Timel
   }
 
   generations = generations_from(name.first_period, timeline, options.generations)
+  prove name.founders() == found.sightings.count(
+    family => lineage.is_in(family, name.first_period, start.year, timeline.length)
+  )
+  prove periods.are_tallies_of(
+    periods.tallies_of(generations),
+    timeline.families,
+    start.year,
+    timeline.length,
+    name.first_period,
+  )
   outlooks = forecast.joint_forecast(periods.tallies_of(generations), options.few, name.founders())
   print(report.surname(name, generations, outlooks, options))
 }
 
-fn generations_from(
-  first: Size,
-  timeline: periods.Timeline,
-  count: Size,
-) -> List<periods.Generation> {
+fn generations_from(first: Size, timeline: Timeline, count: Size) -> List<periods.Generation> {
   // Each generation draws on the families of its own period.
   claim if succeeds {
     result.size == count

@@ -110,6 +110,7 @@ pub type Timeline {
   pub readonly periods: List<Period>,
   pub readonly families: ProofOnly<List<Family>>,
 }
+  claim @families.size <= Size.max_items()
   claim are_periods_of(@periods, @families, @start.year, @length)
 
 // Returns none if there's no family to count.
