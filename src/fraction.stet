@@ -3,7 +3,7 @@
 import big { Nat }
 import ./model
 import ./ratio { Ratio, whole }
-import ./tally { Tally }
+import ./tally { Frequency, Tally }
 
 // `exact` is the same number as the model writes it, without reducing.
 pub type Fraction { pub readonly top: Nat, pub readonly bottom: Nat, exact: ProofOnly<Ratio> }
@@ -20,8 +20,8 @@ pub fn Fraction.text(self) -> Text {
   if @bottom == Nat.from_u64(1) { "{@top}" } else { "{@top}/{@bottom}" }
 }
 
-// Returns none if a denominator on the way would have more than `max_digits` digits. Each
-// generation multiplies the length by about the size of its largest family, so there has to be a
+// Works back from the last generation, and returns none if `step_back` finds any step too long.
+// Each step multiplies the length by about the size of its largest family, so there has to be a
 // limit.
 pub fn extinction(tallies: [Tally], max_digits: Size) -> Fraction? {
   claim if result is some(chance) { chance.ratio().equals(model.extinction(tallies)) }
@@ -31,41 +31,53 @@ pub fn extinction(tallies: [Tally], max_digits: Size) -> Fraction? {
     invariant chance.exact == model.extinction(tallies[at..])
 
     if will_be_too_long(chance.bottom, tallies[..at + 1], max_digits) { return none }
-    if tally.rows.any(row => is_power_too_long(chance.bottom, row.heirs, max_digits)) {
-      return none
-    }
-
-    chance = all_lines_end(tally, chance)
-    if chance.bottom.decimal().size > max_digits { return none }
+    chance = try step_back(tally, chance, max_digits)
   }
 
   chance
 }
 
-// Looks ahead for a denominator that's sure to be too long, so that the costly steps up to it are
-// never taken. `bottom` is that of a chance in lowest terms, for the generations after `tallies`.
+// This is more than a digit really holds, since some of a power may cancel. Changing it changes
+// which fractions are printed.
+const power_bits_per_digit = 4
+
+// This alone decides what's too long: a denominator of more than `max_digits` digits, or a power
+// on the way to it that's well over that. A power can be too big to work out at all, so it's judged
+// first, even though it might have cancelled to something short.
+fn step_back(tally: Tally, line_ends: Fraction, max_digits: Size) -> Fraction? {
+  power_bits = whole_bits(line_ends.bottom) * largest(tally).heirs
+  if power_bits > power_bits_per_digit * max_digits { return none }
+
+  chance = all_lines_end(tally, line_ends)
+  if chance.bottom.decimal().size > max_digits { none } else { chance }
+}
+
+// This only saves time. It looks ahead for a denominator that `step_back` is sure to refuse, so
+// that the costly steps up to it are never taken. `bottom` is that of a chance in lowest terms, for
+// the generations after `tallies`.
 //
 // Say that a tally's largest families have n heirs, and that there are c of them. Their term is the
 // only one with bottom^n below the line, so no more than c^n of that can cancel. The next
 // denominator is therefore at least (bottom / c)^n.
 fn will_be_too_long(bottom: Nat, tallies: [Tally], max_digits: Size) -> Bool {
-  // A digit holds just under 3.321928095 bits.
+  // A digit holds just under 3.321928095 bits. With a lower figure, this could give up on a
+  // fraction that fits, and with a higher one it would save less time.
   max_bits = i128(max_digits) * 3_321_928_095 / 1_000_000_000
 
-  var bits = i128(bottom.bit_length() - 1)  // The denominator is at least 2^bits.
+  var bits = whole_bits(bottom)  // The denominator is at least 2^bits.
   for tally in reverse tallies {
-    largest = tally.rows.last() else panic("a tally has a family")
-    bits = max(bits - u64(largest.families).bit_width(), 0) * largest.heirs
+    Frequency { heirs, families } = largest(tally)
+    bits = max(bits - u64(families).bit_width(), 0) * heirs
     if bits > max_bits { return true }
   }
 
   false
 }
 
-// Spots a power that's far too long without working it out. A digit holds less than four bits.
-fn is_power_too_long(base: Nat, exponent: Size, max_digits: Size) -> Bool {
-  i128(base.bit_length() - 1) * exponent > 4 * max_digits
-}
+// Returns the logarithm to base 2, rounded down.
+fn whole_bits(n: Nat) -> i128 { i128(n.bit_length() - 1) }
+
+fn largest(tally: Tally) -> Frequency { tally.rows.last() else panic("a tally has a family") }
 
 fn all_lines_end(tally: Tally, line_ends: Fraction) -> Fraction {
   claim result.exact == model.all_lines_end(tally.rows, tally.families, line_ends.exact)

@@ -28,6 +28,17 @@ test "a fraction that's too long isn't worked out" {
   expect shown([tally_of([1 << 56]), tally]) is none
 }
 
+test "a power that's too long leaves a fraction out, even if it would cancel" {
+  // Both steps give 1/8, but the second goes by way of 1/64.
+  tallies = [
+    tally_of(List.filled(8, Size(0)) + List.filled(64, Size(2))),
+    tally_of([0, 1, 1, 1, 1, 1, 1, 1]),
+  ]
+  expect shown(tallies, 2) == "1/8"
+  expect shown(tallies, 1) is none
+  expect not will_be_too_long(Nat.from_u64(8), tallies[..1], 1)
+}
+
 test "the fraction is the share of histories with no bearers, in lowest terms" (parish: Parish) {
   chance = extinction(tallies_of(parish), 100) else panic("a small parish has short fractions")
   counted = histories(parish)
