@@ -147,17 +147,18 @@ pub fn follow(sightings: [Sighting], start: Start, length: Length, generations: 
   numbers = sightings.filter_map(family => period_of(family, start.year, length))
   (some(first_period), some(last_period)) = (numbers.min(), numbers.max())
     else fail InNoPeriod { to_check }
-  last = presence_in(last_period, sightings, start.year, length)
+  last = presence_from(last_period, 1, sightings, start.year, length)[0]
+  prove last.is_right(last_period, sightings, start.year, length)
+  prove last.has_set_aside == any family in sightings {
+    family is :set_aside(_, _) and is_in(family, last_period, start.year, length)
+  }
 
   // An early family's sons could be of the first period, and an undated one's of any.
   may_have_others =
     not to_check.undated.is_empty() or (last_period == 0 and not to_check.early.is_empty())
   Lineage {
     first_period,
-    by_generation: List.filled_by(
-      generations,
-      at => presence_in(first_period + at, sightings, start.year, length),
-    ),
+    by_generation: presence_from(first_period, generations, sightings, start.year, length),
     last_period,
     last_years: last.years,
     ending: ending_of(last, may_have_others),
@@ -192,16 +193,41 @@ fn period_of(family: Sighting, start: Year, length: Length) -> Size? {
   if year < start { none } else { (year - start) / length }
 }
 
-fn presence_in(period: Size, sightings: [Sighting], start: Year, length: Length) -> Presence {
-  claim result.is_right(period, sightings, start, length)
+// Covers `count` periods, from the one with the number `first`.
+fn presence_from(
+  first: Size,
+  count: Size,
+  sightings: [Sighting],
+  start: Year,
+  length: Length,
+) -> List<Presence> {
+  claim result.size == count
+  claim every at, presence in result { presence.is_right(first + at, sightings, start, length) }
 
-  within = sightings.filter(family => period_of(family, start, length) == period)
-  Presence {
-    years: periods.years_from(start + period * length, start + (period + 1) * length - 1),
-    families: within.size,
-    heirs: within.sum(family => if family is :complete(whole) { i128(whole.heirs) } else { 0 }),
-    has_set_aside: within.any(family => family is :set_aside(_, _)),
+  var found = List.filled_by(count, at => {
+    first_year = start + (first + at) * length
+    years = periods.years_from(first_year, first_year + length - 1)
+    Presence { years, families: 0, heirs: 0, has_set_aside: false }
+  })
+
+  for done, family in sightings {
+    invariant found.size == count
+    invariant every at, presence in found {
+      presence.is_right(first + at, sightings[..done], start, length)
+    }
+
+    if period_of(family, start, length) is some(period) and first <= period < first + count {
+      edit presence = found[period - first]
+      presence.families += 1
+      if family is :complete(whole) {
+        presence.heirs += whole.heirs
+      } else {
+        presence.has_set_aside = true
+      }
+    }
   }
+
+  found
 }
 
 fn ending_of(last: Presence, may_have_others: Bool) -> Ending {
