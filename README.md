@@ -1,12 +1,42 @@
 # Odds a Surname Survives
 
-`surname-odds` reads family records, tallies the heirs per family for each period, and follows one
-founder's line through a few generations, assuming that families are independent. For each
-generation it prints the exact chance that the name has died out, the chance that only a few bearers
-remain, and the fewest founders that make survival as likely as you ask. It can also follow one
-surname through the parish.
+`surname-odds` helps a genealogy society's volunteers to explain why a name vanished from a parish. You
+give it a file of families, and it counts how many heirs they had in each period. Heirs are the
+children who pass the name on, and are the sons unless you choose otherwise.
+
+It then follows one founder's line through a few generations. For each, it prints the exact chance that
+the name has died out, the chance that only a few bearers remain, and the fewest founders that make
+survival as likely as you ask. It can also follow one surname through the parish.
+
+## What to put in the file
+
+Write a row of headings, and then one row for each family. If you use a spreadsheet, save it as CSV, in
+UTF-8. This is how `examples/parish.csv` begins:
+
+    family,year,sons,daughters,complete,notes
+    John & Alice Thackray,1700,2,1,yes,
+    Robert & Joan Pellow,1703,0,3,yes,
+    Thomas & Mary Garland,1708,1,2,yes,
+    Henry & Ann Quill,1711,3,0,yes,
+    William & Grace Oddy,1715,?,2,yes,baptisms are illegible
+
+| Column | Holds |
+|-|-|
+| `family` | A name to list the family by |
+| `year` | The year that it began, such as that of the marriage |
+| `sons`, `daughters`, or any that you name in `--heirs`, such as `married_sons` | A number of children. Write `0` for none, and `?` or nothing if it isn't known |
+| `complete`, which is optional | `yes` or `y`. Anything else, even a blank, sets the family aside |
+| `surname`, which is optional | The name that the family bears. Only `--surname` uses it |
+
+The columns may be in any order, and others, such as `notes`, are ignored.
+
+A family whose record is incomplete is set aside and listed, and is never counted as childless. That
+happens if its year or a count of its heirs isn't a plain number, if its row has too many or too few
+cells, or if there's a `complete` column that doesn't say yes.
 
 ## Running it
+
+Build the program once, from this folder, and then give it your file:
 
     stet build -o tmp/surname-odds
     tmp/surname-odds examples/parish.csv
@@ -44,7 +74,16 @@ That prints this, for an invented parish:
     Generation 4: 297537979831/481036337152
     Generation 5: 6161138841952377774997427293/8665580274997661924293869568
 
-Generation 1 is the founder's own heirs. To let every child pass the name on, and look further ahead:
+Generation 1 is the founder's own heirs. Each period stands for one generation, and those past the last
+period with a counted family use that period again. So in this parish, a line has about a 71% chance of
+ending within five generations, and it takes nine founders to be 95% sure that the name lasts that long.
+
+The program exits with 1 if the records can't be used, and with 2 for a wrong option or an unreadable
+file. To read standard input, give `-` as the file.
+
+## Options
+
+To let every child pass the name on, and look further ahead:
 
     tmp/surname-odds examples/parish.csv --heirs sons,daughters --generations 8 --survival 99.5
 
@@ -64,17 +103,6 @@ Generation 1 is the founder's own heirs. To let every child pass the name on, an
 to name a column twice, or to name `family`, `year` or `complete`, however it's spelled. Each
 `--surname` adds spellings too, and an empty one is a wrong option. If any other option is given
 twice, the last one counts.
-
-The percentages and founder counts don't depend on `--digits`, and take under a second for a million
-families. A hundred generations of a dwindling line take a few seconds. With `--few 50` as well, and
-up to 12 heirs in a family, a run takes about 20 seconds. Fractions grow quickly: with that many
-heirs, the sixth generation's has a denominator of about 700,000 digits, and takes half a minute.
-
-**`--digits` has no limit,** so raise it a little at a time. Twice the digits take about four times as
-long, and many millions can take hours. A fraction that's left out adds next to no time, unless it only
-just misses fitting.
-
-It exits with 1 if the records can't be used, and with 2 for a wrong option or an unreadable file.
 
 ## Ending the tallies early
 
@@ -115,8 +143,7 @@ That changes no other section, and adds a last one:
 
 **Who bears the name.** A family does if its `surname` cell is one of the spellings. Where that's
 blank or missing, its `family` cell must be a spelling, or end with a space and one. So `John Ash`
-bears the name Ash, and `John Nash` doesn't. `Ash, John` needs a `surname` column. So do couples with
-two surnames, since `Tom Ash & Mary Elm` would bear the name Elm. Case and outer spaces are ignored.
+bears the name Ash, and `John Nash` doesn't. Case and outer spaces are ignored.
 
 A row with too many or too few cells also bears the name if any of its cells is a spelling, or ends
 with a space and one. That's a guess, since its cells may have slipped: a witness called `Jo Ash` would
@@ -164,59 +191,92 @@ still printed, and it exits with 1.
   a family is listed as before the first period.
 - One of the name's generations falls in a gap in the records.
 
-With this option, a file with two `surname` columns is refused. Ten thousand founders take well under a
-second with the default options. At the limits of `--generations` and `--few`, following a name can
-about double the time of a run.
+With this option, a file with two `surname` columns is refused.
 
-## The records
+## Limits, and what to do about them
 
-Give it a CSV file, or `-` for standard input, with a header and one row for each family.
+### Files that are refused
+- **A quote inside an unquoted cell is refused,** as in `John "Jack" Ash`. Write `John 'Jack' Ash`, or
+  `"John ""Jack"" Ash"`, as a spreadsheet would.
+- **Lines that end in CR alone are refused,** with `a CR isn't followed by an LF`. Older Mac
+  spreadsheets save them so. Save the file again as "CSV UTF-8", or with Windows or Unix line endings.
+- **A real note can be refused as stray quotes,** with `a quote runs on into the next rows`. That can
+  happen to a note of several lines if its first line is blank, or if a line looks like a row, as
+  `1701,1703,1705,1707` does. The message gives the line, so put that note on one line.
+- **A heading that may be the `complete` mark is refused,** if there's no `complete` column. That's any
+  whose letters and digits contain "complete", in any case, such as `completed`, `Complete (Y/N)` or
+  `incomplete`, unless you name it in `--heirs`. Rename it to `complete`, or to something else if it
+  isn't that mark.
+- **A second header that differs from the first is refused,** as when you paste in another transcript.
+  You're given the first such line, so put the rows below it under the same columns. A later row is a
+  header if one cell is `family` and another is `year`. If its cells are the first header's, in order,
+  it's only set aside. Case, outer spaces and a leading byte-order mark are ignored.
 
-| Column | Holds |
-|-|-|
-| `family` | A name to list the family by |
-| `year` | The year that it began, such as that of the marriage |
-| `sons`, `daughters`, or any that you name in `--heirs`, such as `married_sons` | A number of children. Write `0` for none, and `?` or nothing if it isn't known |
-| `complete`, which is optional | `yes` or `y`. Anything else, even a blank, sets the family aside |
-| `surname`, which is optional | The name that the family bears. Only `--surname` uses it |
+### Mistakes that it can miss
+- **One mistyped year, such as 170 for 1700, gives many empty periods.** The forecast is refused if a
+  generation falls in one, and the refusal doesn't name the row. Look at the first and last periods in
+  the tallies, or sort the file by year, and correct it. If the gap is real, try a longer
+  `--period-years`, a later `--start` or fewer `--generations`.
+- **A heading such as `Surname:` isn't taken for `surname`.** The column is ignored with no warning, and
+  names are read from `family`. Rename it to just `surname`.
+- **A mark of completeness under another heading, such as `checked`, isn't seen.** Rename it to
+  `complete`.
+- **A name is looked for at the end of the `family` cell.** So `Ash, John` doesn't bear the name Ash, and
+  `Tom Ash & Mary Elm` bears the name Elm. Add a `surname` column for such families.
+- **Two stray quotes can hide the families between them,** since they look much like a note of several
+  lines. The plainest cases are refused. Otherwise, the first and last line of every row that spans
+  several are listed under the count of families, even if there's no forecast. Check those lines:
 
-A family is also set aside if its year or a count of its heirs isn't a plain number, or if its row
-has too many or too few cells.
+      Quotes join these lines into one row: 2-4, 7-8
 
-If there's no `complete` column, and the letters and digits of another heading contain "complete",
-in any case, the file is refused. So it is with `completed`, `Complete (Y/N)` or `incomplete`, unless
-you name that column in `--heirs`. Rename it to `complete`, or to something else if it isn't that
-mark. All other columns are ignored, so a mark under any other heading, such as `checked`, isn't seen.
+### Answers that can mislead
+- **The chances assume that families are independent,** and that each is like the parish's others of its
+  period. Read them as what chance alone would do, and not as the history of one family.
+- **A thin period in the middle, whose few families have no heirs, makes dying out certain,** even if
+  later families have heirs. Check the Families column of the tallies. Add records, or try a longer
+  `--period-years` or a `--start` after that period.
+- **A thin last period stands for every later generation.** Leave it out with `--end`.
+- **A fraction that's just 1 can be left out as too long,** since `--digits` also limits the steps on the
+  way to it. So can any other short one. Raise `--digits`, or go by the percentage, which reads `100%`
+  only if the fraction is 1.
 
-A later row is a header too if one cell is `family` and another is `year`, as when you paste in a second
-transcript. If its cells are the first header's, in order, it's set aside. Otherwise the file is refused,
-and you're given the first such line. Case, outer spaces and a leading byte-order mark are ignored.
-
-A cell in quotes may have several lines, as a note often does. But two stray quotes look much the
-same, and hide the families between them. The plainest cases are refused. Otherwise, the first and
-last line of every row that spans several are listed under the count of families, even if there's no
-forecast, so that you can check them:
-
-    Quotes join these lines into one row: 2-4, 7-8
+### Size and time
+- **`--generations` stops at 100, and `--few` at 50.** A million families take under a second by
+  default, as do ten thousand founders of a name. A hundred generations of a dwindling line take a few
+  seconds. With `--few 50` as well, and up to 12 heirs in a family, a run takes about half a minute, and
+  following a name can about double that. Lower either option if it's too slow.
+- **`--digits` has no limit,** so raise it a little at a time. The percentages and founder counts don't
+  depend on it. With up to 12 heirs in a family, the sixth generation's denominator has about 700,000
+  digits, and takes half a minute. Twice the digits take about four times as long, and many millions can
+  take hours. A fraction that's left out adds next to no time, unless it only just misses fitting.
 
 ## What's proved, and what's tested
 
-The claims rest on two definitions: `src/transcript.stet` says what a file of records means, and
-`src/model.stet` says what the true chances are. They take as given the claims of Stet's own
-libraries, such as those for CSV, Unicode and big numbers.
+What's proved holds for every file and every choice of options, in any run that finishes. What's tested
+has only been tried on examples. The proofs begin once the file's bytes are read as text. They cover
+the answers that are worked out, and that the report's sections are printed. What a section then shows
+of those answers is only tested.
 
-The proofs begin once the file's bytes are read as text. They cover the answers that are worked out, and
-that the report's sections are printed. What a section then shows of those answers is only tested.
+### The main promises, which are proved
+- **An incomplete family is set aside, and is never counted as childless.** Every row after the header,
+  unless it's empty, is read as a family or set aside, once. It's read just when it's complete, and then
+  with its own year and the total of the columns that you chose.
+- **The chances are exact.** Each "Died out" percentage, and each for only a few bearers, is the true
+  chance rounded to four places. It reads 0% or 100% only if that's exact, and otherwise `<0.0001%` or
+  `>99.9999%` if it rounds to one of them. Each fraction equals the true chance.
+- **The chance of having died out never falls** from one generation to the next, before or after
+  rounding.
+- **The founder count is the smallest that meets the chance you asked for.** "No number is enough" only
+  appears when the line is certain to end.
 
-These are proved, for any run that finishes:
-- Every row after the header, unless it's empty, is read as a family or set aside, once. It's read
-  just when it's complete, and then with its own year and the total of the columns that you chose. So
-  an unknown count is never taken as 0, and a complete family is never set aside.
+### Also proved, of reading the file
 - No column of heirs is counted twice, and none is the `family`, `year` or `complete` column.
 - A heading that contains "complete" is never ignored, unless the file has the `complete` column.
 - No family is counted from below a header that differs from the first.
 - Reading only refuses a file for such a heading or header, or if it isn't valid CSV, lacks or repeats a
   column that's needed, or has a cell of several lines.
+
+### Also proved, of the tallies and the forecast
 - Each complete family from the starting year to `--end` is in the tally of its own period, once, and
   no earlier or later one is in any.
 - The summary's counts add up to its number of families, and the number counted is the number in the
@@ -225,20 +285,16 @@ These are proved, for any run that finishes:
   the tallies end.
 - The forecast is refused just when there's no family to count, or a generation's period has none.
   You still get the summary, and the sections for any families set aside and any tallies.
-- Each "Died out" percentage, and each for only a few bearers, is the true chance rounded to four
-  places. It reads 0% or 100% only if that's exact, and otherwise <0.0001% or >99.9999% if it rounds
-  to one of them. Each fraction equals the true chance.
 - Dying out is the same as having no bearers, and the chances of all the numbers of bearers add up
   to 1.
-- The chance of having died out never falls from one generation to the next, before or after rounding.
-- The founder count meets the requested chance, and no smaller count does. "No number is enough"
-  only appears when the line is certain to end.
-- With `--surname`, the families that are found are just those that bear the name by the rule above,
-  each once. Each is undated, or before the first period, or in just one period. With no `--start`,
-  each that's before the first period is found for that list. Each generation's Families and Heirs are
-  those of its own period.
-- As many lines are found for the list of mentions as there are families that mention the name and
-  don't bear it. Splitting a name into words, and the numbers of those lines, are only tested.
+
+### Also proved, of one surname
+- The families that are found are just those that bear the name by the rule above, and those that only
+  mention it. Each is found once, as one or the other.
+- Each that bears it is undated, or before the first period, or in just one period. Each generation's
+  Families and Heirs are those of its own period.
+- The three lists get a line for each family that's undated, for each that's before the first period if
+  there's no `--start`, and for each that only mentions the name. They get no more than that.
 - The founders are the name's families in its first period. Their generations use the parish's
   tallies from there on. Both of the name's percentages are the true chances for that many lines,
   rounded as above, and its chance of having died out never falls.
@@ -246,17 +302,18 @@ These are proved, for any run that finishes:
   last period are complete and have none, and, if that's the parish's first and there's no `--start`,
   none is before it. It's "with heirs" just when a complete one in its last period has an heir.
 - The name's section is printed after the forecast.
-- No name is followed if a spelling has a character outside ASCII and the file's text has U+FFFD. That
-  bytes which aren't UTF-8 are read as that mark is only tested.
+- No name is followed if a spelling has a character outside ASCII and the file's text has U+FFFD.
 
-These are only tested:
+### Only tested
 - Reading the command line, gathering the names from each `--heirs` and `--surname`, and finding the
   separator.
+- That bytes which aren't UTF-8 are read as U+FFFD.
+- Splitting a name into words, to look for a mention.
 - Telling rows between stray quotes from a note of several lines. To the proofs, either is one cell.
 - The list of joined lines. For generated files, it's compared with one that's made by counting the
   quotes on each line.
 - The line number and the reason that are given for a family that's set aside, the line number of an
-  undated or early one, and which heading or line a refusal gives.
+  undated, early or mentioned one, and which heading or line a refusal gives.
 - Which fractions are left out for their length, that the others are in lowest terms, and that the
   work finishes, without delay for those that are left out.
 - Writing the report: that it lists every family that's set aside, undated, early or only mentioned,
@@ -266,3 +323,29 @@ These are only tested:
   possible history.
 
 That reducing a fraction leaves no remainder is checked on every call.
+
+The proofs rest on two definitions: `src/transcript.stet` says what a file of records means, and
+`src/model.stet` says what the true chances are. They take as given the claims of Stet's own
+libraries, such as those for CSV, Unicode and big numbers.
+
+## Finding your way in the code
+
+`src/main.stet` has the run itself, and the other modules in `src/` each do one part of it.
+
+| To | See |
+|-|-|
+| Read the options | `command_line` |
+| Read the file | `records`, which uses `sheet`, `headers`, `families`, `surnames` and `words` |
+| Tally the periods | `periods` and `tally` |
+| Work out the chances | `forecast`, which uses `bounds`, `bearers`, `percent`, `founders` and `fraction` |
+| Follow a name through the records | `lineage` |
+| Word the output | `report` and `refusals` |
+| Say what's right, for the proofs | `transcript` and `model`, with `odds` and `ratio` |
+
+A module's tests are beside it. Those that run the whole command are in `src/end_to_end/`, by subject,
+and the scripts in `test/` run the built program on large files. The definitions for the proofs, and the
+plain models in `src/helpers.tests` and `src/end_to_end/plain_report.tests`, look like the code on
+purpose. Keep them apart from it. To check a change, run these:
+
+    stet prove --thorough
+    stet test --thorough --scripts

@@ -6,6 +6,11 @@ import ../main { run_on_file }
 const example: [u8] = embed "../../examples/parish.csv"
 const readme: [u8] = embed "../../README.md"
 
+test "the example parish begins with the rows in README.md" {
+  indented = example.utf8_lossy().lines()[..6].map(line => "    {line}")
+  expect readme.contains("begins:\n\n{indented.join("\n")}\n\n")
+}
+
 test "the example parish gives the report in README.md" with scenarios {
   outcome = run_on_file(example)
   indented = outcome.stdout.lines().map(line => if line.is_empty() { "" } else { "    {line}" })
