@@ -23,14 +23,8 @@
     undated or in that period.
 
 ## Other rules
-- A record is incomplete if there's a doubt about anything that the answer uses: the year, a column
-  of heirs, or the `complete` mark. A doubt about children who aren't heirs sets no family aside.
-- A period is one generation. Generations past the last period with a counted family repeat it.
-- Every chance is shown as a percentage. The fractions follow, up to the length that `--digits` allows.
-- If a generation's period has no counted family, but a later one has, the tallies are printed and
-  the forecast is refused. The gap is never skipped or taken as childless.
-- Complete families earlier than `--start` or later than `--end` are left out, and the summary says
-  how many. An incomplete one is set aside and listed, whatever its year.
+- Complete families earlier than `--start` are left out, and the summary says how many. An incomplete
+  one is still set aside and listed.
 - A year is from 0 to 9999. Any other, or a dual date such as 1700/01, sets the family aside.
   So do more than 2^56 heirs.
 - Two rows with the same name are two families.
@@ -39,23 +33,22 @@
   and a column with any in its heading can't be chosen for `--heirs` by its proper spelling.
 - The `complete` column is any whose letters and digits spell that word, such as `Complete?`.
   Here, and in looking for the word inside a heading, only A to Z and 0 to 9 count.
-- A file is refused if it isn't valid CSV, or if a stray `"` seems to hide rows. That's so if it's
-  a ditto mark, or if two lines of one row are each as wide as the header and it doesn't read as a
-  note, with a space after each separator in it.
+- A row is refused as stray quotes if it has a ditto mark, or if two of its lines are each as wide as
+  the header and it doesn't read as a note, with a space after each separator in it.
 - A later header differs even by an empty cell at its end, or by `complete` for `Complete?`. One with
   another separator is a single cell, so it's set aside like its rows. One with a byte-order mark before
   a quote isn't valid CSV.
 - An empty row is listed as joined too, if quotes spread it over several lines.
-- A half in the fifth decimal place rounds up. A chance that only rounds to 0% or 100% is shown as
-  `<0.0001%` or `>99.9999%`.
-- A fraction is left out if it, or one on the way to it, is longer than `--digits` allows. A later
-  generation's is still shown if it's short enough.
+- A half in the fifth decimal place rounds up.
+- A fraction is left out if its denominator, or one on the way to it, is longer than `--digits` allows,
+  or if a power on the way is sure to need over four bits for each digit allowed. A later generation's
+  is still shown if it's short enough.
 - Meeting the survival chance exactly is enough. The founders that it takes all start in the first
   period.
 - Any kind of space, such as a no-break one, may come before a spelling at the end of a cell.
   Accents and the spaces inside a spelling have to match.
-- A row with the wrong number of cells bears the name if any of its cells is a spelling, or ends with
-  a space and one, even if the cell under `surname` has another name.
+- In a row with the wrong number of cells, another name under `surname` doesn't stop some other cell
+  from bearing the name.
 - A spelling that's given twice is shown twice in the title, and counts no family twice.
 - A refusal of the file or of the forecast comes before any of the name's, even that for lost letters.
   Two `surname` columns are a refusal of the file.
