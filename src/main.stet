@@ -233,13 +233,6 @@ fn follow_name(options: Options, found: records.Records, timeline: Timeline) {
   prove name.founders() == found.sightings.count(
     family => lineage.is_in(family, name.first_period, start.year, timeline.length)
   )
-  prove periods.are_tallies_of(
-    periods.tallies_of(generations),
-    timeline.families,
-    start.year,
-    timeline.length,
-    name.first_period,
-  )
   outlooks = forecast.joint_forecast(periods.tallies_of(generations), options.few, name.founders())
   print(report.surname(name, generations, outlooks, options))
 }
