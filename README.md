@@ -32,7 +32,8 @@ The columns may be in any order, and others, such as `notes`, are ignored.
 
 A family whose record is incomplete is set aside and listed, and is never counted as childless. That
 happens if its year or a count of its heirs isn't a plain number, if its row has too many or too few
-cells, or if there's a `complete` column that doesn't say yes.
+cells, or if there's a `complete` column that doesn't say yes. A doubt about children who aren't heirs
+sets no family aside.
 
 ## Running it
 
